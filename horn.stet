@@ -2,3 +2,8 @@
 // first, by Horn's method of merging groups.
 
 pub module
+
+import ./tree
+
+pub type Node = tree.Node
+pub type Problem = tree.Problem

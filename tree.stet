@@ -1,0 +1,44 @@
+// The input, and the reasons why one is refused.
+
+// One piece of work. A node is known by its position in the list that it's given in.
+pub data Node {
+  parent: Int? = none,  // A root has none. There may be many roots.
+  duration: Int,
+  weight: Int,  // What each unit of time costs until the node is finished.
+}
+
+// A case that holds a number names the node that's at fault.
+pub type Problem =
+  | unknown_parent(Int)
+  | negative_duration(Int)
+  | negative_weight(Int)
+  | total_duration_too_large
+  | total_weight_too_large
+
+Problem is Shown {
+  fn text(self) -> Text {
+    match self {
+      :unknown_parent(node) => "the parent of node {node} isn't in the list"
+      :negative_duration(node) => "node {node} has a negative duration"
+      :negative_weight(node) => "node {node} has a negative weight"
+      :total_duration_too_large => "the durations add up to more than 2^63 - 1"
+      :total_weight_too_large => "the weights add up to more than 2^63 - 1"
+    }
+  }
+}
+
+// Refuses a number that's out of range. Once both totals fit in an Int, so do those of any group,
+// and a duration times a weight fits in an i128.
+pub fn check_ranges(nodes: [Node]) fails Problem {
+  var duration = 0, weight = 0
+  for index, node in nodes {
+    if node.parent is some(parent) and not (0 <= parent < nodes.size) {
+      fail :unknown_parent(index)
+    }
+
+    if node.duration < 0 { fail :negative_duration(index) }
+    if node.weight < 0 { fail :negative_weight(index) }
+    duration = duration.checked_add(node.duration) else fail :total_duration_too_large
+    weight = weight.checked_add(node.weight) else fail :total_weight_too_large
+  }
+}
