@@ -3,7 +3,18 @@
 
 pub module
 
+import ./merging
+import ./plan
 import ./tree
 
 pub type Node = tree.Node
 pub type Problem = tree.Problem
+pub type Plan = plan.Plan
+
+// Finds the order with the least weighted sum of finishing times, of those that have each node
+// after its parent. If several are as good, each place from the first on goes to the earliest node
+// in `nodes` that can have it. It takes O(n log n) time.
+pub fn parents_first(nodes: [Node]) -> Plan fails Problem {
+  tree.check_ranges(nodes)
+  Plan.of(nodes, merging.merge_all(nodes, :lowest_first))
+}

@@ -10,6 +10,7 @@ pub data Node {
 // A case that holds a number names the node that's at fault.
 pub type Problem =
   | unknown_parent(Int)
+  | own_ancestor(Int)
   | negative_duration(Int)
   | negative_weight(Int)
   | total_duration_too_large
@@ -19,6 +20,7 @@ Problem is Shown {
   fn text(self) -> Text {
     match self {
       :unknown_parent(node) => "the parent of node {node} isn't in the list"
+      :own_ancestor(node) => "node {node} is its own ancestor"
       :negative_duration(node) => "node {node} has a negative duration"
       :negative_weight(node) => "node {node} has a negative weight"
       :total_duration_too_large => "the durations add up to more than 2^63 - 1"

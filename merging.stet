@@ -1,0 +1,28 @@
+// Horn's method. The group with the most weight per unit of time loses nothing by coming straight
+// after its parent's group, so the two can be treated as one from then on.
+
+import ./groups { Groups }
+import ./tree { Node, Problem }
+import ./urgency { Ties, is_more_urgent }
+
+// Returns the best order that has parents first. The nodes have to have passed `check_ranges`.
+pub fn merge_all(nodes: [Node], ties: Ties) -> List<Int> fails Problem {
+  var groups = Groups.new(nodes)
+  singles = List.filled_by(nodes.size, lead => groups.candidate(lead))
+  var queue = Heap.of(singles, (a, b) => is_more_urgent(a, b, ties))
+  while queue.pop((a, b) => is_more_urgent(a, b, ties)) is some(best) {
+    // A group that grows is queued again, and its earlier candidates are dropped here.
+    if not groups.is_current(best) { continue }
+
+    // Every node in a group descends from its lead, so only a cycle puts the lead's parent there.
+    into = groups.lead_of(nodes[best.lead].parent else groups.front())
+    if into == best.lead { fail :own_ancestor(best.lead) }
+
+    groups.attach(best.lead, into)
+    if into != groups.front() {
+      queue.push(groups.candidate(into), (a, b) => is_more_urgent(a, b, ties))
+    }
+  }
+
+  groups.settled()
+}

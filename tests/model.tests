@@ -1,0 +1,77 @@
+// The spec, written as plainly as possible, and trees to try it on. It calls none of the package.
+
+import horn { Node }
+import random
+
+pub fn finish_time(nodes: [Node], order: [Int], node: Int) -> Int {
+  place = order.find(node) else panic("the node is in the order")
+  order[..place + 1].sum(done => nodes[done].duration)
+}
+
+pub fn weighted_sum(nodes: [Node], order: [Int]) -> i128 {
+  var sum = i128(0)
+  for index, node in nodes { sum += i128(node.weight) * finish_time(nodes, order, index) }
+  sum
+}
+
+// Every order that has each node once, after its parent, sorted as words are.
+pub fn parents_first_orders(nodes: [Node], start: [Int] = []) -> List<List<Int>> {
+  if start.size == nodes.size { return [copy start] }
+
+  var orders = List<List<Int>>()
+  for index, node in nodes {
+    is_waiting = node.parent is some(parent) and not start.has(parent)
+    if not start.has(index) and not is_waiting {
+      orders.append(parents_first_orders(nodes, start + [index]))
+    }
+  }
+
+  orders
+}
+
+pub fn is_own_ancestor(nodes: [Node], node: Int) -> Bool {
+  var at = node
+  for _ in nodes {
+    at = nodes[at].parent else return false
+    if at == node { return true }
+  }
+
+  false
+}
+
+// The ratio of such a node is 0/0, so it has a rule of its own for ties.
+pub fn is_free(node: Node) -> Bool { node.duration == 0 and node.weight == 0 }
+
+// Every list of this many nodes whose numbers are 0, 1 or 2, including those with cycles.
+pub fn all_small_inputs(size: Size) -> List<List<Node>> {
+  var inputs: List<List<Node>> = [[]]
+  for _ in 0..size {
+    var longer = List<List<Node>>()
+    for input in inputs {
+      for parent in 0..=size {
+        for numbers in 0..9 {
+          node = Node { duration: numbers / 3, weight: numbers % 3 }
+          longer.push(input + [if parent == size { node } else { Node { ..node, parent } }])
+        }
+      }
+    }
+
+    inputs = longer
+  }
+
+  inputs
+}
+
+// A forest whose numbers are below the limit. Parents may be listed before or after their children.
+pub fn random_forest(edit rng: random.Rng, size: Size, limit: Int) -> List<Node> {
+  var names = List.filled_by(size, index => Int(index))
+  rng.shuffle(edit names)
+
+  var nodes = List.filled(size, Node { duration: 0, weight: 0 })
+  for index, name in names {
+    parent = names[..index].get(rng.below(index + 1))
+    nodes[name] = Node { parent, duration: rng.below(limit), weight: rng.below(limit) }
+  }
+
+  nodes
+}
