@@ -18,3 +18,11 @@ pub fn parents_first(nodes: [Node]) -> Plan fails Problem {
   tree.check_ranges(nodes)
   Plan.of(nodes, merging.merge_all(nodes, :lowest_first))
 }
+
+// The same, for orders that have each node before its parent. If several are as good, each place
+// from the last back goes to the latest node in `nodes` that can have it.
+pub fn children_first(nodes: [Node]) -> Plan fails Problem {
+  tree.check_ranges(nodes)
+  backward = merging.merge_all(tree.mirrored(nodes), :highest_first)
+  Plan.of(nodes, backward.reversed())
+}

@@ -44,3 +44,10 @@ pub fn check_ranges(nodes: [Node]) fails Problem {
     weight = weight.checked_add(node.weight) else fail :total_weight_too_large
   }
 }
+
+// Exchanges each node's duration and weight. The weighted sum adds up a duration times a weight for
+// each pair of nodes, taking the duration from the earlier one. So an order of the mirrored nodes
+// has the same sum as the opposite order of the real ones.
+pub fn mirrored(nodes: [Node]) -> List<Node> {
+  nodes.map(node => Node { parent: node.parent, duration: node.weight, weight: node.duration })
+}

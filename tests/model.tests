@@ -3,6 +3,8 @@
 import horn { Node }
 import random
 
+pub type Form = parents_first | children_first
+
 pub fn finish_time(nodes: [Node], order: [Int], node: Int) -> Int {
   place = order.find(node) else panic("the node is in the order")
   order[..place + 1].sum(done => nodes[done].duration)
@@ -14,19 +16,35 @@ pub fn weighted_sum(nodes: [Node], order: [Int]) -> i128 {
   sum
 }
 
-// Every order that has each node once, after its parent, sorted as words are.
-pub fn parents_first_orders(nodes: [Node], start: [Int] = []) -> List<List<Int>> {
+// Every valid order that begins with `start`.
+pub fn valid_orders(nodes: [Node], form: Form, start: [Int] = []) -> List<List<Int>> {
   if start.size == nodes.size { return [copy start] }
 
   var orders = List<List<Int>>()
-  for index, node in nodes {
-    is_waiting = node.parent is some(parent) and not start.has(parent)
-    if not start.has(index) and not is_waiting {
-      orders.append(parents_first_orders(nodes, start + [index]))
+  for node in 0..nodes.size {
+    if not start.has(node) and is_ready(nodes, form, start, node) {
+      orders.append(valid_orders(nodes, form, start + [node]))
     }
   }
 
   orders
+}
+
+fn is_ready(nodes: [Node], form: Form, done: [Int], node: Int) -> Bool {
+  match form {
+    :parents_first => if nodes[node].parent is some(parent) { done.has(parent) } else { true }
+    :children_first => every child in 0..nodes.size {
+      nodes[child].parent != node or done.has(child)
+    }
+  }
+}
+
+// The one of these orders that follows the original order best.
+pub fn winner_of_tie(orders: [List<Int>], form: Form) -> List<Int>? {
+  match form {
+    :parents_first => orders.min()
+    :children_first => orders.max_by(order => order.reversed())
+  }
 }
 
 pub fn is_own_ancestor(nodes: [Node], node: Int) -> Bool {

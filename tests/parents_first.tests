@@ -1,73 +1,0 @@
-import horn { Node, Plan }
-import random
-import ./model
-
-test "a dull parent comes early if it guards something valuable" {
-  nodes = [
-    Node { duration: 2, weight: 3 },
-    Node { duration: 3, weight: 0 },
-    Node { parent: 1, duration: 1, weight: 20 },
-    Node { parent: 1, duration: 5, weight: 1 },
-  ]
-
-  plan = horn.parents_first(nodes)
-  expect plan.order == [1, 2, 0, 3]
-  expect plan.finish_times == [6, 3, 4, 11]
-  expect plan.weighted_sum == 109
-}
-
-test "no nodes make an empty plan" {
-  expect horn.parents_first([]) is Plan { order: [], finish_times: [], weighted_sum: 0, .. }
-}
-
-test "a node that costs nothing follows its parent at once" {
-  nodes = [
-    Node { duration: 1, weight: 1 },
-    Node { parent: 0, duration: 1, weight: 9 },
-    Node { parent: 0, duration: 0, weight: 0 },
-    Node { duration: 0, weight: 0 },
-  ]
-
-  expect horn.parents_first(nodes).order == [3, 0, 2, 1]
-}
-
-test "the largest totals are exact" {
-  most = Int.max_value()
-  plan = horn.parents_first([Node { duration: most, weight: most }])
-  expect plan.weighted_sum == i128(most) * most
-}
-
-test "a number that's out of range is refused" {
-  expect horn.parents_first([Node { parent: 1, duration: 1, weight: 1 }]) fails :unknown_parent(0)
-}
-
-fn expect_what_a_search_finds(nodes: [Node]) {
-  orders = model.parents_first_orders(nodes)
-  plan = horn.parents_first(nodes) catch problem {
-    expect orders.is_empty()
-    expect problem is :own_ancestor(node) and model.is_own_ancestor(nodes, node)
-    return
-  }
-
-  expect orders.has(plan.order)
-  expect plan.weighted_sum == model.weighted_sum(nodes, plan.order)
-  expect plan.finish_times
-    == List.filled_by(nodes.size, node => model.finish_time(nodes, plan.order, node))
-
-  best = orders.filter(order => model.weighted_sum(nodes, order) <= plan.weighted_sum)
-  expect best.all(order => model.weighted_sum(nodes, order) == plan.weighted_sum)
-  if not nodes.any(model.is_free) { expect plan.order == best.min() }
-}
-
-test "every input of up to three small nodes gets what a search of all orders finds" {
-  for nodes in model.all_small_inputs(each(0..4)) { expect_what_a_search_finds(nodes) }
-}
-
-// Small numbers make ties, and large ones make products that don't fit in an Int.
-test "random forests get what a search of all orders finds" {
-  limit = each(3, 6, 100, Int.max_value() / 7)
-  var rng = random.new(1)
-  for _ in 0..300 {
-    expect_what_a_search_finds(model.random_forest(edit rng, 7, limit))
-  }
-}
