@@ -31,6 +31,8 @@ pub fn Groups.front(self) -> Int { @summaries.size - 1 }
 
 pub fn Groups.lead_of(edit self, node: Int) -> Int { @leads.find(node) }
 
+pub fn Groups.size_of(self, lead: Int) -> Int { @summaries[lead].size }
+
 pub fn Groups.candidate(self, lead: Int) -> Candidate {
   Candidate { lead, duration: @summaries[lead].duration, weight: @summaries[lead].weight }
 }

@@ -10,19 +10,20 @@ import ./tree
 pub type Node = tree.Node
 pub type Problem = tree.Problem
 pub type Plan = plan.Plan
+pub type Group = plan.Group
+pub type Merge = plan.Merge
 
 // Finds the order with the least weighted sum of finishing times, of those that have each node
 // after its parent. If several are as good, each place from the first on goes to the earliest node
 // in `nodes` that can have it. It takes O(n log n) time.
 pub fn parents_first(nodes: [Node]) -> Plan fails Problem {
   tree.check_ranges(nodes)
-  Plan.of(nodes, merging.merge_all(nodes, :lowest_first))
+  Plan.of(nodes, merging.merge_all(nodes, :lowest_first), :parents_first)
 }
 
 // The same, for orders that have each node before its parent. If several are as good, each place
 // from the last back goes to the latest node in `nodes` that can have it.
 pub fn children_first(nodes: [Node]) -> Plan fails Problem {
   tree.check_ranges(nodes)
-  backward = merging.merge_all(tree.mirrored(nodes), :highest_first)
-  Plan.of(nodes, backward.reversed())
+  Plan.of(nodes, merging.merge_all(tree.mirrored(nodes), :highest_first), :children_first)
 }

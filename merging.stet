@@ -3,11 +3,16 @@
 
 import ./groups { Groups }
 import ./tree { Node, Problem }
-import ./urgency { Ties, is_more_urgent }
+import ./urgency { Candidate, Ties, is_more_urgent }
+
+// A group as it was when it was attached. `into` is a lead, or none for the front.
+pub data Step { group: Candidate, size: Int, into: Int? }
+
+pub data Merged { order: List<Int>, steps: List<Step> }
 
 // Returns the best order that has parents first. The nodes have to have passed `check_ranges`.
-pub fn merge_all(nodes: [Node], ties: Ties) -> List<Int> fails Problem {
-  var groups = Groups.new(nodes)
+pub fn merge_all(nodes: [Node], ties: Ties) -> Merged fails Problem {
+  var groups = Groups.new(nodes), steps = List<Step>()
   singles = List.filled_by(nodes.size, lead => groups.candidate(lead))
   var queue = Heap.of(singles, (a, b) => is_more_urgent(a, b, ties))
   while queue.pop((a, b) => is_more_urgent(a, b, ties)) is some(best) {
@@ -18,11 +23,14 @@ pub fn merge_all(nodes: [Node], ties: Ties) -> List<Int> fails Problem {
     into = groups.lead_of(nodes[best.lead].parent else groups.front())
     if into == best.lead { fail :own_ancestor(best.lead) }
 
+    is_settled = into == groups.front()
+    size = groups.size_of(best.lead)
+    steps.push(Step { group: best, size, into: if is_settled { none } else { into } })
     groups.attach(best.lead, into)
-    if into != groups.front() {
+    if not is_settled {
       queue.push(groups.candidate(into), (a, b) => is_more_urgent(a, b, ties))
     }
   }
 
-  groups.settled()
+  Merged { order: groups.settled(), steps }
 }

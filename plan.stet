@@ -1,15 +1,42 @@
-// The result: an order, and what follows from it.
+// The result: an order, what follows from it, and the groups that explain it.
 
+import ./merging { Merged, Step }
 import ./tree { Node }
 
 pub data Plan {
-  order: List<Int>,         // The nodes, from first to last.
-  finish_times: List<Int>,  // By node, and not by place in the order. The work starts at time 0.
-  weighted_sum: i128,       // Each node's weight times its finishing time, added up.
+  // The nodes, from first to last.
+  order: List<Int>,
+  // When each node is finished, by node and not by place in the order. The work starts at time 0.
+  finish_times: List<Int>,
+  // Each node's weight times its finishing time, added up.
+  weighted_sum: i128,
+  // The order, cut into the groups that were left at the end. Each has at least as much weight per
+  // unit of time as the next.
+  groups: List<Group>,
+  // How those groups were built up from single nodes, from the first step to the last.
+  merges: List<Merge>,
+}
+
+// The nodes in `order[start..end]`, which are done together, and their totals. They all descend
+// from the lead, which is the first of them, or the last when children come first.
+pub data Group { lead: Int, start: Int, end: Int, duration: Int, weight: Int }
+
+// One step of the method: this group was attached to its parent's, whose lead is `into`.
+pub data Merge { group: Group, into: Int }
+
+pub type Form = parents_first | children_first
+
+// For the children-first form, `merged` has to be the answer for the mirrored nodes.
+internal fn Plan.of(nodes: [Node], take merged: Merged, form: Form) -> Plan {
+  Merged { order: found, steps } = take merged
+  order = if form is :parents_first { found } else { found.reversed() }
+  (finish_times, weighted_sum) = time(nodes, order)
+  (groups, merges) = explain(order, steps, form)
+  Plan { order, finish_times, weighted_sum, groups, merges }
 }
 
 // Does the nodes one at a time in this order, with no pauses.
-pub fn Plan.of(nodes: [Node], take order: List<Int>) -> Plan {
+fn time(nodes: [Node], order: [Int]) -> (List<Int>, i128) {
   var finish_times = List.filled(nodes.size, 0), now = 0, weighted_sum = i128(0)
   for node in order {
     now += nodes[node].duration
@@ -17,5 +44,36 @@ pub fn Plan.of(nodes: [Node], take order: List<Int>) -> Plan {
     weighted_sum += i128(nodes[node].weight) * now
   }
 
-  Plan { order, finish_times, weighted_sum }
+  (finish_times, weighted_sum)
+}
+
+fn explain(order: [Int], steps: [Step], form: Form) -> (List<Group>, List<Merge>) {
+  var places = List.filled(order.size, 0)
+  for place, node in order { places[node] = place }
+
+  var groups = List<Group>(), merges = List<Merge>()
+  for step in steps {
+    group = locate(step, places[step.group.lead], form)
+    if step.into is some(into) { merges.push(Merge { group, into }) } else { groups.push(group) }
+  }
+
+  if form is :children_first { groups.reverse() }
+  (groups, merges)
+}
+
+// A group is never split, so it's still beside its lead, which is at this place in the order.
+fn locate(step: Step, place: Int, form: Form) -> Group {
+  (lead, duration, weight) = (step.group.lead, step.group.duration, step.group.weight)
+  match form {
+    :parents_first => Group { lead, start: place, end: place + step.size, duration, weight }
+    :children_first => {
+      Group {
+        lead,
+        start: place + 1 - step.size,
+        end: place + 1,
+        duration: weight,
+        weight: duration,
+      }
+    }
+  }
 }

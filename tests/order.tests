@@ -1,13 +1,7 @@
 import horn { Node, Plan }
 import random
+import ./forms { plan_for }
 import ./model { Form }
-
-fn plan_for(nodes: [Node], form: Form) -> Plan {
-  match form {
-    :parents_first => horn.parents_first(nodes)
-    :children_first => horn.children_first(nodes)
-  }
-}
 
 test "a dull parent comes early if it guards something valuable" {
   nodes = [

@@ -1,0 +1,9 @@
+import horn { Node, Plan }
+import ./model { Form }
+
+pub fn plan_for(nodes: [Node], form: Form) -> Plan {
+  match form {
+    :parents_first => horn.parents_first(nodes)
+    :children_first => horn.children_first(nodes)
+  }
+}
