@@ -1,0 +1,47 @@
+// Orders trees of a million nodes, in shapes that would be slow or overflow the stack if the
+// package scanned, copied or recursed. It prints the time that each takes.
+
+import horn { Node, Plan }
+import random
+
+const size = 1_000_000
+
+type Shape = bushy | rising_chain | falling_chain | star | all_tied
+
+fn node_at(shape: Shape, index: Int, edit rng: random.Rng) -> Node {
+  (parent, duration, weight) = match shape {
+    :bushy => (rng.below(max(index, 1)), rng.below(1000), rng.below(1000))
+    :rising_chain => (index - 1, size - index, index)
+    :falling_chain => (index - 1, index, size - index)
+    :star => (0, if index == 0 { 1 << 40 } else { rng.below(1000) }, rng.below(1000))
+    :all_tied => (index / 2, 1, 1)
+  }
+
+  Node { parent: if index == 0 { none } else { parent }, duration, weight }
+}
+
+// `direction` is 1 if parents come first, and -1 if children do.
+fn is_valid(nodes: [Node], plan: Plan, direction: Int) -> Bool {
+  places = Map.of(List.filled_by(plan.order.size, at => (plan.order[at], at)), pair => pair)
+  plan.order.size == nodes.size and every index, node in nodes {
+    places.has(index)
+      and if node.parent is some(parent) {
+        (places[index] - places[parent]).sign() == direction
+      } else {
+        true
+      }
+  }
+}
+
+fn main() {
+  var rng = random.new(3)
+  for shape in Shape.all {
+    nodes = List.filled_by(size, index => node_at(shape, index, edit rng))
+    for direction in [1, -1] {
+      start = Clock.monotonic()
+      plan = if direction == 1 { horn.parents_first(nodes) } else { horn.children_first(nodes) }
+      Console.print("{shape.name}, direction {direction}: {Clock.monotonic() - start}")
+      if not is_valid(nodes, plan, direction) { panic("the order isn't valid") }
+    }
+  }
+}
