@@ -3,7 +3,8 @@
 
 import ./groups { Groups }
 import ./tree { Node, Problem }
-import ./urgency { Candidate, Ties, is_more_urgent }
+import ./urgency { Candidate, Ties }
+import ./waiting { Waiting }
 
 // A group as it was when it was attached. `into` is a lead, or none for the front.
 pub data Step { group: Candidate, size: Int, into: Int? }
@@ -13,9 +14,8 @@ pub data Merged { order: List<Int>, steps: List<Step> }
 // Returns the best order that has parents first. The nodes have to have passed `check_ranges`.
 pub fn merge_all(nodes: [Node], ties: Ties) -> Merged fails Problem {
   var groups = Groups.new(nodes), steps = List<Step>()
-  singles = List.filled_by(nodes.size, lead => groups.candidate(lead))
-  var queue = Heap.of(singles, (a, b) => is_more_urgent(a, b, ties))
-  while queue.pop((a, b) => is_more_urgent(a, b, ties)) is some(best) {
+  var waiting = Waiting.new(List.filled_by(nodes.size, lead => groups.candidate(lead)), ties)
+  while waiting.pop() is some(best) {
     // A group that grows is queued again, and its earlier candidates are dropped here.
     if not groups.is_current(best) { continue }
 
@@ -27,9 +27,7 @@ pub fn merge_all(nodes: [Node], ties: Ties) -> Merged fails Problem {
     size = groups.size_of(best.lead)
     steps.push(Step { group: best, size, into: if is_settled { none } else { into } })
     groups.attach(best.lead, into)
-    if not is_settled {
-      queue.push(groups.candidate(into), (a, b) => is_more_urgent(a, b, ties))
-    }
+    if not is_settled { waiting.push(groups.candidate(into)) }
   }
 
   Merged { order: groups.settled(), steps }
