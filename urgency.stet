@@ -1,7 +1,9 @@
 // Decides which of two groups is attached first.
 
+pub type Amount = Int where it >= 0
+
 // A group that's waiting to be attached. Its lead is the node that all of its others descend from.
-pub data Candidate { lead: Int, duration: Int, weight: Int }
+pub data Candidate { lead: Int, duration: Amount, weight: Amount }
 
 // Which node goes first when the ratios leave a choice.
 pub type Ties = lowest_first | highest_first
@@ -23,4 +25,24 @@ pub fn is_more_urgent(a: Candidate, b: Candidate, ties: Ties) -> Bool {
   // 0/0 would tie with every ratio, which a heap can't order. It counts as infinite, as 1/0 does.
   if (a.duration == 0) != (b.duration == 0) { return a.duration == 0 }
   ties.prefers(a.lead, b.lead)
+}
+
+// Sorts and heaps only work on a consistent order, in which there are no circles.
+pub proof fn urgency_is_an_order(candidates: [Candidate], ties: Ties) {
+  claim is_strict_weak_order(candidates, (a, b) => is_more_urgent(a, b, ties))
+  claim is_strict_weak_order(candidates, (a, b) => is_more_urgent(b, a, ties))
+
+  prove every a in candidates {
+    every b in candidates {
+      every c in candidates {
+        if is_more_urgent(a, c, ties) { is_more_urgent(a, b, ties) or is_more_urgent(b, c, ties) }
+      }
+    }
+  } by {
+    urgency_is_transitive(a, b, c, ties)
+  }
+}
+
+pub proof fn urgency_is_transitive(a: Candidate, b: Candidate, c: Candidate, ties: Ties) {
+  claim if is_more_urgent(a, c, ties) { is_more_urgent(a, b, ties) or is_more_urgent(b, c, ties) }
 }
