@@ -5,6 +5,7 @@ pub module
 
 import ./merging
 import ./plan
+import ./rules { is_parents_first }
 import ./tree
 
 pub type Node = tree.Node
@@ -17,6 +18,9 @@ pub type Merge = plan.Merge
 // after its parent. If several are as good, each place from the first on goes to the earliest node
 // in `nodes` that can have it. It takes O(n log n) time.
 pub fn parents_first(nodes: [Node]) -> Plan fails Problem {
+  // Every node appears once, after its parent.
+  claim if succeeds { is_parents_first(nodes, result.order) }
+
   tree.check_ranges(nodes)
   Plan.of(nodes, merging.merge_all(nodes, :lowest_first), :parents_first)
 }

@@ -1,7 +1,10 @@
 // Horn's method. The group with the most weight per unit of time loses nothing by coming straight
 // after its parent's group, so the two can be treated as one from then on.
 
-import ./groups { Groups }
+import ./grouping { Grouping }
+import ./groups { Groups, stands_for }
+import ./proofs/validity { all_settled_is_valid, attaching_keeps_parents_first, has_parents_first }
+import ./rules { is_in_range, is_parents_first }
 import ./tree { Node, Problem }
 import ./urgency { Candidate, Ties }
 import ./waiting { Waiting }
@@ -11,11 +14,18 @@ pub data Step { group: Candidate, size: Int, into: Int? }
 
 pub data Merged { order: List<Int>, steps: List<Step> }
 
-// Returns the best order that has parents first. The nodes have to have passed `check_ranges`.
+// Returns the best order that has parents first.
 pub fn merge_all(nodes: [Node], ties: Ties) -> Merged fails Problem {
+  proved require is_in_range(nodes)
+  claim if succeeds { is_parents_first(nodes, result.order) }
+
   var groups = Groups.new(nodes), steps = List<Step>()
   var waiting = Waiting.new(List.filled_by(nodes.size, lead => groups.candidate(lead)), ties)
   while waiting.pop() is some(best) {
+    invariant groups.nodes == nodes and waiting.ties == ties
+    invariant has_parents_first(nodes, groups.model())
+    invariant all_are_queued(nodes, groups.model(), waiting.items())
+
     // A group that grows is queued again, and its earlier candidates are dropped here.
     if not groups.is_current(best) { continue }
 
@@ -26,9 +36,23 @@ pub fn merge_all(nodes: [Node], ties: Ties) -> Merged fails Problem {
     is_settled = into == groups.front()
     size = groups.size_of(best.lead)
     steps.push(Step { group: best, size, into: if is_settled { none } else { into } })
+    proof attaching_keeps_parents_first(nodes, groups.model(), best.lead, into)
     groups.attach(best.lead, into)
     if not is_settled { waiting.push(groups.candidate(into)) }
   }
 
-  Merged { order: groups.settled(), steps }
+  order = groups.settled()
+  proof all_settled_is_valid(nodes, groups.model(), order)
+  Merged { order, steps }
+}
+
+// Each group but the front has a candidate that's up to date.
+spec fn all_are_queued(nodes: [Node], model: Grouping, queue: [Candidate]) -> Bool {
+  (every candidate in queue { 0 <= candidate.lead < nodes.size }) and every lead in 0..nodes.size {
+    if model.is_lead(lead) {
+      any candidate in queue {
+        candidate.lead == lead and stands_for(candidate, nodes, model)
+      }
+    }
+  }
 }

@@ -1,5 +1,7 @@
 // The input, and the reasons why one is refused.
 
+import ./rules
+
 // One piece of work. A node is known by its position in the list that it's given in.
 pub data Node {
   parent: Int? = none,  // A root has none. There may be many roots.
@@ -32,8 +34,13 @@ Problem is Shown {
 // Refuses a number that's out of range. Once both totals fit in an Int, so do those of any group,
 // and a duration times a weight fits in an i128.
 pub fn check_ranges(nodes: [Node]) fails Problem {
+  claim succeeds == rules.is_in_range(nodes)
+
   var duration = 0, weight = 0
   for index, node in nodes {
+    invariant duration == nodes[..index].sum(done => done.duration)
+    invariant weight == nodes[..index].sum(done => done.weight)
+
     if node.parent is some(parent) and not (0 <= parent < nodes.size) {
       fail :unknown_parent(index)
     }
