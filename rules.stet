@@ -2,6 +2,7 @@
 // code that they judge. Nothing here is compiled.
 
 import ./tree { Node }
+import ./urgency { Ties }
 
 pub spec fn is_in_range(nodes: [Node]) -> Bool {
   (every node in nodes { node.duration >= 0 and node.weight >= 0 })
@@ -43,4 +44,23 @@ pub spec fn total_duration(nodes: [Node], run: [Int]) -> Int {
 
 pub spec fn total_weight(nodes: [Node], run: [Int]) -> Int {
   run.sum(node => weight_of(nodes, node))
+}
+
+// Each node's weight times its finishing time, which is the duration of the order up to there.
+pub spec fn weighted_sum(nodes: [Node], order: [Int]) -> Int {
+  last = order.last() else return 0
+  weighted_sum(nodes, order[..order.size - 1])
+    + weight_of(nodes, last) * total_duration(nodes, order)
+}
+
+// Such a node costs the same wherever it goes, and its ratio is 0/0.
+pub spec fn has_free_node(nodes: [Node]) -> Bool {
+  any node in nodes { node.duration == 0 and node.weight == 0 }
+}
+
+// Either the orders are the same, or `a` has the preferred node where they first differ.
+pub spec fn wins_tie(a: [Int], b: [Int], ties: Ties) -> Bool {
+  if a.size == 0 or b.size == 0 { return a.size == b.size }
+  if a[0] == b[0] { return wins_tie(a[1..], b[1..], ties) }
+  if ties is :lowest_first { a[0] < b[0] } else { a[0] > b[0] }
 }
