@@ -5,7 +5,7 @@ pub module
 
 import ./merging
 import ./plan
-import ./rules { is_parents_first }
+import ./rules { has_free_node, is_in_range, is_parents_first, weighted_sum, wins_tie }
 import ./tree
 
 pub type Node = tree.Node
@@ -20,6 +20,19 @@ pub type Merge = plan.Merge
 pub fn parents_first(nodes: [Node]) -> Plan fails Problem {
   // Every node appears once, after its parent.
   claim if succeeds { is_parents_first(nodes, result.order) }
+
+  // If there's any valid order, there's an answer. It costs no more than that order, and wins a
+  // tie.
+  claim every other: List<Int> {
+    if is_in_range(nodes) and is_parents_first(nodes, other) {
+      succeeds
+        and weighted_sum(nodes, result.order) <= weighted_sum(nodes, other)
+        and if weighted_sum(nodes, result.order) == weighted_sum(nodes, other)
+            and not has_free_node(nodes) {
+              wins_tie(result.order, other, :lowest_first)
+            }
+    }
+  }
 
   tree.check_ranges(nodes)
   Plan.of(nodes, merging.merge_all(nodes, :lowest_first), :parents_first)

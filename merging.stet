@@ -1,9 +1,11 @@
 // Horn's method. The group with the most weight per unit of time loses nothing by coming straight
 // after its parent's group, so the two can be treated as one from then on.
 
-import ./grouping { Grouping }
-import ./groups { Groups, stands_for }
-import ./proofs/validity { all_settled_is_valid, attaching_keeps_parents_first, has_parents_first }
+import ./groups { Groups }
+import ./proofs/exchange { is_no_worse }
+import ./proofs/optimality
+import ./proofs/queueing
+import ./proofs/validity
 import ./rules { is_in_range, is_parents_first }
 import ./tree { Node, Problem }
 import ./urgency { Candidate, Ties }
@@ -18,41 +20,41 @@ pub data Merged { order: List<Int>, steps: List<Step> }
 pub fn merge_all(nodes: [Node], ties: Ties) -> Merged fails Problem {
   proved require is_in_range(nodes)
   claim if succeeds { is_parents_first(nodes, result.order) }
+  claim every other: List<Int> {
+    if is_parents_first(nodes, other) { succeeds and is_no_worse(nodes, ties, result.order, other) }
+  }
 
   var groups = Groups.new(nodes), steps = List<Step>()
   var waiting = Waiting.new(List.filled_by(nodes.size, lead => groups.candidate(lead)), ties)
+  proof optimality.singles_beat_all(nodes, ties)
   while waiting.pop() is some(best) {
     invariant groups.nodes == nodes and waiting.ties == ties
-    invariant has_parents_first(nodes, groups.model())
-    invariant all_are_queued(nodes, groups.model(), waiting.items())
+    invariant validity.has_parents_first(nodes, groups.model())
+    invariant queueing.all_are_queued(nodes, groups.model(), waiting.items())
+    invariant optimality.beats_all(nodes, ties, groups.model())
 
     // A group that grows is queued again, and its earlier candidates are dropped here.
     if not groups.is_current(best) { continue }
 
     // Every node in a group descends from its lead, so only a cycle puts the lead's parent there.
     into = groups.lead_of(nodes[best.lead].parent else groups.front())
-    if into == best.lead { fail :own_ancestor(best.lead) }
+    if into == best.lead {
+      proof optimality.cycle_has_no_valid_order(nodes, ties, groups.model(), best.lead)
+      fail :own_ancestor(best.lead)
+    }
 
     is_settled = into == groups.front()
     size = groups.size_of(best.lead)
     steps.push(Step { group: best, size, into: if is_settled { none } else { into } })
-    proof attaching_keeps_parents_first(nodes, groups.model(), best.lead, into)
+    proof validity.attaching_keeps_parents_first(nodes, groups.model(), best.lead, into)
+    proof queueing.best_is_most_urgent(nodes, ties, groups.model(), waiting.items() + [best], best)
+    proof optimality.attaching_still_beats_all(nodes, ties, groups.model(), best.lead, into)
     groups.attach(best.lead, into)
     if not is_settled { waiting.push(groups.candidate(into)) }
   }
 
   order = groups.settled()
-  proof all_settled_is_valid(nodes, groups.model(), order)
+  proof validity.all_settled_is_valid(nodes, groups.model(), order)
+  proof optimality.all_settled_is_best(nodes, ties, groups.model(), order)
   Merged { order, steps }
-}
-
-// Each group but the front has a candidate that's up to date.
-spec fn all_are_queued(nodes: [Node], model: Grouping, queue: [Candidate]) -> Bool {
-  (every candidate in queue { 0 <= candidate.lead < nodes.size }) and every lead in 0..nodes.size {
-    if model.is_lead(lead) {
-      any candidate in queue {
-        candidate.lead == lead and stands_for(candidate, nodes, model)
-      }
-    }
-  }
 }

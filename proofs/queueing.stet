@@ -1,0 +1,50 @@
+// Why the group that the queue gives is the most urgent of all.
+
+import ../grouping { Grouping }
+import ../groups { stands_for }
+import ../rules { duration_of, has_free_node, is_in_range, total_duration, total_weight, weight_of }
+import ../tree { Node }
+import ../urgency { Candidate, Ties, is_more_urgent }
+import ./exchange { may_overtake }
+import ./optimality { is_most_urgent }
+
+// Each group but the front has a candidate that's up to date.
+pub spec fn all_are_queued(nodes: [Node], model: Grouping, queue: [Candidate]) -> Bool {
+  (every candidate in queue { 0 <= candidate.lead < nodes.size }) and every lead in 0..nodes.size {
+    if model.is_lead(lead) {
+      any candidate in queue {
+        candidate.lead == lead and stands_for(candidate, nodes, model)
+      }
+    }
+  }
+}
+
+pub proof fn best_is_most_urgent(
+  nodes: [Node],
+  ties: Ties,
+  model: Grouping,
+  queue: [Candidate],
+  best: Candidate,
+) {
+  require is_in_range(nodes), model.is_sound(), model.count() == nodes.size + 1
+  require all_are_queued(nodes, model, queue),
+    stands_for(best, nodes, model),
+    best.lead < nodes.size
+  require every other in queue { not is_more_urgent(other, best, ties) }
+  claim is_most_urgent(nodes, ties, model, best.lead)
+
+  prove every other in queue {
+    if stands_for(other, nodes, model) and other.lead != best.lead {
+      may_overtake(nodes, ties, model.members[best.lead], model.members[other.lead])
+    }
+  } by {
+    totals_include_first(nodes, model.members[best.lead])
+    totals_include_first(nodes, model.members[other.lead])
+  }
+}
+
+proof fn totals_include_first(nodes: [Node], run: [Int]) {
+  require is_in_range(nodes), run.size > 0
+  claim total_duration(nodes, run) >= duration_of(nodes, run[0])
+  claim total_weight(nodes, run) >= weight_of(nodes, run[0])
+}
