@@ -5,7 +5,8 @@ pub module
 
 import ./merging
 import ./plan
-import ./rules { has_free_node, is_in_range, is_parents_first, weighted_sum, wins_tie }
+import ./proofs/mirroring
+import ./rules { is_children_first, is_in_range, is_parents_first, is_tie, weighted_sum, wins_tie }
 import ./tree
 
 pub type Node = tree.Node
@@ -21,16 +22,12 @@ pub fn parents_first(nodes: [Node]) -> Plan fails Problem {
   // Every node appears once, after its parent.
   claim if succeeds { is_parents_first(nodes, result.order) }
 
-  // If there's any valid order, there's an answer. It costs no more than that order, and wins a
-  // tie.
+  // If any order is valid, there's an answer that costs no more, and wins a tie.
   claim every other: List<Int> {
     if is_in_range(nodes) and is_parents_first(nodes, other) {
       succeeds
         and weighted_sum(nodes, result.order) <= weighted_sum(nodes, other)
-        and if weighted_sum(nodes, result.order) == weighted_sum(nodes, other)
-            and not has_free_node(nodes) {
-              wins_tie(result.order, other, :lowest_first)
-            }
+        and if is_tie(nodes, result.order, other) { wins_tie(result.order, other, :lowest_first) }
     }
   }
 
@@ -41,6 +38,24 @@ pub fn parents_first(nodes: [Node]) -> Plan fails Problem {
 // The same, for orders that have each node before its parent. If several are as good, each place
 // from the last back goes to the latest node in `nodes` that can have it.
 pub fn children_first(nodes: [Node]) -> Plan fails Problem {
+  // Every node appears once, before its parent.
+  claim if succeeds { is_children_first(nodes, result.order) }
+
+  // If any order is valid, there's an answer that costs no more, and wins a tie from the end.
+  claim every other: List<Int> {
+    if is_in_range(nodes) and is_children_first(nodes, other) {
+      succeeds
+        and weighted_sum(nodes, result.order) <= weighted_sum(nodes, other)
+        and if is_tie(nodes, result.order, other) {
+          wins_tie(result.order.reversed(), other.reversed(), :highest_first)
+        }
+    }
+  }
+
   tree.check_ranges(nodes)
-  Plan.of(nodes, merging.merge_all(tree.mirrored(nodes), :highest_first), :children_first)
+  mirror = tree.mirrored(nodes)
+  proof mirroring.mirror_reverses_every_order(nodes, mirror)
+  merged = merging.merge_all(mirror, :highest_first)
+  proof mirroring.mirror_reverses_order(nodes, mirror, merged.order.reversed())
+  Plan.of(nodes, merged, :children_first)
 }

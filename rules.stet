@@ -29,6 +29,14 @@ pub spec fn is_parents_first(nodes: [Node], order: [Int]) -> Bool {
   }
 }
 
+pub spec fn is_children_first(nodes: [Node], order: [Int]) -> Bool {
+  has_each_once(order, nodes.size) and every i, parent in order {
+    every j, child in order {
+      if is_parent(nodes, parent, child) { i > j }
+    }
+  }
+}
+
 // A number that isn't a node's takes no time, and has no weight.
 pub spec fn duration_of(nodes: [Node], node: Int) -> Int {
   if 0 <= node < nodes.size { nodes[node].duration } else { 0 }
@@ -53,7 +61,12 @@ pub spec fn weighted_sum(nodes: [Node], order: [Int]) -> Int {
     + weight_of(nodes, last) * total_duration(nodes, order)
 }
 
-// Such a node costs the same wherever it goes, and its ratio is 0/0.
+// A tie that the original order has to settle.
+pub spec fn is_tie(nodes: [Node], a: [Int], b: [Int]) -> Bool {
+  weighted_sum(nodes, a) == weighted_sum(nodes, b) and not has_free_node(nodes)
+}
+
+// Such a node costs the same wherever it goes, and stays beside its parent whatever its position.
 pub spec fn has_free_node(nodes: [Node]) -> Bool {
   any node in nodes { node.duration == 0 and node.weight == 0 }
 }

@@ -1,0 +1,65 @@
+// Why the children-first form is the parents-first one, read backward, with each node's duration
+// and weight exchanged.
+
+import ../rules {
+  has_free_node, is_children_first, is_in_range, is_parents_first, total_duration, total_weight,
+  weighted_sum,
+}
+import ../tree { Node }
+import ./exchange { weighted_sum_of_join }
+
+pub spec fn is_mirror(nodes: [Node], mirror: [Node]) -> Bool {
+  mirror.size == nodes.size and every index, node in nodes {
+    mirror[index].parent == node.parent
+      and mirror[index].duration == node.weight
+      and mirror[index].weight == node.duration
+  }
+}
+
+pub proof fn mirror_reverses_every_order(nodes: [Node], mirror: [Node]) {
+  require is_mirror(nodes, mirror), is_in_range(nodes)
+  claim is_in_range(mirror) and has_free_node(mirror) == has_free_node(nodes)
+  claim every order: List<Int> {
+    if is_children_first(nodes, order) {
+      is_parents_first(mirror, order.reversed())
+        and weighted_sum(mirror, order.reversed()) == weighted_sum(nodes, order)
+    }
+  } by {
+    mirror_reverses_order(nodes, mirror, order)
+  }
+
+  mirror_exchanges_totals(nodes, mirror)
+}
+
+pub proof fn mirror_reverses_order(nodes: [Node], mirror: [Node], order: [Int]) {
+  require is_mirror(nodes, mirror)
+  claim is_parents_first(mirror, order.reversed()) == is_children_first(nodes, order)
+  claim weighted_sum(mirror, order.reversed()) == weighted_sum(nodes, order)
+
+  mirror_keeps_weighted_sum(nodes, mirror, order)
+  prove is_permutation(order.reversed(), order)
+  prove every place, node in order { order.reversed()[order.size - 1 - place] == node }
+}
+
+proof fn mirror_exchanges_totals(nodes: [Node], mirror: [Node]) {
+  require is_mirror(nodes, mirror)
+  claim mirror.sum(node => node.duration) == nodes.sum(node => node.weight)
+  claim mirror.sum(node => node.weight) == nodes.sum(node => node.duration)
+
+  if nodes.size > 0 {
+    mirror_exchanges_totals(nodes[..nodes.size - 1], mirror[..nodes.size - 1])
+  }
+}
+
+proof fn mirror_keeps_weighted_sum(nodes: [Node], mirror: [Node], order: [Int]) {
+  require is_mirror(nodes, mirror)
+  claim total_weight(mirror, order.reversed()) == total_duration(nodes, order)
+  claim weighted_sum(mirror, order.reversed()) == weighted_sum(nodes, order)
+
+  if order.last() is some(last) {
+    earlier = order[..order.size - 1]
+    mirror_keeps_weighted_sum(nodes, mirror, earlier)
+    prove order.reversed() == [last] + earlier.reversed()
+    weighted_sum_of_join(mirror, [last], earlier.reversed())
+  }
+}
