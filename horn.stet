@@ -6,7 +6,9 @@ pub module
 import ./merging
 import ./plan
 import ./proofs/mirroring
-import ./rules { is_children_first, is_in_range, is_parents_first, is_tie, weighted_sum, wins_tie }
+import ./rules {
+  has_true_times, is_children_first, is_in_range, is_parents_first, is_tie, weighted_sum, wins_tie,
+}
 import ./tree
 
 pub type Node = tree.Node
@@ -19,8 +21,9 @@ pub type Merge = plan.Merge
 // after its parent. If several are as good, each place from the first on goes to the earliest node
 // in `nodes` that can have it. It takes O(n log n) time.
 pub fn parents_first(nodes: [Node]) -> Plan fails Problem {
-  // Every node appears once, after its parent.
+  // Every node appears once, after its parent, and the times are those of that order.
   claim if succeeds { is_parents_first(nodes, result.order) }
+  claim if succeeds { has_true_times(nodes, result) }
 
   // If any order is valid, there's an answer that costs no more, and wins a tie.
   claim every other: List<Int> {
@@ -38,8 +41,9 @@ pub fn parents_first(nodes: [Node]) -> Plan fails Problem {
 // The same, for orders that have each node before its parent. If several are as good, each place
 // from the last back goes to the latest node in `nodes` that can have it.
 pub fn children_first(nodes: [Node]) -> Plan fails Problem {
-  // Every node appears once, before its parent.
+  // Every node appears once, before its parent, and the times are those of that order.
   claim if succeeds { is_children_first(nodes, result.order) }
+  claim if succeeds { has_true_times(nodes, result) }
 
   // If any order is valid, there's an answer that costs no more, and wins a tie from the end.
   claim every other: List<Int> {

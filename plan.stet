@@ -1,6 +1,8 @@
 // The result: an order, what follows from it, and the groups that explain it.
 
 import ./merging { Merged, Step }
+import ./proofs/orders
+import ./rules { are_finish_times, has_each_once, has_true_times, is_in_range, total_duration }
 import ./tree { Node }
 
 pub data Plan {
@@ -28,6 +30,11 @@ pub type Form = parents_first | children_first
 
 // For the children-first form, `merged` has to be the answer for the mirrored nodes.
 internal fn Plan.of(nodes: [Node], take merged: Merged, form: Form) -> Plan {
+  proved require is_in_range(nodes), has_each_once(merged.order, nodes.size)
+  claim result.order
+    == if form is :parents_first { old merged.order } else { (old merged.order).reversed() }
+  claim has_true_times(nodes, result)
+
   Merged { order: found, steps } = take merged
   order = if form is :parents_first { found } else { found.reversed() }
   (finish_times, weighted_sum) = time(nodes, order)
@@ -37,8 +44,18 @@ internal fn Plan.of(nodes: [Node], take merged: Merged, form: Form) -> Plan {
 
 // Does the nodes one at a time in this order, with no pauses.
 fn time(nodes: [Node], order: [Int]) -> (List<Int>, i128) {
+  proved require is_in_range(nodes), has_each_once(order, nodes.size)
+  claim result.0.size == nodes.size and are_finish_times(nodes, order, result.0)
+  claim result.1 == rules.weighted_sum(nodes, order)
+
+  proof orders.each_once_is_an_arrangement(order, nodes.size)
   var finish_times = List.filled(nodes.size, 0), now = 0, weighted_sum = i128(0)
-  for node in order {
+  for place, node in order {
+    invariant now == total_duration(nodes, order[..place])
+    invariant weighted_sum == rules.weighted_sum(nodes, order[..place])
+    invariant finish_times.size == nodes.size
+      and are_finish_times(nodes, order[..place], finish_times)
+
     now += nodes[node].duration
     finish_times[node] = now
     weighted_sum += i128(nodes[node].weight) * now

@@ -1,6 +1,7 @@
 // The terms that the package's claims are written in. They come from the spec, and use none of the
 // code that they judge. Nothing here is compiled.
 
+import ./plan { Plan }
 import ./tree { Node }
 import ./urgency { Ties }
 
@@ -59,6 +60,19 @@ pub spec fn weighted_sum(nodes: [Node], order: [Int]) -> Int {
   last = order.last() else return 0
   weighted_sum(nodes, order[..order.size - 1])
     + weight_of(nodes, last) * total_duration(nodes, order)
+}
+
+// The plan's finishing times and their weighted sum are those of its order.
+pub spec fn has_true_times(nodes: [Node], plan: Plan) -> Bool {
+  plan.weighted_sum == weighted_sum(nodes, plan.order)
+    and plan.finish_times.size == nodes.size
+    and are_finish_times(nodes, plan.order, plan.finish_times)
+}
+
+pub spec fn are_finish_times(nodes: [Node], order: [Int], times: [Int]) -> Bool {
+  every place, node in order {
+    0 <= node < times.size and times[node] == total_duration(nodes, order[..place + 1])
+  }
 }
 
 // A tie that the original order has to settle.
