@@ -6,8 +6,10 @@ pub module
 import ./merging
 import ./plan
 import ./proofs/mirroring
+import ./proofs/steps
 import ./rules {
-  has_true_times, is_children_first, is_in_range, is_parents_first, is_tie, weighted_sum, wins_tie,
+  has_true_groups, has_true_times, is_children_first, is_in_range, is_parents_first, is_tie,
+  weighted_sum, wins_tie,
 }
 import ./tree
 
@@ -21,9 +23,13 @@ pub type Merge = plan.Merge
 // after its parent. If several are as good, each place from the first on goes to the earliest node
 // in `nodes` that can have it. It takes O(n log n) time.
 pub fn parents_first(nodes: [Node]) -> Plan fails Problem {
-  // Every node appears once, after its parent, and the times are those of that order.
+  // Every node appears once, after its parent.
   claim if succeeds { is_parents_first(nodes, result.order) }
-  claim if succeeds { has_true_times(nodes, result) }
+
+  // The times, and each group's totals, are right for that order.
+  claim if succeeds {
+    has_true_times(nodes, result) and has_true_groups(nodes, result)
+  }
 
   // If any order is valid, there's an answer that costs no more, and wins a tie.
   claim every other: List<Int> {
@@ -41,9 +47,13 @@ pub fn parents_first(nodes: [Node]) -> Plan fails Problem {
 // The same, for orders that have each node before its parent. If several are as good, each place
 // from the last back goes to the latest node in `nodes` that can have it.
 pub fn children_first(nodes: [Node]) -> Plan fails Problem {
-  // Every node appears once, before its parent, and the times are those of that order.
+  // Every node appears once, before its parent.
   claim if succeeds { is_children_first(nodes, result.order) }
-  claim if succeeds { has_true_times(nodes, result) }
+
+  // The times, and each group's totals, are right for that order.
+  claim if succeeds {
+    has_true_times(nodes, result) and has_true_groups(nodes, result)
+  }
 
   // If any order is valid, there's an answer that costs no more, and wins a tie from the end.
   claim every other: List<Int> {
@@ -61,5 +71,6 @@ pub fn children_first(nodes: [Node]) -> Plan fails Problem {
   proof mirroring.mirror_reverses_every_order(nodes, mirror)
   merged = merging.merge_all(mirror, :highest_first)
   proof mirroring.mirror_reverses_order(nodes, mirror, merged.order.reversed())
+  proof steps.mirror_reverses_runs(nodes, mirror, merged.order, merged.steps)
   Plan.of(nodes, merged, :children_first)
 }

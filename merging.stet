@@ -5,6 +5,9 @@ import ./groups { Groups }
 import ./proofs/exchange { is_no_worse }
 import ./proofs/optimality
 import ./proofs/queueing
+import ./proofs/steps {
+  all_settled_start_at_leads, are_whole, attaching_keeps_whole, start_at_leads,
+}
 import ./proofs/validity
 import ./rules { is_in_range, is_parents_first }
 import ./tree { Node, Problem }
@@ -20,6 +23,7 @@ pub data Merged { order: List<Int>, steps: List<Step> }
 pub fn merge_all(nodes: [Node], ties: Ties) -> Merged fails Problem {
   proved require is_in_range(nodes)
   claim if succeeds { is_parents_first(nodes, result.order) }
+  claim if succeeds { start_at_leads(nodes, result.order, result.steps) }
   claim every other: List<Int> {
     if is_parents_first(nodes, other) { succeeds and is_no_worse(nodes, ties, result.order, other) }
   }
@@ -31,6 +35,7 @@ pub fn merge_all(nodes: [Node], ties: Ties) -> Merged fails Problem {
     invariant groups.nodes == nodes and waiting.ties == ties
     invariant validity.has_parents_first(nodes, groups.model())
     invariant queueing.all_are_queued(nodes, groups.model(), waiting.items())
+    invariant are_whole(nodes, groups.model(), steps)
     invariant optimality.beats_all(nodes, ties, groups.model())
 
     // A group that grows is queued again, and its earlier candidates are dropped here.
@@ -45,16 +50,22 @@ pub fn merge_all(nodes: [Node], ties: Ties) -> Merged fails Problem {
 
     is_settled = into == groups.front()
     size = groups.size_of(best.lead)
-    steps.push(Step { group: best, size, into: if is_settled { none } else { into } })
+    step = Step { group: best, size, into: if is_settled { none } else { into } }
+    proof attaching_keeps_whole(nodes, groups.model(), steps, step, into)
     proof validity.attaching_keeps_parents_first(nodes, groups.model(), best.lead, into)
     proof queueing.best_is_most_urgent(nodes, ties, groups.model(), waiting.items() + [best], best)
     proof optimality.attaching_still_beats_all(nodes, ties, groups.model(), best.lead, into)
+    spec before = groups.model()
+    spec queued = waiting.items() + [best]
+    steps.push(step)
     groups.attach(best.lead, into)
     if not is_settled { waiting.push(groups.candidate(into)) }
+    proof queueing.attaching_keeps_queued(nodes, before, queued, waiting.items(), best.lead, into)
   }
 
   order = groups.settled()
   proof validity.all_settled_is_valid(nodes, groups.model(), order)
   proof optimality.all_settled_is_best(nodes, ties, groups.model(), order)
+  proof all_settled_start_at_leads(nodes, groups.model(), order, steps)
   Merged { order, steps }
 }

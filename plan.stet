@@ -2,7 +2,11 @@
 
 import ./merging { Merged, Step }
 import ./proofs/orders
-import ./rules { are_finish_times, has_each_once, has_true_times, is_in_range, total_duration }
+import ./proofs/steps { end_at_leads, start_at_leads }
+import ./rules {
+  are_finish_times, has_each_once, has_true_groups, is_true_group, has_true_times, is_in_range,
+  total_duration,
+}
 import ./tree { Node }
 
 pub data Plan {
@@ -31,14 +35,14 @@ pub type Form = parents_first | children_first
 // For the children-first form, `merged` has to be the answer for the mirrored nodes.
 internal fn Plan.of(nodes: [Node], take merged: Merged, form: Form) -> Plan {
   proved require is_in_range(nodes), has_each_once(merged.order, nodes.size)
-  claim result.order
-    == if form is :parents_first { old merged.order } else { (old merged.order).reversed() }
-  claim has_true_times(nodes, result)
+  proved require fit(nodes, in_form(merged.order, form), merged.steps, form)
+  claim result.order == in_form(old merged.order, form)
+  claim has_true_times(nodes, result) and has_true_groups(nodes, result)
 
   Merged { order: found, steps } = take merged
   order = if form is :parents_first { found } else { found.reversed() }
   (finish_times, weighted_sum) = time(nodes, order)
-  (groups, merges) = explain(order, steps, form)
+  (groups, merges) = explain(proof_only(nodes), order, steps, form)
   Plan { order, finish_times, weighted_sum, groups, merges }
 }
 
@@ -64,13 +68,34 @@ fn time(nodes: [Node], order: [Int]) -> (List<Int>, i128) {
   (finish_times, weighted_sum)
 }
 
-fn explain(order: [Int], steps: [Step], form: Form) -> (List<Group>, List<Merge>) {
+fn explain(
+  nodes: ProofOnly<List<Node>>,
+  order: [Int],
+  steps: [Step],
+  form: Form,
+) -> (List<Group>, List<Merge>) {
+  proved require has_each_once(order, nodes.size), fit(nodes, order, steps, form)
+  claim every group in result.0 { is_true_group(nodes, order, group) }
+  claim every merge in result.1 { is_true_group(nodes, order, merge.group) }
+
+  proof orders.each_once_is_an_arrangement(order, nodes.size)
   var places = List.filled(order.size, 0)
-  for place, node in order { places[node] = place }
+  for place, node in order {
+    invariant places.size == order.size and every done in 0..place { places[order[done]] == done }
+
+    places[node] = place
+  }
 
   var groups = List<Group>(), merges = List<Merge>()
   for step in steps {
+    invariant every done in groups { is_true_group(nodes, order, done) }
+    invariant every done in merges { is_true_group(nodes, order, done.group) }
+
+    prove 0 <= step.group.lead < order.size and order.has(step.group.lead)
+    prove 0 <= places[step.group.lead] < order.size
+      and order[places[step.group.lead]] == step.group.lead
     group = locate(step, places[step.group.lead], form)
+    prove is_true_group(nodes, order, group)
     if step.into is some(into) { merges.push(Merge { group, into }) } else { groups.push(group) }
   }
 
@@ -92,5 +117,18 @@ fn locate(step: Step, place: Int, form: Form) -> Group {
         weight: duration,
       }
     }
+  }
+}
+
+spec fn in_form(order: [Int], form: Form) -> [Int] {
+  if form is :parents_first { order } else { order.reversed() }
+}
+
+// Each step's group is a run of the order, beside its lead.
+spec fn fit(nodes: [Node], order: [Int], steps: [Step], form: Form) -> Bool {
+  if form is :parents_first {
+    start_at_leads(nodes, order, steps)
+  } else {
+    end_at_leads(nodes, order, steps)
   }
 }

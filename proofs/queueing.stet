@@ -10,6 +10,7 @@ import ./optimality { is_most_urgent }
 
 // Each group but the front has a candidate that's up to date.
 pub spec fn all_are_queued(nodes: [Node], model: Grouping, queue: [Candidate]) -> Bool {
+  opaque
   (every candidate in queue { 0 <= candidate.lead < nodes.size }) and every lead in 0..nodes.size {
     if model.is_lead(lead) {
       any candidate in queue {
@@ -17,6 +18,27 @@ pub spec fn all_are_queued(nodes: [Node], model: Grouping, queue: [Candidate]) -
       }
     }
   }
+}
+
+// The queue after a step: it has lost the best candidate, and gained one for the group that grew.
+pub proof fn attaching_keeps_queued(
+  nodes: [Node],
+  model: Grouping,
+  before: [Candidate],
+  after: [Candidate],
+  lead: Int,
+  into: Int,
+) {
+  require model.can_attach(lead, into),
+    model.count() == nodes.size + 1,
+    all_are_queued(nodes, model, before)
+  require every candidate in before { candidate.lead == lead or after.has(candidate) }
+  require every candidate in after { before.has(candidate) or candidate.lead == into < nodes.size }
+  require into == nodes.size or any candidate in after {
+    candidate.lead == into and stands_for(candidate, nodes, model.attached(lead, into))
+  }
+
+  claim all_are_queued(nodes, model.attached(lead, into), after)
 }
 
 pub proof fn best_is_most_urgent(
