@@ -8,6 +8,8 @@ pub spec data Grouping {
 
 pub spec fn Grouping.count(self) -> Int { @members.size }
 
+pub spec fn Grouping.group_count(self) -> Int { @members.count(group => group.size > 0) }
+
 // Each node is in exactly one group, and each group begins with its lead.
 pub spec fn Grouping.is_sound(self) -> Bool {
   @lead_of.size == @members.size
@@ -46,6 +48,7 @@ spec fn alone(node: Int) -> List<Int> { [node] }
 pub spec fn Grouping.attached(self, lead: Int, into: Int) -> Grouping {
   require @can_attach(lead, into)
   claim result.is_sound() and result.count() == @count()
+  claim result.group_count() == @group_count() - 1
 
   Grouping {
     members: @members.with_item_at(into, @members[into] + @members[lead]).with_item_at(lead, []),

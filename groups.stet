@@ -7,7 +7,7 @@ import ./tree { Node }
 import ./urgency { Amount, Candidate }
 
 // What's known of a group, which is kept at its lead's position. Other nodes have an empty one.
-data Summary { duration: Amount, weight: Amount, size: Amount, last: Int }
+data Summary { duration: Amount, weight: Amount, size: Size, last: Int }
 
 // There's one more group than there are nodes. That's the front, which holds the part of the order
 // that's settled. Its lead is an extra node that costs nothing, and acts as the parent of each
@@ -73,7 +73,12 @@ pub fn Groups.lead_of(edit self, node: Int) -> Int {
   @leads.find(node)
 }
 
-pub fn Groups.size_of(self, lead: Int) -> Int { @summaries[lead].size }
+pub fn Groups.size_of(self, lead: Int) -> Size {
+  proved require @model().is_lead(lead)
+  claim result == @model().members[lead].size
+
+  @summaries[lead].size
+}
 
 pub fn Groups.candidate(self, lead: Int) -> Candidate {
   proved require @model().is_lead(lead)

@@ -3,6 +3,8 @@
 
 pub module
 
+must not panic
+
 import ./merging
 import ./plan
 import ./proofs/mirroring
@@ -23,8 +25,8 @@ pub type Merge = plan.Merge
 // after its parent. If several are as good, each place from the first on goes to the earliest node
 // in `nodes` that can have it. It takes O(n log n) time.
 pub fn parents_first(nodes: [Node]) -> Plan fails Problem {
-  // Every node appears once, after its parent.
-  claim if succeeds { is_parents_first(nodes, result.order) }
+  // Numbers that are out of range are refused, and every node appears once, after its parent.
+  claim if succeeds { is_in_range(nodes) and is_parents_first(nodes, result.order) }
 
   // The times, and each group's totals, are right for that order.
   claim if succeeds {
@@ -40,6 +42,8 @@ pub fn parents_first(nodes: [Node]) -> Plan fails Problem {
     }
   }
 
+  claim terminates
+
   tree.check_ranges(nodes)
   Plan.of(nodes, merging.merge_all(nodes, :lowest_first), :parents_first)
 }
@@ -47,8 +51,10 @@ pub fn parents_first(nodes: [Node]) -> Plan fails Problem {
 // The same, for orders that have each node before its parent. If several are as good, each place
 // from the last back goes to the latest node in `nodes` that can have it.
 pub fn children_first(nodes: [Node]) -> Plan fails Problem {
-  // Every node appears once, before its parent.
-  claim if succeeds { is_children_first(nodes, result.order) }
+  // Numbers that are out of range are refused, and every node appears once, before its parent.
+  claim if succeeds {
+    is_in_range(nodes) and is_children_first(nodes, result.order)
+  }
 
   // The times, and each group's totals, are right for that order.
   claim if succeeds {
@@ -65,6 +71,8 @@ pub fn children_first(nodes: [Node]) -> Plan fails Problem {
         }
     }
   }
+
+  claim terminates
 
   tree.check_ranges(nodes)
   mirror = tree.mirrored(nodes)

@@ -15,7 +15,7 @@ import ./urgency { Candidate, Ties }
 import ./waiting { Waiting }
 
 // A group as it was when it was attached. `into` is a lead, or none for the front.
-pub data Step { group: Candidate, size: Int, into: Int? }
+pub data Step { group: Candidate, size: Size, into: Int? }
 
 pub data Merged { order: List<Int>, steps: List<Step> }
 
@@ -37,6 +37,7 @@ pub fn merge_all(nodes: [Node], ties: Ties) -> Merged fails Problem {
     invariant queueing.all_are_queued(nodes, groups.model(), waiting.items())
     invariant are_whole(nodes, groups.model(), steps)
     invariant optimality.beats_all(nodes, ties, groups.model())
+    decreases (groups.model().group_count(), waiting.items().size)
 
     // A group that grows is queued again, and its earlier candidates are dropped here.
     if not groups.is_current(best) { continue }

@@ -1,6 +1,7 @@
 // The result: an order, what follows from it, and the groups that explain it.
 
 import ./merging { Merged, Step }
+import ./proofs/bounds
 import ./proofs/orders
 import ./proofs/steps { end_at_leads, start_at_leads }
 import ./rules {
@@ -60,6 +61,7 @@ fn time(nodes: [Node], order: [Int]) -> (List<Int>, i128) {
     invariant finish_times.size == nodes.size
       and are_finish_times(nodes, order[..place], finish_times)
 
+    proof bounds.start_of_order_fits(nodes, order, place + 1)
     now += nodes[node].duration
     finish_times[node] = now
     weighted_sum += i128(nodes[node].weight) * now
@@ -104,7 +106,7 @@ fn explain(
 }
 
 // A group is never split, so it's still beside its lead, which is at this place in the order.
-fn locate(step: Step, place: Int, form: Form) -> Group {
+fn locate(step: Step, place: Size, form: Form) -> Group {
   (lead, duration, weight) = (step.group.lead, step.group.duration, step.group.weight)
   match form {
     :parents_first => Group { lead, start: place, end: place + step.size, duration, weight }

@@ -1,0 +1,41 @@
+// Why no finishing time or weighted sum overflows.
+
+import ../rules {
+  duration_of, has_each_once, is_in_range, total_duration, total_weight, weight_of, weighted_sum,
+}
+import ../tree { Node }
+
+pub proof fn start_of_order_fits(nodes: [Node], order: [Int], count: Int) {
+  require is_in_range(nodes), has_each_once(order, nodes.size), 0 <= count <= order.size
+  claim 0 <= total_duration(nodes, order[..count]) < 1 << 63
+  claim 0 <= weighted_sum(nodes, order[..count]) <= 1 << 126
+
+  permutation_sum(order, range_list(0, nodes.size), node => duration_of(nodes, node))
+  permutation_sum(order, range_list(0, nodes.size), node => weight_of(nodes, node))
+  totals_of_first(nodes, nodes.size)
+  prove order == order[..count] + order[count..]
+  weighted_sum_is_at_most_product(nodes, order[..count])
+  weighted_sum_is_at_most_product(nodes, order[count..])
+  product_grows(
+    total_weight(nodes, order[..count]),
+    total_duration(nodes, order[..count]),
+    1 << 63,
+    1 << 63,
+  )
+}
+
+proof fn totals_of_first(nodes: [Node], count: Int) {
+  require 0 <= count <= nodes.size
+  claim total_duration(nodes, range_list(0, count)) == nodes[..count].sum(node => node.duration)
+  claim total_weight(nodes, range_list(0, count)) == nodes[..count].sum(node => node.weight)
+
+  if count > 0 { totals_of_first(nodes, count - 1) }
+}
+
+proof fn weighted_sum_is_at_most_product(nodes: [Node], run: [Int]) {
+  require is_in_range(nodes)
+  claim total_duration(nodes, run) >= 0 and total_weight(nodes, run) >= 0
+  claim 0 <= weighted_sum(nodes, run) <= total_weight(nodes, run) * total_duration(nodes, run)
+
+  if run.size > 0 { weighted_sum_is_at_most_product(nodes, run[..run.size - 1]) }
+}
