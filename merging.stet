@@ -5,9 +5,7 @@ import ./groups { Groups }
 import ./proofs/exchange { is_no_worse }
 import ./proofs/optimality
 import ./proofs/queueing
-import ./proofs/steps {
-  all_settled_start_at_leads, are_whole, attaching_keeps_whole, start_at_leads,
-}
+import ./proofs/steps { are_whole, attaching_keeps_whole, start_at_leads }
 import ./proofs/validity
 import ./rules { is_in_range, is_parents_first }
 import ./tree { Node, Problem }
@@ -32,11 +30,14 @@ pub fn merge_all(nodes: [Node], ties: Ties) -> Merged fails Problem {
   var waiting = Waiting.new(List.filled_by(nodes.size, lead => groups.candidate(lead)), ties)
   proof optimality.singles_beat_all(nodes, ties)
   while waiting.pop() is some(best) {
-    invariant groups.nodes == nodes and waiting.ties == ties
     invariant validity.has_parents_first(nodes, groups.model())
     invariant queueing.all_are_queued(nodes, groups.model(), waiting.items())
-    invariant are_whole(nodes, groups.model(), steps)
+
+    // Any valid order is no worse for keeping each of these groups together.
     invariant optimality.beats_all(nodes, ties, groups.model())
+
+    // No group that a step has recorded is split.
+    invariant are_whole(nodes, groups.model(), steps)
     decreases (groups.model().group_count(), waiting.items().size)
 
     // A group that grows is queued again, and its earlier candidates are dropped here.
@@ -67,6 +68,5 @@ pub fn merge_all(nodes: [Node], ties: Ties) -> Merged fails Problem {
   order = groups.settled()
   proof validity.all_settled_is_valid(nodes, groups.model(), order)
   proof optimality.all_settled_is_best(nodes, ties, groups.model(), order)
-  proof all_settled_start_at_leads(nodes, groups.model(), order, steps)
   Merged { order, steps }
 }

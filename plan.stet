@@ -5,7 +5,7 @@ import ./proofs/bounds
 import ./proofs/orders
 import ./proofs/steps { end_at_leads, start_at_leads }
 import ./rules {
-  are_finish_times, has_each_once, has_true_groups, is_true_group, has_true_times, is_in_range,
+  are_finish_times, has_each_once, has_true_groups, has_true_times, is_in_range, is_true_group,
   total_duration,
 }
 import ./tree { Node }
@@ -53,7 +53,6 @@ fn time(nodes: [Node], order: [Int]) -> (List<Int>, i128) {
   claim result.0.size == nodes.size and are_finish_times(nodes, order, result.0)
   claim result.1 == rules.weighted_sum(nodes, order)
 
-  proof orders.each_once_is_an_arrangement(order, nodes.size)
   var finish_times = List.filled(nodes.size, 0), now = 0, weighted_sum = i128(0)
   for place, node in order {
     invariant now == total_duration(nodes, order[..place])
@@ -90,14 +89,8 @@ fn explain(
 
   var groups = List<Group>(), merges = List<Merge>()
   for step in steps {
-    invariant every done in groups { is_true_group(nodes, order, done) }
-    invariant every done in merges { is_true_group(nodes, order, done.group) }
-
     prove 0 <= step.group.lead < order.size and order.has(step.group.lead)
-    prove 0 <= places[step.group.lead] < order.size
-      and order[places[step.group.lead]] == step.group.lead
     group = locate(step, places[step.group.lead], form)
-    prove is_true_group(nodes, order, group)
     if step.into is some(into) { merges.push(Merge { group, into }) } else { groups.push(group) }
   }
 

@@ -38,9 +38,6 @@ pub fn check_ranges(nodes: [Node]) fails Problem {
 
   var duration = 0, weight = 0
   for index, node in nodes {
-    invariant duration == nodes[..index].sum(done => done.duration)
-    invariant weight == nodes[..index].sum(done => done.weight)
-
     if node.parent is some(parent) and not (0 <= parent < nodes.size) {
       fail :unknown_parent(index)
     }

@@ -31,18 +31,4 @@ pub fn is_more_urgent(a: Candidate, b: Candidate, ties: Ties) -> Bool {
 pub proof fn urgency_is_an_order(candidates: [Candidate], ties: Ties) {
   claim is_strict_weak_order(candidates, (a, b) => is_more_urgent(a, b, ties))
   claim is_strict_weak_order(candidates, (a, b) => is_more_urgent(b, a, ties))
-
-  prove every a in candidates {
-    every b in candidates {
-      every c in candidates {
-        if is_more_urgent(a, c, ties) { is_more_urgent(a, b, ties) or is_more_urgent(b, c, ties) }
-      }
-    }
-  } by {
-    urgency_is_transitive(a, b, c, ties)
-  }
-}
-
-pub proof fn urgency_is_transitive(a: Candidate, b: Candidate, c: Candidate, ties: Ties) {
-  claim if is_more_urgent(a, c, ties) { is_more_urgent(a, b, ties) or is_more_urgent(b, c, ties) }
 }

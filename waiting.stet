@@ -1,6 +1,6 @@
 // A priority queue of the groups that are waiting to be attached.
 
-import ./urgency { Candidate, Ties, is_more_urgent, urgency_is_an_order, urgency_is_transitive }
+import ./urgency { Candidate, Ties, is_more_urgent, urgency_is_an_order }
 
 // The candidates that it starts with are sorted once, and only later ones go in a heap. On a large
 // tree that's at least twice as fast as one heap for all of them.
@@ -19,7 +19,6 @@ pub spec fn Waiting.items(self) -> [Candidate] { @initial + @added.items() }
 pub fn Waiting.new(take initial: List<Candidate>, ties: Ties) -> Waiting {
   claim result.ties == ties and is_permutation(result.items(), old initial)
 
-  proof urgency_is_an_order(initial, ties)
   initial.sort_with((a, b) => is_more_urgent(b, a, ties))
   Waiting { ties, initial, added: Heap() }
 }
@@ -28,7 +27,6 @@ pub fn Waiting.push(edit self, candidate: Candidate) {
   claim @ties == old @ties and is_permutation(@items(), (old self).items() + [candidate])
 
   ties = @ties
-  proof urgency_is_an_order(@added.items() + [candidate], ties)
   @added.push(candidate, (a, b) => is_more_urgent(a, b, ties))
 }
 
@@ -44,7 +42,6 @@ pub fn Waiting.pop(edit self) -> Candidate? {
 
   ties = @ties
   proof urgency_is_an_order(@added.items(), ties)
-  proof urgency_is_an_order(@items(), ties)
   top = @added.peek() else return @initial.pop()
   if @initial.last() is some(last) and is_more_urgent(last, top, ties) { return @initial.pop() }
   @added.pop((a, b) => is_more_urgent(a, b, ties))

@@ -1,8 +1,6 @@
 // Why no finishing time or weighted sum overflows.
 
-import ../rules {
-  duration_of, has_each_once, is_in_range, total_duration, total_weight, weight_of, weighted_sum,
-}
+import ../rules { has_each_once, is_in_range, total_duration, total_weight, weighted_sum }
 import ../tree { Node }
 
 pub proof fn start_of_order_fits(nodes: [Node], order: [Int], count: Int) {
@@ -10,18 +8,9 @@ pub proof fn start_of_order_fits(nodes: [Node], order: [Int], count: Int) {
   claim 0 <= total_duration(nodes, order[..count]) < 1 << 63
   claim 0 <= weighted_sum(nodes, order[..count]) <= 1 << 126
 
-  permutation_sum(order, range_list(0, nodes.size), node => duration_of(nodes, node))
-  permutation_sum(order, range_list(0, nodes.size), node => weight_of(nodes, node))
   totals_of_first(nodes, nodes.size)
-  prove order == order[..count] + order[count..]
   weighted_sum_is_at_most_product(nodes, order[..count])
   weighted_sum_is_at_most_product(nodes, order[count..])
-  product_grows(
-    total_weight(nodes, order[..count]),
-    total_duration(nodes, order[..count]),
-    1 << 63,
-    1 << 63,
-  )
 }
 
 proof fn totals_of_first(nodes: [Node], count: Int) {

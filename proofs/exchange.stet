@@ -50,16 +50,12 @@ pub proof fn overtaking_is_no_worse(
   weighted_sum_of_join(nodes, start + (block + run), end)
   weighted_sum_of_join(nodes, start + (run + block), end)
   same_start_keeps_tie(start, block + run + end, run + block + end, ties)
-  prove start + (block + run) + end == start + (block + run + end)
-  prove start + (run + block) + end == start + (run + block + end)
   no_worse_than_itself(nodes, ties, start + (block + run) + end)
 }
 
 pub proof fn overtakes_both(nodes: [Node], ties: Ties, block: [Int], a: [Int], b: [Int]) {
   require may_overtake(nodes, ties, block, a), may_overtake(nodes, ties, block, b)
   claim may_overtake(nodes, ties, block, a + b)
-
-  prove gain(nodes, block, a + b) == gain(nodes, block, a) + gain(nodes, block, b)
 }
 
 // Every node of the second part is delayed by the whole of the first.
@@ -69,19 +65,13 @@ pub proof fn weighted_sum_of_join(nodes: [Node], a: [Int], b: [Int]) {
       + weighted_sum(nodes, b)
       + total_duration(nodes, a) * total_weight(nodes, b)
 
-  if b.size > 0 {
-    weighted_sum_of_join(nodes, a, b[..b.size - 1])
-    prove (a + b)[..(a + b).size - 1] == a + b[..b.size - 1]
-  }
+  if b.size > 0 { weighted_sum_of_join(nodes, a, b[..b.size - 1]) }
 }
 
 pub proof fn same_start_keeps_tie(start: [Int], a: [Int], b: [Int], ties: Ties) {
   claim wins_tie(start + a, start + b, ties) == wins_tie(a, b, ties)
 
-  if start.size > 0 {
-    same_start_keeps_tie(start[1..], a, b, ties)
-    prove (start + a)[1..] == start[1..] + a and (start + b)[1..] == start[1..] + b
-  }
+  if start.size > 0 { same_start_keeps_tie(start[1..], a, b, ties) }
 }
 
 pub proof fn no_worse_than_itself(nodes: [Node], ties: Ties, order: [Int]) {

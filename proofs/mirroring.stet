@@ -27,8 +27,6 @@ pub proof fn mirror_reverses_every_order(nodes: [Node], mirror: [Node]) {
   } by {
     mirror_reverses_order(nodes, mirror, order)
   }
-
-  mirror_exchanges_totals(nodes, mirror)
 }
 
 pub proof fn mirror_reverses_order(nodes: [Node], mirror: [Node], order: [Int]) {
@@ -39,16 +37,6 @@ pub proof fn mirror_reverses_order(nodes: [Node], mirror: [Node], order: [Int]) 
   mirror_keeps_weighted_sum(nodes, mirror, order)
   prove is_permutation(order.reversed(), order)
   prove every place, node in order { order.reversed()[order.size - 1 - place] == node }
-}
-
-proof fn mirror_exchanges_totals(nodes: [Node], mirror: [Node]) {
-  require is_mirror(nodes, mirror)
-  claim mirror.sum(node => node.duration) == nodes.sum(node => node.weight)
-  claim mirror.sum(node => node.weight) == nodes.sum(node => node.duration)
-
-  if nodes.size > 0 {
-    mirror_exchanges_totals(nodes[..nodes.size - 1], mirror[..nodes.size - 1])
-  }
 }
 
 proof fn mirror_keeps_weighted_sum(nodes: [Node], mirror: [Node], order: [Int]) {

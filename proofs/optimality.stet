@@ -5,17 +5,14 @@
 // the method moves the most urgent group ahead of some others, which never makes the order worse.
 
 import ../grouping { Grouping, singles }
-import ../rules {
-  has_free_node, is_in_range, is_parent, is_parents_first, total_duration, total_weight,
-  weighted_sum, wins_tie,
-}
+import ../rules { is_in_range, is_parents_first }
 import ../tree { Node }
 import ../urgency { Ties }
 import ./exchange {
   is_no_worse, may_overtake, no_worse_than_itself, overtakes_both, overtaking_is_no_worse,
   same_start_keeps_tie, weighted_sum_of_join, winning_is_transitive,
 }
-import ./orders { each_once_is_an_arrangement, is_arrangement }
+import ./orders { is_arrangement }
 import ./validity { has_parents_first, is_all_settled, joins_parent, parent_or_front }
 
 spec fn rewritten(model: Grouping, order: [Int]) -> [Int] {
@@ -83,8 +80,6 @@ pub proof fn singles_beat_all(nodes: [Node], ties: Ties) {
 proof fn valid_order_is_rival(nodes: [Node], order: [Int]) {
   require is_in_range(nodes), is_parents_first(nodes, order)
   claim is_rival(nodes, [nodes.size] + order)
-
-  each_once_is_an_arrangement(order, nodes.size)
 }
 
 proof fn singles_change_nothing(count: Int, order: [Int]) {
@@ -180,30 +175,11 @@ proof fn rewritten_in_five_parts(model: Grouping, order: [Int], i: Int, j: Int) 
       + rewritten(model, order[i + 1..j])
       + members_of(model, order[j])
       + rewritten(model, order[j + 1..])
-
-  rewritten_in_three_parts(model, order, j)
-  rewritten_in_three_parts(model, order[..j], i)
-  prove order[..j][..i] == order[..i] and order[..j][i + 1..] == order[i + 1..j]
-}
-
-proof fn rewritten_in_three_parts(model: Grouping, order: [Int], at: Int) {
-  require 0 <= at < order.size
-  claim rewritten(model, order)
-    == rewritten(model, order[..at])
-      + members_of(model, order[at])
-      + rewritten(model, order[at + 1..])
-
-  prove order == order[..at] + [order[at]] + order[at + 1..]
-
-  flat_map_join(order[..at] + [order[at]], order[at + 1..], lead => members_of(model, lead))
-  flat_map_join(order[..at], [order[at]], lead => members_of(model, lead))
 }
 
 proof fn rewritten_alike(a: Grouping, b: Grouping, order: [Int]) {
   require every lead in order { members_of(a, lead) == members_of(b, lead) }
   claim rewritten(a, order) == rewritten(b, order)
-
-  flat_map_same(order, lead => members_of(a, lead), order, lead => members_of(b, lead))
 }
 
 proof fn most_urgent_overtakes(
@@ -240,11 +216,7 @@ pub proof fn cycle_has_no_valid_order(nodes: [Node], ties: Ties, model: Grouping
   prove every other: List<Int> { not is_parents_first(nodes, other) } by {
     if is_parents_first(nodes, other) {
       rival = [nodes.size] + other
-      prove beats(nodes, ties, model, rival)
       prove is_rival(nodes, rival) and has_leads_first(model, rival)
-      prove place_of(rival, lead)
-        <= place_of(rival, parent_or_front(nodes, lead))
-        < place_of(rival, lead)
     }
   }
 }
@@ -260,8 +232,6 @@ pub proof fn all_settled_is_best(nodes: [Node], ties: Ties, model: Grouping, ord
   } by {
     front = [nodes.size]
     prove beats(nodes, ties, model, front + other)
-    each_once_is_an_arrangement(other, nodes.size)
-    rewritten_in_three_parts(model, front + other, 0)
     prove (front + other)[1..] == other
     prove rewritten(model, other) == []
     prove rewritten(model, front + other) == front + order

@@ -13,10 +13,6 @@ pub spec fn is_arrangement(order: [Int], count: Int) -> Bool {
 pub proof fn each_once_is_an_arrangement(order: [Int], count: Int) {
   require count >= 0, has_each_once(order, count)
   claim is_arrangement(order, count)
-
-  permutation_distinct(order, range_list(0, count), node => node)
-  permutation_has_same_items(order, range_list(0, count))
-  prove every node in 0..count { range_list(0, count)[node] == node and order.has(node) }
 }
 
 pub proof fn distinct_nodes_are_each_once(order: [Int], count: Int) {
@@ -28,13 +24,6 @@ pub proof fn distinct_nodes_are_each_once(order: [Int], count: Int) {
   prove every node in order + range_list(0, count) {
     order.count_of(node) == range_list(0, count).count_of(node)
   } by {
-    distinct_counts(order, node)
-    distinct_counts(range_list(0, count), node)
     prove range_list(0, count)[node] == node
   }
-}
-
-proof fn distinct_counts(list: [Int], item: Int) {
-  require list.all_distinct(node => node)
-  claim list.count_of(item) == Int(list.has(item))
 }

@@ -2,7 +2,7 @@
 
 import ../grouping { Grouping }
 import ../groups { stands_for }
-import ../rules { duration_of, has_free_node, is_in_range, total_duration, total_weight, weight_of }
+import ../rules { is_in_range }
 import ../tree { Node }
 import ../urgency { Candidate, Ties, is_more_urgent }
 import ./exchange { may_overtake }
@@ -59,14 +59,5 @@ pub proof fn best_is_most_urgent(
     if stands_for(other, nodes, model) and other.lead != best.lead {
       may_overtake(nodes, ties, model.members[best.lead], model.members[other.lead])
     }
-  } by {
-    totals_include_first(nodes, model.members[best.lead])
-    totals_include_first(nodes, model.members[other.lead])
   }
-}
-
-proof fn totals_include_first(nodes: [Node], run: [Int]) {
-  require is_in_range(nodes), run.size > 0
-  claim total_duration(nodes, run) >= duration_of(nodes, run[0])
-  claim total_weight(nodes, run) >= weight_of(nodes, run[0])
 }

@@ -6,7 +6,7 @@ import ../merging { Step }
 import ../rules { is_run, total_duration, total_weight }
 import ../tree { Node }
 import ./mirroring { is_mirror }
-import ./validity { is_all_settled, joins_parent }
+import ./validity { joins_parent }
 
 // The step's group is the run that begins at this place in the list.
 spec fn starts_at(nodes: [Node], list: [Int], place: Int, step: Step) -> Bool {
@@ -63,50 +63,6 @@ pub proof fn attaching_keeps_whole(
 
   prove model.members[lead][0..step.size] == model.members[lead]
   prove is_whole(nodes, model, step)
-  prove every logged in steps + [step] { is_whole(nodes, model.attached(lead, into), logged) } by {
-    attaching_keeps_one_whole(nodes, model, logged, lead, into)
-  }
-}
-
-proof fn attaching_keeps_one_whole(
-  nodes: [Node],
-  model: Grouping,
-  step: Step,
-  lead: Int,
-  into: Int,
-) {
-  require model.can_attach(lead, into), is_whole(nodes, model, step)
-  claim is_whole(nodes, model.attached(lead, into), step)
-
-  after = model.attached(lead, into)
-  node = step.group.lead
-  prove 0 <= node < nodes.size < model.count()
-    and starts_at(nodes, model.members[model.lead_of[node]], model.place[node], step)
-  was = model.members[model.lead_of[node]][model.place[node]..model.place[node] + step.size]
-  prove after.members[after.lead_of[node]][after.place[node]..after.place[node] + step.size] == was
-}
-
-pub proof fn all_settled_start_at_leads(
-  nodes: [Node],
-  model: Grouping,
-  order: [Int],
-  steps: [Step],
-) {
-  require is_all_settled(nodes, model, order), are_whole(nodes, model, steps)
-  claim start_at_leads(nodes, order, steps)
-
-  prove every step in steps {
-    every place, node in order {
-      if node == step.group.lead { starts_at(nodes, order, place, step) }
-    }
-  } by {
-    front = model.members[nodes.size]
-    prove front[place + 1] == node
-      and model.lead_of[node] == nodes.size
-      and model.place[node] == place + 1
-    prove starts_at(nodes, front, place + 1, step)
-    prove front[place + 1..place + 1 + step.size] == order[place..place + step.size]
-  }
 }
 
 pub proof fn mirror_reverses_runs(nodes: [Node], mirror: [Node], order: [Int], steps: [Step]) {

@@ -1,7 +1,7 @@
 // Why the order is valid: each group has parents first, and in the end there's only the front.
 
 import ../grouping { Grouping }
-import ../rules { is_in_range, is_parents_first }
+import ../rules { is_parents_first }
 import ../tree { Node }
 import ./orders { distinct_nodes_are_each_once }
 
@@ -56,18 +56,6 @@ pub spec fn is_all_settled(nodes: [Node], model: Grouping, order: [Int]) -> Bool
 pub proof fn all_settled_is_valid(nodes: [Node], model: Grouping, order: [Int]) {
   require is_all_settled(nodes, model, order)
   claim is_parents_first(nodes, order)
-
-  prove every place, node in order {
-    model.members[nodes.size][place + 1] == node
-      and 0 <= node < nodes.size
-      and model.place[node] == place + 1
-  }
-
-  prove every node in 0..nodes.size {
-    model.lead_of[node] == nodes.size
-      and model.place[node] > 0
-      and order[model.place[node] - 1] == node
-  }
 
   distinct_nodes_are_each_once(order, nodes.size)
 }
