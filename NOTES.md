@@ -2,7 +2,8 @@
 
 ## Open questions about the spec
 - **Which way do ties go when children come first?** Where the input lists a parent before its child, "the original order" can be read from either end. We read it from the end, which mirrors the parents-first rule: the last place goes to the latest node that can have it, and so on backward.
-- **What is the ratio of a node with no duration and no weight?** It costs the same anywhere, so 0/0 could be said to tie with everything. We keep such a node beside its parent (at the very start or end, for a root), even where the original order would have cost no more.
+- **What is the ratio of a node with no duration and no weight?** It costs the same anywhere, so 0/0 could be said to tie with everything. We attach it to its parent's group at once (for a root, at the start, or at the end when children come first), even where the original order would have cost no more.
+- **May a weight be negative?** The spec says that it's how much a delay matters, so we refuse one.
 
 ## Rules that must always hold
 1. Every node appears exactly once, after its parent, or before it in the children-first form.
@@ -11,3 +12,8 @@
 4. The finishing times and their weighted sum are those of the order that's returned.
 5. The groups are the ones that the method formed, and their totals are those of their nodes.
 6. Every real tree gets an order. Anything else is refused with a reason, and never crashes or hangs the caller.
+
+## Other rules
+- An empty list gives an empty plan.
+- If several things are wrong, the first node with a number out of range is reported, and a cycle only if there's none.
+- Two neighboring groups may have the same ratio. A child's group that ties with its parent's is merged into it only if the tie goes to the child.

@@ -1,2 +1,63 @@
 # horn
-Orders the nodes of a tree so that valuable ones are reached soonest while parents still come first, by Horn's method of merging groups.
+Orders the nodes of a tree so that valuable ones are reached soonest while parents still come first, by Horn's method of merging groups. Use it to load a scene, restore a network or work through a syllabus, where a dull parent may guard something valuable.
+
+Give each node a duration, and a weight for how much its delay matters. The nodes are done one at a time, and you get the order with the least sum of weight × finishing time.
+
+## Use it
+Add this folder to your project with `stet add DIR local/horn`.
+
+```stet
+import local/horn { Node }
+
+fn main() {
+  // A node is known by its position in the list.
+  plan = horn.parents_first([
+    Node { duration: 2, weight: 3 },
+    Node { duration: 3, weight: 0 },  // This is worth nothing itself, but it guards the next.
+    Node { parent: 1, duration: 1, weight: 20 },
+    Node { parent: 1, duration: 5, weight: 1 },
+  ])
+
+  Console.print("{plan.order}")  // [1, 2, 0, 3]
+  Console.print("{plan.finish_times}")  // [6, 3, 4, 11], by node
+  Console.print("{plan.weighted_sum}")  // 109
+
+  // [1, 2]: 20/4, then [0]: 3/2, then [3]: 1/5
+  for group in plan.groups {
+    Console.print("{plan.order[group.start..group.end]}: {group.weight}/{group.duration}")
+  }
+}
+```
+
+`horn.children_first(nodes)` is the same for work in which each node comes before its parent, such as an assembly. demo/main.stet plans the loading of a scene, with names for its nodes. Build it with `stet build demo/main.stet -o tmp/demo`.
+
+| A plan's | Is |
+|-|-|
+| `order` | The nodes, from first to last. |
+| `finish_times` | When each node is finished, by node. The work starts at time 0. |
+| `weighted_sum` | Each node's weight times its finishing time, added up, as an i128. |
+| `groups` | The order, cut into runs whose weight per unit of time never rises from one to the next. Each has its range in `order`, its totals, and the `lead` node that its others descend from. |
+| `merges` | How the groups were built, step by step: which `group` was attached to its parent's, and the lead of the one that it went `into`. |
+
+**Input.** There may be many roots, and a parent may be listed before or after its children. Durations and weights are whole numbers from 0 up, so scale any fractions first. A call fails with a `Problem` if a parent isn't in the list, a node is its own ancestor, a number is negative, or the durations or the weights add up to more than 2^63 - 1.
+
+**Ties.** Ratios are compared exactly. Of several best orders, `parents_first` gives each place, from the first on, to the earliest node in your list that can have it. `children_first` gives each place, from the last back, to the latest. So a list that's already in a best order stays as it is. The exception is a node whose duration and weight are both 0, which is attached to its parent's group at once: it counts as the highest ratio in `parents_first`, and as the lowest in `children_first`.
+
+**Speed.** It takes O(n log n) time. A million nodes took 0.1 to 0.9 seconds, depending on the tree's shape.
+
+## What's proved
+These hold for every input, in both forms. The claims are in horn.stet, their terms in rules.stet, and the reasons in proofs/.
+- Every node appears exactly once, after its parent, or before it in the children-first form.
+- No other valid order has a smaller weighted sum of finishing times.
+- Ties go as described above, if no node has both a duration and a weight of 0.
+- The finishing times and the weighted sum are right for the order.
+- Each group that's reported is a run of the order, and has that run's duration and weight.
+- A call succeeds exactly when the numbers are in range and some order is valid. It never panics or runs forever, though it can run out of memory.
+
+## What's only tested
+- That the groups and merges are those that the method forms, with the right leads, and that the groups cover the order with ratios that never rise. They're compared with the method done on plain lists.
+- Where a node with no duration and no weight goes, and the ties in a tree that has one.
+- Which `Problem` a refusal gives, and the node that it names.
+- The speed. test/large.stet runs a million nodes in five shapes, and prints the times.
+
+The tests also compare the orders with a search of all valid ones, on small trees.

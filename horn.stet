@@ -23,7 +23,8 @@ pub type Merge = plan.Merge
 
 // Finds the order with the least weighted sum of finishing times, of those that have each node
 // after its parent. If several are as good, each place from the first on goes to the earliest node
-// in `nodes` that can have it. It takes O(n log n) time.
+// in `nodes` that can have it, except that a node with no duration and no weight counts as having
+// the highest ratio. It takes O(n log n) time.
 pub fn parents_first(nodes: [Node]) -> Plan fails Problem {
   // Numbers that are out of range are refused, and every node appears once, after its parent.
   claim if succeeds { is_in_range(nodes) and is_parents_first(nodes, result.order) }
@@ -49,7 +50,8 @@ pub fn parents_first(nodes: [Node]) -> Plan fails Problem {
 }
 
 // The same, for orders that have each node before its parent. If several are as good, each place
-// from the last back goes to the latest node in `nodes` that can have it.
+// from the last back goes to the latest node in `nodes` that can have it, and a node with no
+// duration and no weight counts as having the lowest ratio.
 pub fn children_first(nodes: [Node]) -> Plan fails Problem {
   // Numbers that are out of range are refused, and every node appears once, before its parent.
   claim if succeeds {

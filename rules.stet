@@ -103,7 +103,7 @@ pub spec fn is_tie(nodes: [Node], a: [Int], b: [Int]) -> Bool {
   weighted_sum(nodes, a) == weighted_sum(nodes, b) and not has_free_node(nodes)
 }
 
-// Such a node costs the same wherever it goes, and stays beside its parent whatever its position.
+// Such a node costs the same wherever it goes, so its ratio of 0/0 has a rule of its own.
 pub spec fn has_free_node(nodes: [Node]) -> Bool {
   any node in nodes { node.duration == 0 and node.weight == 0 }
 }
