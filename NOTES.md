@@ -15,5 +15,5 @@
 
 ## Other rules
 - An empty list gives an empty plan.
-- If several things are wrong, the first node with a number out of range is reported, and a cycle only if there's none.
+- If several things are wrong, the first node with a number out of range is reported: for its parent, or else its duration, or else its weight. If there's no such node, a total that's too large is reported, the durations' before the weights'. A cycle is only reported if nothing else is wrong.
 - Two neighboring groups may have the same ratio. A child's group that ties with its parent's is merged into it only if the tie goes to the child.

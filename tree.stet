@@ -36,7 +36,8 @@ Problem is Shown {
 pub fn check_ranges(nodes: [Node]) fails Problem {
   claim succeeds == rules.is_in_range(nodes)
 
-  var duration = 0, weight = 0
+  // The totals are judged last, so that a node that's at fault is always named.
+  var duration = i128(0), weight = i128(0)
   for index, node in nodes {
     if node.parent is some(parent) and not (0 <= parent < nodes.size) {
       fail :unknown_parent(index)
@@ -44,9 +45,12 @@ pub fn check_ranges(nodes: [Node]) fails Problem {
 
     if node.duration < 0 { fail :negative_duration(index) }
     if node.weight < 0 { fail :negative_weight(index) }
-    duration = duration.checked_add(node.duration) else fail :total_duration_too_large
-    weight = weight.checked_add(node.weight) else fail :total_weight_too_large
+    duration += node.duration
+    weight += node.weight
   }
+
+  if duration > Int.max_value() { fail :total_duration_too_large }
+  if weight > Int.max_value() { fail :total_weight_too_large }
 }
 
 // Exchanges each node's duration and weight. The weighted sum adds up a duration times a weight for

@@ -1,6 +1,6 @@
 // The spec, written as plainly as possible, and trees to try it on. It calls none of the package.
 
-import horn { Node }
+import horn { Node, Problem }
 import random
 
 pub type Form = parents_first | children_first
@@ -47,6 +47,18 @@ pub fn winner_of_tie(orders: [List<Int>], form: Form) -> List<Int>? {
   }
 }
 
+pub fn first_out_of_range(nodes: [Node]) -> Problem? {
+  for index, node in nodes {
+    if node.parent is some(parent) and nodes.get(parent) is none { return :unknown_parent(index) }
+    if node.duration < 0 { return :negative_duration(index) }
+    if node.weight < 0 { return :negative_weight(index) }
+  }
+
+  if nodes.sum(node => i128(node.duration)) > Int.max_value() { return :total_duration_too_large }
+  if nodes.sum(node => i128(node.weight)) > Int.max_value() { return :total_weight_too_large }
+  none
+}
+
 pub fn is_own_ancestor(nodes: [Node], node: Int) -> Bool {
   var at = node
   for _ in nodes {
@@ -62,14 +74,20 @@ pub fn is_free(node: Node) -> Bool { node.duration == 0 and node.weight == 0 }
 
 // Every list of this many nodes whose numbers are 0, 1 or 2, including those with cycles.
 pub fn all_small_inputs(size: Size) -> List<List<Node>> {
+  var parents: List<Int?> = [none]
+  for parent in 0..size { parents.push(parent) }
+  all_inputs(size, parents, numbers: [0, 1, 2])
+}
+
+// Every list of this many nodes that can be made from these parents and numbers.
+pub fn all_inputs(size: Size, parents: [Int?], numbers: [Int]) -> List<List<Node>> {
   var inputs: List<List<Node>> = [[]]
   for _ in 0..size {
     var longer = List<List<Node>>()
     for input in inputs {
-      for parent in 0..=size {
-        for numbers in 0..9 {
-          node = Node { duration: numbers / 3, weight: numbers % 3 }
-          longer.push(input + [if parent == size { node } else { Node { ..node, parent } }])
+      for parent in parents {
+        for duration in numbers {
+          for weight in numbers { longer.push(input + [Node { parent, duration, weight }]) }
         }
       }
     }
