@@ -11,7 +11,7 @@
 3. Ratios are compared exactly, however large the numbers, and ties follow the original order.
 4. The finishing times and their weighted sum are those of the order that's returned.
 5. The groups are the ones that the method formed, and their totals are those of their nodes.
-6. Every real tree gets an order. Anything else is refused with a reason, and never crashes or hangs the caller.
+6. Every real tree gets an order. Anything else is refused with a reason that's true, and never crashes or hangs the caller.
 
 ## Other rules
 - An empty list gives an empty plan.

@@ -11,7 +11,7 @@ import ./proofs/mirroring
 import ./proofs/steps
 import ./rules {
   has_true_groups, has_true_times, is_children_first, is_in_range, is_parents_first, is_tie,
-  weighted_sum, wins_tie,
+  is_true_problem, weighted_sum, wins_tie,
 }
 import ./tree
 
@@ -42,6 +42,9 @@ pub fn parents_first(nodes: [Node]) -> Plan fails Problem {
         and if is_tie(nodes, result.order, other) { wins_tie(result.order, other, :lowest_first) }
     }
   }
+
+  // A refusal names a real fault, and the first of several.
+  claim if fails problem { is_true_problem(nodes, problem) }
 
   claim terminates
 
@@ -74,11 +77,15 @@ pub fn children_first(nodes: [Node]) -> Plan fails Problem {
     }
   }
 
+  // A refusal names a real fault, and the first of several.
+  claim if fails problem { is_true_problem(nodes, problem) }
+
   claim terminates
 
   tree.check_ranges(nodes)
   mirror = tree.mirrored(nodes)
   proof mirroring.mirror_reverses_every_order(nodes, mirror)
+  proof mirroring.mirror_keeps_ancestors(nodes, mirror)
   merged = merging.merge_all(mirror, :highest_first)
   proof mirroring.mirror_reverses_order(nodes, mirror, merged.order.reversed())
   proof steps.mirror_reverses_runs(nodes, mirror, merged.order, merged.steps)

@@ -7,7 +7,7 @@ import ./proofs/optimality
 import ./proofs/queueing
 import ./proofs/steps { are_whole, attaching_keeps_whole, start_at_leads }
 import ./proofs/validity
-import ./rules { is_in_range, is_parents_first }
+import ./rules { is_in_range, is_own_ancestor, is_parents_first }
 import ./tree { Node, Problem }
 import ./urgency { Candidate, Ties }
 import ./waiting { Waiting }
@@ -24,6 +24,10 @@ pub fn merge_all(nodes: [Node], ties: Ties) -> Merged fails Problem {
   claim if succeeds { start_at_leads(nodes, result.order, result.steps) }
   claim every other: List<Int> {
     if is_parents_first(nodes, other) { succeeds and is_no_worse(nodes, ties, result.order, other) }
+  }
+
+  claim if fails problem {
+    problem is :own_ancestor(node) and is_own_ancestor(nodes, node)
   }
 
   var groups = Groups.new(nodes), steps = List<Step>()
@@ -47,6 +51,7 @@ pub fn merge_all(nodes: [Node], ties: Ties) -> Merged fails Problem {
     into = groups.lead_of(nodes[best.lead].parent else groups.front())
     if into == best.lead {
       proof optimality.cycle_has_no_valid_order(nodes, ties, groups.model(), best.lead)
+      proof validity.members_descend_from_lead(nodes, groups.model(), best.lead)
       fail :own_ancestor(best.lead)
     }
 

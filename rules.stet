@@ -2,7 +2,7 @@
 // code that they judge. Nothing here is compiled.
 
 import ./plan { Group, Plan }
-import ./tree { Node }
+import ./tree { Node, Problem }
 import ./urgency { Ties }
 
 pub spec fn is_in_range(nodes: [Node]) -> Bool {
@@ -12,6 +12,70 @@ pub spec fn is_in_range(nodes: [Node]) -> Bool {
     })
     and nodes.sum(node => node.duration) < 1 << 63
     and nodes.sum(node => node.weight) < 1 << 63
+}
+
+// The fault is real, and nothing that should be reported before it is wrong.
+pub spec fn is_true_problem(nodes: [Node], problem: Problem) -> Bool {
+  match problem {
+    :unknown_parent(at) => is_first_bad_node(nodes, at) and not has_known_parent(nodes, nodes[at])
+    :negative_duration(at) => {
+      is_first_bad_node(nodes, at) and has_known_parent(nodes, nodes[at]) and nodes[at].duration < 0
+    }
+    :negative_weight(at) => {
+      is_first_bad_node(nodes, at)
+        and has_known_parent(nodes, nodes[at])
+        and nodes[at].duration >= 0
+        and nodes[at].weight < 0
+    }
+    :total_duration_too_large => {
+      has_no_bad_node(nodes) and nodes.sum(node => node.duration) >= 1 << 63
+    }
+    :total_weight_too_large => {
+      has_no_bad_node(nodes)
+        and nodes.sum(node => node.duration) < 1 << 63
+        and nodes.sum(node => node.weight) >= 1 << 63
+    }
+    :own_ancestor(at) => is_in_range(nodes) and is_own_ancestor(nodes, at)
+  }
+}
+
+spec fn has_known_parent(nodes: [Node], node: Node) -> Bool {
+  if node.parent is some(parent) { 0 <= parent < nodes.size } else { true }
+}
+
+spec fn is_bad_node(nodes: [Node], node: Node) -> Bool {
+  not has_known_parent(nodes, node) or node.duration < 0 or node.weight < 0
+}
+
+spec fn is_first_bad_node(nodes: [Node], at: Int) -> Bool {
+  0 <= at < nodes.size
+    and is_bad_node(nodes, nodes[at])
+    and every earlier in 0..at { not is_bad_node(nodes, nodes[earlier]) }
+}
+
+spec fn has_no_bad_node(nodes: [Node]) -> Bool {
+  every node in nodes { not is_bad_node(nodes, node) }
+}
+
+pub spec fn is_own_ancestor(nodes: [Node], node: Int) -> Bool {
+  0 <= node < nodes.size
+    and nodes[node].parent is some(parent)
+    and descends_from(nodes, parent, node)
+}
+
+// The node is the ancestor itself, or its child, or its child's child, and so on.
+pub spec fn descends_from(nodes: [Node], node: Int, ancestor: Int) -> Bool {
+  climbs_to(nodes, node, ancestor, nodes.size)
+}
+
+// Going from each node to its parent reaches the ancestor in at most this many steps.
+pub spec fn climbs_to(nodes: [Node], node: Int, ancestor: Int, limit: Int) -> Bool {
+  decreases limit
+
+  if node == ancestor { return true }
+  if limit <= 0 or not (0 <= node < nodes.size) { return false }
+  parent = nodes[node].parent else return false
+  climbs_to(nodes, parent, ancestor, limit - 1)
 }
 
 pub spec fn has_each_once(order: [Int], count: Int) -> Bool {

@@ -35,6 +35,7 @@ Problem is Shown {
 // and a duration times a weight fits in an i128.
 pub fn check_ranges(nodes: [Node]) fails Problem {
   claim succeeds == rules.is_in_range(nodes)
+  claim if fails problem { rules.is_true_problem(nodes, problem) }
 
   // The totals are judged last, so that a node that's at fault is always named.
   var duration = i128(0), weight = i128(0)

@@ -21,4 +21,13 @@ test "each total may be as large as an Int, but no larger" {
   expect check_ranges([root, Node { ..root, weight: most }]) fails :total_weight_too_large
 }
 
-expect "{Problem.unknown_parent(3)}" == "the parent of node 3 isn't in the list"
+fn shown(problem: Problem) -> Text { "{problem}" }
+
+test shown {
+  :unknown_parent(3)        => "the parent of node 3 isn't in the list"
+  :own_ancestor(3)          => "node 3 is its own ancestor"
+  :negative_duration(3)     => "node 3 has a negative duration"
+  :negative_weight(3)       => "node 3 has a negative weight"
+  :total_duration_too_large => "the durations add up to more than 2^63 - 1"
+  :total_weight_too_large   => "the weights add up to more than 2^63 - 1"
+}

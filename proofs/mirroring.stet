@@ -2,8 +2,8 @@
 // and weight exchanged.
 
 import ../rules {
-  has_free_node, is_children_first, is_in_range, is_parents_first, total_duration, total_weight,
-  weighted_sum,
+  climbs_to, descends_from, has_free_node, is_children_first, is_in_range, is_parents_first,
+  total_duration, total_weight, weighted_sum,
 }
 import ../tree { Node }
 import ./exchange { weighted_sum_of_join }
@@ -49,5 +49,26 @@ proof fn mirror_keeps_weighted_sum(nodes: [Node], mirror: [Node], order: [Int]) 
     mirror_keeps_weighted_sum(nodes, mirror, earlier)
     prove order.reversed() == [last] + earlier.reversed()
     weighted_sum_of_join(mirror, [last], earlier.reversed())
+  }
+}
+
+pub proof fn mirror_keeps_ancestors(nodes: [Node], mirror: [Node]) {
+  require is_mirror(nodes, mirror)
+  claim every node: Int {
+    every ancestor: Int {
+      descends_from(mirror, node, ancestor) == descends_from(nodes, node, ancestor)
+    }
+  } by {
+    mirror_climbs_alike(nodes, mirror, node, ancestor, nodes.size)
+  }
+}
+
+proof fn mirror_climbs_alike(nodes: [Node], mirror: [Node], node: Int, ancestor: Int, limit: Int) {
+  require is_mirror(nodes, mirror)
+  decreases limit
+  claim climbs_to(mirror, node, ancestor, limit) == climbs_to(nodes, node, ancestor, limit)
+
+  if limit > 0 and 0 <= node < nodes.size and nodes[node].parent is some(parent) {
+    mirror_climbs_alike(nodes, mirror, parent, ancestor, limit - 1)
   }
 }

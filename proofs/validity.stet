@@ -1,7 +1,7 @@
 // Why the order is valid: each group has parents first, and in the end there's only the front.
 
 import ../grouping { Grouping }
-import ../rules { is_parents_first }
+import ../rules { climbs_to, descends_from, is_parents_first }
 import ../tree { Node }
 import ./orders { distinct_nodes_are_each_once }
 
@@ -44,6 +44,28 @@ pub spec fn joins_parent(nodes: [Node], model: Grouping, lead: Int, into: Int) -
 pub proof fn attaching_keeps_parents_first(nodes: [Node], model: Grouping, lead: Int, into: Int) {
   require joins_parent(nodes, model, lead, into)
   claim has_parents_first(nodes, model.attached(lead, into))
+}
+
+pub proof fn members_descend_from_lead(nodes: [Node], model: Grouping, lead: Int) {
+  require has_parents_first(nodes, model), 0 <= lead < nodes.size
+  claim every node in model.members[lead] { descends_from(nodes, node, lead) }
+
+  pigeonhole_in_range(model.members[lead], node => node, 0, nodes.size)
+  prove every node in model.members[lead] { descends_from(nodes, node, lead) } by {
+    member_climbs_to_lead(nodes, model, node, nodes.size)
+  }
+}
+
+// Each step up goes to an earlier place in the group.
+proof fn member_climbs_to_lead(nodes: [Node], model: Grouping, node: Int, limit: Int) {
+  require has_parents_first(nodes, model), 0 <= node < nodes.size
+  require model.lead_of[node] < nodes.size, model.place[node] <= limit
+  decreases limit
+  claim climbs_to(nodes, node, model.lead_of[node], limit)
+
+  if not model.is_lead(node) {
+    member_climbs_to_lead(nodes, model, parent_or_front(nodes, node), limit - 1)
+  }
 }
 
 // The front has every node, in this order.

@@ -54,3 +54,17 @@ test "every mix of faults in up to three nodes is refused for the right one" {
     }
   }
 }
+
+test "a cycle is blamed on a node that's on it, and not on an urgent one that hangs from it" {
+  length = each(1, 2, 40)
+  var nodes: List<Node> = [
+    Node { parent: 2, duration: 0, weight: 9 },
+    Node { parent: 0, duration: 9, weight: 0 },
+  ]
+
+  for step in 0..length {
+    nodes.push(Node { parent: 2 + (step + 1) % length, duration: 1, weight: 1 })
+  }
+
+  expect plan_for(nodes, each(Form.all)) fails :own_ancestor(node) and node >= 2
+}
