@@ -57,7 +57,7 @@ These hold for every input, in both forms. The claims are in horn.stet, their te
 
 ## What's only tested
 - That the groups and merges are those that the method forms, with the right leads, and that the groups cover the order with ratios that never rise. They're compared with the method done on plain lists.
-- Where a node with no duration and no weight goes, and the ties in a tree that has one.
+- Where a node with no duration and no weight goes, and the ties in a tree that has one. They're compared with a search of all orders.
 - The wording of each `Problem`.
 - The speed. test/large.stet runs a million nodes in five shapes, and prints the times.
 

@@ -40,11 +40,30 @@ fn is_ready(nodes: [Node], form: Form, done: [Int], node: Int) -> Bool {
 }
 
 // The one of these orders that follows the original order best.
-pub fn winner_of_tie(orders: [List<Int>], form: Form) -> List<Int>? {
+pub fn most_original(orders: [List<Int>], form: Form) -> List<Int>? {
   match form {
     :parents_first => orders.min()
     :children_first => orders.max_by(order => order.reversed())
   }
+}
+
+// The same, with the exception for free nodes.
+pub fn winner_of_tie(nodes: [Node], orders: [List<Int>], form: Form) -> List<Int>? {
+  orders.first_where(a => orders.all(b => wins_tie(nodes, a, b, form)))
+}
+
+// Two orders are judged at the first place where they differ, or the last if children come first.
+fn wins_tie(nodes: [Node], a: [Int], b: [Int], form: Form) -> Bool {
+  places = List.filled_by(a.size, place => Int(place)).filter(place => a[place] != b[place])
+  place = (if form is :parents_first { places.first() } else { places.last() }) else return true
+  (mine, theirs) = (nodes[a[place]], nodes[b[place]])
+  if is_free(mine) and yields_to_free(theirs, form) { return true }
+  if is_free(theirs) and yields_to_free(mine, form) { return false }
+  if form is :parents_first { a[place] < b[place] } else { a[place] > b[place] }
+}
+
+pub fn yields_to_free(node: Node, form: Form) -> Bool {
+  if form is :parents_first { node.duration > 0 } else { node.weight > 0 }
 }
 
 pub fn first_out_of_range(nodes: [Node]) -> Problem? {

@@ -52,6 +52,29 @@ test "a node that costs nothing stays beside its parent" {
   expect horn.children_first(nodes).order == [1, 2, 0, 3]
 }
 
+test "empty folders don't disturb the order of what's in them" {
+  form = each(Form.all)
+  var rng = random.new(4)
+  for _ in 0..100 {
+    var nodes = model.random_forest(edit rng, 30, 3)
+    for edit node in nodes {
+      node.duration += 1
+      node.weight += 1
+    }
+
+    // A new folder goes between a node and its parent, or stays empty beside that node.
+    var with_folders = copy nodes
+    for _ in 0..30 {
+      node = rng.below(with_folders.size)
+      with_folders.push(Node { parent: with_folders[node].parent, duration: 0, weight: 0 })
+      if rng.below(2) == 0 { with_folders[node].parent = with_folders.size - 1 }
+    }
+
+    expect plan_for(with_folders, form).order.filter(node => node < nodes.size)
+      == plan_for(nodes, form).order
+  }
+}
+
 test "the largest totals are exact" {
   most = Int.max_value()
   plan = plan_for([Node { duration: most, weight: most }], each(Form.all))
@@ -79,7 +102,13 @@ fn expect_what_a_search_finds(nodes: [Node], form: Form) {
 
   best = orders.filter(order => model.weighted_sum(nodes, order) <= plan.weighted_sum)
   expect best.all(order => model.weighted_sum(nodes, order) == plan.weighted_sum)
-  if not nodes.any(model.is_free) { expect plan.order == model.winner_of_tie(best, form) }
+  expect plan.order == model.winner_of_tie(nodes, best, form)
+  if not nodes.any(model.is_free) { expect plan.order == model.most_original(best, form) }
+
+  // The nodes that yield to a free one still follow the original order among themselves.
+  yielding = best.map(order => order.filter(node => model.yields_to_free(nodes[node], form)))
+  expect plan.order.filter(node => model.yields_to_free(nodes[node], form))
+    == model.most_original(yielding, form)
 }
 
 test "every input of up to three small nodes gets what a search of all orders finds" {
@@ -90,7 +119,7 @@ test "every input of up to three small nodes gets what a search of all orders fi
 // Small numbers make ties, and large ones make products that don't fit in an Int.
 test "random forests get what a search of all orders finds" {
   form = each(Form.all)
-  limit = each(3, 6, 100, Int.max_value() / 7)
+  limit = each(2, 3, 6, 100, Int.max_value() / 7)
   var rng = random.new(1)
   for _ in 0..300 {
     expect_what_a_search_finds(model.random_forest(edit rng, 7, limit), form)
