@@ -2,7 +2,7 @@
 
 ## Open questions about the spec
 - **Which way do ties go when children come first?** Where the input lists a parent before its child, "the original order" can be read from either end. We read it from the end, which mirrors the parents-first rule: the last place goes to the latest node that can have it, and so on backward.
-- **What is the ratio of a node with no duration and no weight?** It costs the same anywhere, so 0/0 could be said to tie with everything. We attach it to its parent's group at once (for a root, at the start, or at the end when children come first), even where the original order would have cost no more.
+- **What is the ratio of a node with no duration and no weight?** It costs the same anywhere, so 0/0 could be said to tie with everything. We attach it to its parent's group at once (for a root, at the start, or at the end when children come first), even where the original order would have cost no more. README.md has the exact rule, under Ties.
 - **May a weight be negative?** The spec says that it's how much a delay matters, so we refuse one.
 
 ## Rules that must always hold

@@ -41,7 +41,7 @@ fn main() {
 
 **Input.** There may be many roots, and a parent may be listed before or after its children. Durations and weights are whole numbers from 0 up, so scale any fractions first. A call fails with a `Problem` if a parent isn't in the list, a node is its own ancestor, a number is negative, or the durations or the weights add up to more than 2^63 - 1.
 
-**Ties.** Ratios are compared exactly. Of several best orders, `parents_first` gives each place, from the first on, to the earliest node in your list that can have it. `children_first` gives each place, from the last back, to the latest. So a list that's already in a best order stays as it is. The exception is a node whose duration and weight are both 0, which is attached to its parent's group at once: it counts as the highest ratio in `parents_first`, and as the lowest in `children_first`.
+**Ties.** Ratios are compared exactly. Of several best orders, `parents_first` gives each place, from the first on, to the earliest node in your list that can have it. `children_first` gives each place, from the last back, to the latest. So a list that's already in a best order stays as it is. The exception is a *free* node, whose duration and weight are both 0, such as an empty folder. It stays by its parent: in `parents_first` it wins a place from any node that has a duration, and in `children_first` from any that has a weight. Between any other two nodes, your list's order decides. Among groups, 0/0 counts as the highest ratio in `parents_first`, and as the lowest in `children_first`.
 
 **Speed.** It takes O(n log n) time. A million nodes took 0.1 to 0.9 seconds, depending on the tree's shape.
 
@@ -49,7 +49,7 @@ fn main() {
 These hold for every input, in both forms. The claims are in horn.stet, their terms in rules.stet, and the reasons in proofs/.
 - Every node appears exactly once, after its parent, or before it in the children-first form.
 - No other valid order has a smaller weighted sum of finishing times.
-- Ties go as described above, if no node has both a duration and a weight of 0.
+- Ties go as described above, in trees with free nodes too. That leaves only one possible order.
 - The finishing times and the weighted sum are right for the order.
 - Each group that's reported is a run of the order, and has that run's duration and weight.
 - A call succeeds exactly when the numbers are in range and some order is valid. It never panics or runs forever, though it can run out of memory.
@@ -57,7 +57,6 @@ These hold for every input, in both forms. The claims are in horn.stet, their te
 
 ## What's only tested
 - That the groups and merges are those that the method forms, with the right leads, and that the groups cover the order with ratios that never rise. They're compared with the method done on plain lists.
-- Where a node with no duration and no weight goes, and the ties in a tree that has one. They're compared with a search of all orders.
 - The wording of each `Problem`.
 - The speed. test/large.stet runs a million nodes in five shapes, and prints the times.
 

@@ -10,7 +10,7 @@ import ./plan
 import ./proofs/mirroring
 import ./proofs/steps
 import ./rules {
-  has_true_groups, has_true_times, is_children_first, is_in_range, is_parents_first, is_tie,
+  has_true_groups, has_true_times, is_children_first, is_in_range, is_parents_first,
   is_true_problem, weighted_sum, wins_tie,
 }
 import ./tree
@@ -23,8 +23,8 @@ pub type Merge = plan.Merge
 
 // Finds the order with the least weighted sum of finishing times, of those that have each node
 // after its parent. If several are as good, each place from the first on goes to the earliest node
-// in `nodes` that can have it, except that a node with no duration and no weight counts as having
-// the highest ratio. It takes O(n log n) time.
+// in `nodes` that can have it, except that a node with no duration and no weight wins a place from
+// any node that has a duration. It takes O(n log n) time.
 pub fn parents_first(nodes: [Node]) -> Plan fails Problem {
   // Numbers that are out of range are refused, and every node appears once, after its parent.
   claim if succeeds { is_in_range(nodes) and is_parents_first(nodes, result.order) }
@@ -39,7 +39,9 @@ pub fn parents_first(nodes: [Node]) -> Plan fails Problem {
     if is_in_range(nodes) and is_parents_first(nodes, other) {
       succeeds
         and weighted_sum(nodes, result.order) <= weighted_sum(nodes, other)
-        and if is_tie(nodes, result.order, other) { wins_tie(result.order, other, :lowest_first) }
+        and if weighted_sum(nodes, result.order) == weighted_sum(nodes, other) {
+          wins_tie(nodes, result.order, other, :parents_first)
+        }
     }
   }
 
@@ -53,8 +55,8 @@ pub fn parents_first(nodes: [Node]) -> Plan fails Problem {
 }
 
 // The same, for orders that have each node before its parent. If several are as good, each place
-// from the last back goes to the latest node in `nodes` that can have it, and a node with no
-// duration and no weight counts as having the lowest ratio.
+// from the last back goes to the latest node in `nodes` that can have it, except that a node with
+// no duration and no weight wins a place from any node that has a weight.
 pub fn children_first(nodes: [Node]) -> Plan fails Problem {
   // Numbers that are out of range are refused, and every node appears once, before its parent.
   claim if succeeds {
@@ -71,8 +73,8 @@ pub fn children_first(nodes: [Node]) -> Plan fails Problem {
     if is_in_range(nodes) and is_children_first(nodes, other) {
       succeeds
         and weighted_sum(nodes, result.order) <= weighted_sum(nodes, other)
-        and if is_tie(nodes, result.order, other) {
-          wins_tie(result.order.reversed(), other.reversed(), :highest_first)
+        and if weighted_sum(nodes, result.order) == weighted_sum(nodes, other) {
+          wins_tie(nodes, result.order.reversed(), other.reversed(), :children_first)
         }
     }
   }
@@ -88,6 +90,8 @@ pub fn children_first(nodes: [Node]) -> Plan fails Problem {
   proof mirroring.mirror_keeps_ancestors(nodes, mirror)
   merged = merging.merge_all(mirror, :highest_first)
   proof mirroring.mirror_reverses_order(nodes, mirror, merged.order.reversed())
+  proof mirroring.mirror_keeps_best(nodes, mirror, merged.order)
+  prove merged.order.reversed().reversed() == merged.order
   proof steps.mirror_reverses_runs(nodes, mirror, merged.order, merged.steps)
   Plan.of(nodes, merged, :children_first)
 }

@@ -2,10 +2,10 @@
 // after its parent's group, so the two can be treated as one from then on.
 
 import ./groups { Groups }
-import ./proofs/exchange { is_no_worse }
 import ./proofs/optimality
 import ./proofs/queueing
 import ./proofs/steps { are_whole, attaching_keeps_whole, start_at_leads }
+import ./proofs/tie_rule { is_best_against }
 import ./proofs/validity
 import ./rules { is_in_range, is_own_ancestor, is_parents_first }
 import ./tree { Node, Problem }
@@ -23,7 +23,9 @@ pub fn merge_all(nodes: [Node], ties: Ties) -> Merged fails Problem {
   claim if succeeds { is_parents_first(nodes, result.order) }
   claim if succeeds { start_at_leads(nodes, result.order, result.steps) }
   claim every other: List<Int> {
-    if is_parents_first(nodes, other) { succeeds and is_no_worse(nodes, ties, result.order, other) }
+    if is_parents_first(nodes, other) {
+      succeeds and is_best_against(nodes, ties, result.order, other)
+    }
   }
 
   claim if fails problem {
@@ -36,6 +38,7 @@ pub fn merge_all(nodes: [Node], ties: Ties) -> Merged fails Problem {
   while waiting.pop() is some(best) {
     invariant validity.has_parents_first(nodes, groups.model())
     invariant queueing.all_are_queued(nodes, groups.model(), waiting.items())
+    invariant queueing.leads_show_durations(nodes, groups.model())
 
     // Any valid order is no worse for keeping each of these groups together.
     invariant optimality.beats_all(nodes, ties, groups.model())
@@ -62,6 +65,7 @@ pub fn merge_all(nodes: [Node], ties: Ties) -> Merged fails Problem {
     proof validity.attaching_keeps_parents_first(nodes, groups.model(), best.lead, into)
     proof queueing.best_is_most_urgent(nodes, ties, groups.model(), waiting.items() + [best], best)
     proof optimality.attaching_still_beats_all(nodes, ties, groups.model(), best.lead, into)
+    proof queueing.attaching_keeps_durations_shown(nodes, ties, groups.model(), best.lead, into)
     spec before = groups.model()
     spec queued = waiting.items() + [best]
     steps.push(step)
@@ -73,5 +77,6 @@ pub fn merge_all(nodes: [Node], ties: Ties) -> Merged fails Problem {
   order = groups.settled()
   proof validity.all_settled_is_valid(nodes, groups.model(), order)
   proof optimality.all_settled_is_best(nodes, ties, groups.model(), order)
+  proof tie_rule.best_wins_every_tie(nodes, ties, order)
   Merged { order, steps }
 }

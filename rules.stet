@@ -1,9 +1,8 @@
 // The terms that the package's claims are written in. They come from the spec, and use none of the
 // code that they judge. Nothing here is compiled.
 
-import ./plan { Group, Plan }
+import ./plan { Form, Group, Plan }
 import ./tree { Node, Problem }
-import ./urgency { Ties }
 
 pub spec fn is_in_range(nodes: [Node]) -> Bool {
   (every node in nodes { node.duration >= 0 and node.weight >= 0 })
@@ -162,19 +161,30 @@ pub spec fn is_run(
     and weight == total_weight(nodes, order[start..end])
 }
 
-// A tie that the original order has to settle.
-pub spec fn is_tie(nodes: [Node], a: [Int], b: [Int]) -> Bool {
-  weighted_sum(nodes, a) == weighted_sum(nodes, b) and not has_free_node(nodes)
+// Wherever two orders first differ, `a` has the node that wins that place. The places are given
+// out from the end when children come first, so pass the orders reversed for that form.
+pub spec fn wins_tie(nodes: [Node], a: [Int], b: [Int], form: Form) -> Bool {
+  every place in 0..a.size {
+    if first_differ_at(a, b, place) { wins_place(nodes, a[place], b[place], form) }
+  }
+}
+
+pub spec fn first_differ_at(a: [Int], b: [Int], place: Int) -> Bool {
+  0 <= place < a.size and place < b.size and a[..place] == b[..place] and a[place] != b[place]
+}
+
+// Of two different nodes exactly one wins, so only one order can win every tie.
+spec fn wins_place(nodes: [Node], a: Int, b: Int, form: Form) -> Bool {
+  if is_free(nodes, a) and yields_to_free(nodes, b, form) { return true }
+  if is_free(nodes, b) and yields_to_free(nodes, a, form) { return false }
+  if form is :parents_first { a < b } else { a > b }
 }
 
 // Such a node costs the same wherever it goes, so its ratio of 0/0 has a rule of its own.
-pub spec fn has_free_node(nodes: [Node]) -> Bool {
-  any node in nodes { node.duration == 0 and node.weight == 0 }
+spec fn is_free(nodes: [Node], node: Int) -> Bool {
+  duration_of(nodes, node) == 0 and weight_of(nodes, node) == 0
 }
 
-// Either the orders are the same, or `a` has the preferred node where they first differ.
-pub spec fn wins_tie(a: [Int], b: [Int], ties: Ties) -> Bool {
-  if a.size == 0 or b.size == 0 { return a.size == b.size }
-  if a[0] == b[0] { return wins_tie(a[1..], b[1..], ties) }
-  if ties is :lowest_first { a[0] < b[0] } else { a[0] > b[0] }
+spec fn yields_to_free(nodes: [Node], node: Int, form: Form) -> Bool {
+  if form is :parents_first { duration_of(nodes, node) > 0 } else { weight_of(nodes, node) > 0 }
 }

@@ -1,16 +1,21 @@
 // The exchange argument: an order gets no worse if a block of nodes moves ahead of a run that has
 // no more weight per unit of time.
 
-import ../rules { has_free_node, total_duration, total_weight, weighted_sum, wins_tie }
+import ../rules { duration_of, total_duration, total_weight, weighted_sum }
 import ../tree { Node }
 import ../urgency { Ties }
 
 // `a` costs less than `b`, or costs as much and wins the tie.
 pub spec fn is_no_worse(nodes: [Node], ties: Ties, a: [Int], b: [Int]) -> Bool {
   weighted_sum(nodes, a) <= weighted_sum(nodes, b)
-    and (weighted_sum(nodes, a) < weighted_sum(nodes, b)
-      or has_free_node(nodes)
-      or wins_tie(a, b, ties))
+    and (weighted_sum(nodes, a) < weighted_sum(nodes, b) or sorts_first(nodes, ties, a, b))
+}
+
+// Either the orders are the same, or `a` has the preferred node where they first differ.
+pub spec fn sorts_first(nodes: [Node], ties: Ties, a: [Int], b: [Int]) -> Bool {
+  if a.size == 0 or b.size == 0 { return a.size == b.size }
+  if a[0] == b[0] { return sorts_first(nodes, ties, a[1..], b[1..]) }
+  is_preferred(nodes, ties, a[0], b[0])
 }
 
 // How much the weighted sum falls if the block moves ahead of the run.
@@ -23,12 +28,17 @@ pub spec fn may_overtake(nodes: [Node], ties: Ties, block: [Int], run: [Int]) ->
   block.size > 0
     and gain(nodes, block, run) >= 0
     and (gain(nodes, block, run) > 0
-      or has_free_node(nodes)
       or run.size == 0
-      or is_preferred(ties, block[0], run[0]))
+      or is_preferred(nodes, ties, block[0], run[0]))
 }
 
-spec fn is_preferred(ties: Ties, a: Int, b: Int) -> Bool {
+// Any node that takes no time is preferred to one that does. The rule for ties only says that of
+// free nodes, but it isn't transitive. tie_rule.stet shows that the two agree on the best orders.
+pub spec fn is_preferred(nodes: [Node], ties: Ties, a: Int, b: Int) -> Bool {
+  if (duration_of(nodes, a) == 0) != (duration_of(nodes, b) == 0) {
+    return duration_of(nodes, a) == 0
+  }
+
   if ties is :lowest_first { a < b } else { a > b }
 }
 
@@ -43,14 +53,27 @@ pub proof fn overtaking_is_no_worse(
   require may_overtake(nodes, ties, block, run)
   claim is_no_worse(nodes, ties, start + (block + run) + end, start + (run + block) + end)
 
+  overtaking_saves_gain(nodes, start, run, block, end)
+  same_start_keeps_tie(nodes, ties, start, block + run + end, run + block + end)
+  no_worse_than_itself(nodes, ties, start + (block + run) + end)
+}
+
+pub proof fn overtaking_saves_gain(
+  nodes: [Node],
+  start: [Int],
+  run: [Int],
+  block: [Int],
+  end: [Int],
+) {
+  claim weighted_sum(nodes, start + (block + run) + end)
+    == weighted_sum(nodes, start + (run + block) + end) - gain(nodes, block, run)
+
   weighted_sum_of_join(nodes, block, run)
   weighted_sum_of_join(nodes, run, block)
   weighted_sum_of_join(nodes, start, block + run)
   weighted_sum_of_join(nodes, start, run + block)
   weighted_sum_of_join(nodes, start + (block + run), end)
   weighted_sum_of_join(nodes, start + (run + block), end)
-  same_start_keeps_tie(start, block + run + end, run + block + end, ties)
-  no_worse_than_itself(nodes, ties, start + (block + run) + end)
 }
 
 pub proof fn overtakes_both(nodes: [Node], ties: Ties, block: [Int], a: [Int], b: [Int]) {
@@ -68,10 +91,10 @@ pub proof fn weighted_sum_of_join(nodes: [Node], a: [Int], b: [Int]) {
   if b.size > 0 { weighted_sum_of_join(nodes, a, b[..b.size - 1]) }
 }
 
-pub proof fn same_start_keeps_tie(start: [Int], a: [Int], b: [Int], ties: Ties) {
-  claim wins_tie(start + a, start + b, ties) == wins_tie(a, b, ties)
+pub proof fn same_start_keeps_tie(nodes: [Node], ties: Ties, start: [Int], a: [Int], b: [Int]) {
+  claim sorts_first(nodes, ties, start + a, start + b) == sorts_first(nodes, ties, a, b)
 
-  if start.size > 0 { same_start_keeps_tie(start[1..], a, b, ties) }
+  if start.size > 0 { same_start_keeps_tie(nodes, ties, start[1..], a, b) }
 }
 
 pub proof fn no_worse_than_itself(nodes: [Node], ties: Ties, order: [Int]) {
@@ -80,10 +103,12 @@ pub proof fn no_worse_than_itself(nodes: [Node], ties: Ties, order: [Int]) {
   if order.size > 0 { no_worse_than_itself(nodes, ties, order[1..]) }
 }
 
-pub proof fn winning_is_transitive(a: [Int], b: [Int], c: [Int], ties: Ties) {
-  claim if wins_tie(a, b, ties) and wins_tie(b, c, ties) { wins_tie(a, c, ties) }
+pub proof fn winning_is_transitive(nodes: [Node], ties: Ties, a: [Int], b: [Int], c: [Int]) {
+  claim if sorts_first(nodes, ties, a, b) and sorts_first(nodes, ties, b, c) {
+    sorts_first(nodes, ties, a, c)
+  }
 
   if a.size > 0 and b.size > 0 and c.size > 0 {
-    winning_is_transitive(a[1..], b[1..], c[1..], ties)
+    winning_is_transitive(nodes, ties, a[1..], b[1..], c[1..])
   }
 }

@@ -2,11 +2,12 @@
 // and weight exchanged.
 
 import ../rules {
-  climbs_to, descends_from, has_free_node, is_children_first, is_in_range, is_parents_first,
-  total_duration, total_weight, weighted_sum,
+  climbs_to, descends_from, is_children_first, is_in_range, is_parents_first, total_duration,
+  total_weight, weighted_sum, wins_tie,
 }
 import ../tree { Node }
 import ./exchange { weighted_sum_of_join }
+import ./tie_rule { is_best_against }
 
 pub spec fn is_mirror(nodes: [Node], mirror: [Node]) -> Bool {
   mirror.size == nodes.size and every index, node in nodes {
@@ -18,7 +19,7 @@ pub spec fn is_mirror(nodes: [Node], mirror: [Node]) -> Bool {
 
 pub proof fn mirror_reverses_every_order(nodes: [Node], mirror: [Node]) {
   require is_mirror(nodes, mirror), is_in_range(nodes)
-  claim is_in_range(mirror) and has_free_node(mirror) == has_free_node(nodes)
+  claim is_in_range(mirror)
   claim every order: List<Int> {
     if is_children_first(nodes, order) {
       is_parents_first(mirror, order.reversed())
@@ -50,6 +51,38 @@ proof fn mirror_keeps_weighted_sum(nodes: [Node], mirror: [Node], order: [Int]) 
     prove order.reversed() == [last] + earlier.reversed()
     weighted_sum_of_join(mirror, [last], earlier.reversed())
   }
+}
+
+pub proof fn mirror_keeps_best(nodes: [Node], mirror: [Node], found: [Int]) {
+  require is_mirror(nodes, mirror), is_in_range(nodes)
+  require every other: List<Int> {
+    if is_parents_first(mirror, other) { is_best_against(mirror, :highest_first, found, other) }
+  }
+
+  claim every other: List<Int> {
+    if is_children_first(nodes, other) {
+      weighted_sum(nodes, found.reversed()) <= weighted_sum(nodes, other)
+        and if weighted_sum(nodes, found.reversed()) == weighted_sum(nodes, other) {
+          wins_tie(nodes, found, other.reversed(), :children_first)
+        }
+    }
+  } by {
+    mirror_reverses_order(nodes, mirror, other)
+    mirror_reverses_order(nodes, mirror, found.reversed())
+    prove found.reversed().reversed() == found
+    prove is_best_against(mirror, :highest_first, found, other.reversed())
+    if weighted_sum(nodes, found.reversed()) == weighted_sum(nodes, other) {
+      mirror_keeps_tie(nodes, mirror, found, other.reversed())
+    }
+  }
+}
+
+proof fn mirror_keeps_tie(nodes: [Node], mirror: [Node], a: [Int], b: [Int]) {
+  require is_mirror(nodes, mirror),
+    is_in_range(nodes),
+    is_best_against(mirror, :highest_first, a, b)
+  require weighted_sum(mirror, a) == weighted_sum(mirror, b)
+  claim wins_tie(nodes, a, b, :children_first)
 }
 
 pub proof fn mirror_keeps_ancestors(nodes: [Node], mirror: [Node]) {

@@ -134,10 +134,10 @@ proof fn attaching_still_beats(
   attaching_moves_one_block(model, rival, i, j)
   most_urgent_overtakes(nodes, ties, model, lead, rival[i + 1..j])
   overtaking_is_no_worse(nodes, ties, start, run, model.members[lead], end)
-  winning_is_transitive(rewritten(after, rival), rewritten(model, rival), rival, ties)
+  winning_is_transitive(nodes, ties, rewritten(after, rival), rewritten(model, rival), rival)
 }
 
-spec fn place_of(order: [Int], node: Int) -> Int {
+pub spec fn place_of(order: [Int], node: Int) -> Int {
   require order.has(node)
   claim 0 <= result < order.size and order[result] == node
 
@@ -237,6 +237,6 @@ pub proof fn all_settled_is_best(nodes: [Node], ties: Ties, model: Grouping, ord
     prove rewritten(model, front + other) == front + order
     weighted_sum_of_join(nodes, front, order)
     weighted_sum_of_join(nodes, front, other)
-    same_start_keeps_tie(front, order, other, ties)
+    same_start_keeps_tie(nodes, ties, front, order, other)
   }
 }
