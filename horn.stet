@@ -5,13 +5,13 @@ pub module
 
 must not panic
 
+import ./explanation { has_true_groups }
 import ./merging
 import ./plan
 import ./proofs/mirroring
-import ./proofs/steps
 import ./rules {
-  has_true_groups, has_true_times, is_children_first, is_in_range, is_parents_first,
-  is_true_problem, weighted_sum, wins_tie,
+  has_true_times, is_children_first, is_in_range, is_parents_first, is_true_problem, weighted_sum,
+  wins_tie,
 }
 import ./tree
 
@@ -29,9 +29,9 @@ pub fn parents_first(nodes: [Node]) -> Plan fails Problem {
   // Numbers that are out of range are refused, and every node appears once, after its parent.
   claim if succeeds { is_in_range(nodes) and is_parents_first(nodes, result.order) }
 
-  // The times, and each group's totals, are right for that order.
+  // The times, and each group's lead and totals, are right for that order.
   claim if succeeds {
-    has_true_times(nodes, result) and has_true_groups(nodes, result)
+    has_true_times(nodes, result) and has_true_groups(nodes, result, :parents_first)
   }
 
   // If any order is valid, there's an answer that costs no more, and wins a tie.
@@ -51,7 +51,7 @@ pub fn parents_first(nodes: [Node]) -> Plan fails Problem {
   claim terminates
 
   tree.check_ranges(nodes)
-  Plan.of(nodes, merging.merge_all(nodes, :lowest_first), :parents_first)
+  Plan.of(nodes, proof_only(nodes), merging.merge_all(nodes, :lowest_first), :parents_first)
 }
 
 // The same, for orders that have each node before its parent. If several are as good, each place
@@ -63,9 +63,9 @@ pub fn children_first(nodes: [Node]) -> Plan fails Problem {
     is_in_range(nodes) and is_children_first(nodes, result.order)
   }
 
-  // The times, and each group's totals, are right for that order.
+  // The times, and each group's lead and totals, are right for that order.
   claim if succeeds {
-    has_true_times(nodes, result) and has_true_groups(nodes, result)
+    has_true_times(nodes, result) and has_true_groups(nodes, result, :children_first)
   }
 
   // If any order is valid, there's an answer that costs no more, and wins a tie from the end.
@@ -92,6 +92,5 @@ pub fn children_first(nodes: [Node]) -> Plan fails Problem {
   proof mirroring.mirror_reverses_order(nodes, mirror, merged.order.reversed())
   proof mirroring.mirror_keeps_best(nodes, mirror, merged.order)
   prove merged.order.reversed().reversed() == merged.order
-  proof steps.mirror_reverses_runs(nodes, mirror, merged.order, merged.steps)
-  Plan.of(nodes, merged, :children_first)
+  Plan.of(nodes, proof_only(mirror), merged, :children_first)
 }

@@ -1,13 +1,12 @@
 // The result: an order, what follows from it, and the groups that explain it.
 
+import ./explanation { has_true_groups }
 import ./merging { Merged, Step }
 import ./proofs/bounds
 import ./proofs/orders
-import ./proofs/steps { end_at_leads, start_at_leads }
-import ./rules {
-  are_finish_times, has_each_once, has_true_groups, has_true_times, is_in_range, is_true_group,
-  total_duration,
-}
+import ./proofs/reporting { are_groups_of, are_merges_of, in_form, is_solved_as }
+import ./proofs/steps { joinings, settlings, start_at_leads }
+import ./rules { are_finish_times, has_each_once, has_true_times, is_in_range, total_duration }
 import ./tree { Node }
 
 pub data Plan {
@@ -33,18 +32,27 @@ pub data Merge { group: Group, into: Int }
 
 pub type Form = parents_first | children_first
 
-// For the children-first form, `merged` has to be the answer for the mirrored nodes.
-internal fn Plan.of(nodes: [Node], take merged: Merged, form: Form) -> Plan {
+// `merged` is the method's answer for `solved`: the nodes, or their mirror when children come
+// first.
+internal fn Plan.of(
+  nodes: [Node],
+  solved: ProofOnly<List<Node>>,
+  take merged: Merged,
+  form: Form,
+) -> Plan {
   proved require is_in_range(nodes), has_each_once(merged.order, nodes.size)
-  proved require fit(nodes, in_form(merged.order, form), merged.steps, form)
+  proved require is_solved_as(nodes, solved, form)
+  proved require start_at_leads(solved, merged.order, merged.steps)
   claim result.order == in_form(old merged.order, form)
-  claim has_true_times(nodes, result) and has_true_groups(nodes, result)
+  claim has_true_times(nodes, result) and has_true_groups(nodes, result, form)
 
   Merged { order: found, steps } = take merged
   order = if form is :parents_first { found } else { found.reversed() }
   (finish_times, weighted_sum) = time(nodes, order)
-  (groups, merges) = explain(proof_only(nodes), order, steps, form)
-  Plan { order, finish_times, weighted_sum, groups, merges }
+  (groups, merges) = explain(order, steps, form)
+  plan = Plan { order, finish_times, weighted_sum, groups, merges }
+  proof reporting.groups_are_true(nodes, solved, old merged.order, steps, plan, form)
+  plan
 }
 
 // Does the nodes one at a time in this order, with no pauses.
@@ -69,17 +77,13 @@ fn time(nodes: [Node], order: [Int]) -> (List<Int>, i128) {
   (finish_times, weighted_sum)
 }
 
-fn explain(
-  nodes: ProofOnly<List<Node>>,
-  order: [Int],
-  steps: [Step],
-  form: Form,
-) -> (List<Group>, List<Merge>) {
-  proved require has_each_once(order, nodes.size), fit(nodes, order, steps, form)
-  claim every group in result.0 { is_true_group(nodes, order, group) }
-  claim every merge in result.1 { is_true_group(nodes, order, merge.group) }
+fn explain(order: [Int], steps: [Step], form: Form) -> (List<Group>, List<Merge>) {
+  proved require has_each_once(order, order.size)
+  proved require every step in steps { 0 <= step.group.lead < order.size }
+  claim are_groups_of(order, settlings(steps), in_form(result.0, form), form)
+  claim are_merges_of(order, joinings(steps), result.1, form)
 
-  proof orders.each_once_is_an_arrangement(order, nodes.size)
+  proof orders.each_once_is_an_arrangement(order, order.size)
   var places = List.filled(order.size, 0)
   for place, node in order {
     invariant places.size == order.size and every done in 0..place { places[order[done]] == done }
@@ -88,7 +92,10 @@ fn explain(
   }
 
   var groups = List<Group>(), merges = List<Merge>()
-  for step in steps {
+  for at, step in steps {
+    invariant are_groups_of(order, settlings(steps[..at]), groups, form)
+    invariant are_merges_of(order, joinings(steps[..at]), merges, form)
+
     prove 0 <= step.group.lead < order.size and order.has(step.group.lead)
     group = locate(step, places[step.group.lead], form)
     if step.into is some(into) { merges.push(Merge { group, into }) } else { groups.push(group) }
@@ -112,18 +119,5 @@ fn locate(step: Step, place: Size, form: Form) -> Group {
         weight: duration,
       }
     }
-  }
-}
-
-spec fn in_form(order: [Int], form: Form) -> [Int] {
-  if form is :parents_first { order } else { order.reversed() }
-}
-
-// Each step's group is a run of the order, beside its lead.
-spec fn fit(nodes: [Node], order: [Int], steps: [Step], form: Form) -> Bool {
-  if form is :parents_first {
-    start_at_leads(nodes, order, steps)
-  } else {
-    end_at_leads(nodes, order, steps)
   }
 }

@@ -1,7 +1,7 @@
 // The terms that the package's claims are written in. They come from the spec, and use none of the
 // code that they judge. Nothing here is compiled.
 
-import ./plan { Form, Group, Plan }
+import ./plan { Form, Plan }
 import ./tree { Node, Problem }
 
 pub spec fn is_in_range(nodes: [Node]) -> Bool {
@@ -136,29 +136,6 @@ pub spec fn are_finish_times(nodes: [Node], order: [Int], times: [Int]) -> Bool 
   every place, node in order {
     0 <= node < times.size and times[node] == total_duration(nodes, order[..place + 1])
   }
-}
-
-// Each group that the plan mentions is a run of its order, with the right totals.
-pub spec fn has_true_groups(nodes: [Node], plan: Plan) -> Bool {
-  (every group in plan.groups { is_true_group(nodes, plan.order, group) })
-    and every merge in plan.merges { is_true_group(nodes, plan.order, merge.group) }
-}
-
-pub spec fn is_true_group(nodes: [Node], order: [Int], group: Group) -> Bool {
-  is_run(nodes, order, group.start, group.end, group.duration, group.weight)
-}
-
-pub spec fn is_run(
-  nodes: [Node],
-  order: [Int],
-  start: Int,
-  end: Int,
-  duration: Int,
-  weight: Int,
-) -> Bool {
-  0 <= start < end <= order.size
-    and duration == total_duration(nodes, order[start..end])
-    and weight == total_weight(nodes, order[start..end])
 }
 
 // Wherever two orders first differ, `a` has the node that wins that place. The places are given

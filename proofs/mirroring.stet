@@ -85,6 +85,16 @@ proof fn mirror_keeps_tie(nodes: [Node], mirror: [Node], a: [Int], b: [Int]) {
   claim wins_tie(nodes, a, b, :children_first)
 }
 
+pub proof fn mirror_exchanges_totals(nodes: [Node], mirror: [Node], run: [Int]) {
+  require is_mirror(nodes, mirror)
+  claim total_duration(nodes, run.reversed())
+    == total_duration(nodes, run)
+    == total_weight(mirror, run)
+  claim total_weight(nodes, run.reversed())
+    == total_weight(nodes, run)
+    == total_duration(mirror, run)
+}
+
 pub proof fn mirror_keeps_ancestors(nodes: [Node], mirror: [Node]) {
   require is_mirror(nodes, mirror)
   claim every node: Int {
@@ -96,7 +106,13 @@ pub proof fn mirror_keeps_ancestors(nodes: [Node], mirror: [Node]) {
   }
 }
 
-proof fn mirror_climbs_alike(nodes: [Node], mirror: [Node], node: Int, ancestor: Int, limit: Int) {
+pub proof fn mirror_climbs_alike(
+  nodes: [Node],
+  mirror: [Node],
+  node: Int,
+  ancestor: Int,
+  limit: Int,
+) {
   require is_mirror(nodes, mirror)
   decreases limit
   claim climbs_to(mirror, node, ancestor, limit) == climbs_to(nodes, node, ancestor, limit)

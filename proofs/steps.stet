@@ -3,14 +3,27 @@
 import ../grouping { Grouping }
 import ../groups { stands_for }
 import ../merging { Step }
-import ../rules { is_run, total_duration, total_weight }
+import ../rules { descends_from, total_duration, total_weight }
 import ../tree { Node }
-import ./mirroring { is_mirror }
-import ./validity { joins_parent }
+import ./validity { joins_parent, members_descend_from_lead }
+
+// The steps that put a group at the front, which become the plan's groups.
+pub spec fn settlings(steps: [Step]) -> [Step] { steps.filter(step => step.into is none) }
+
+// The other steps, which become its merges.
+pub spec fn joinings(steps: [Step]) -> [Step] { steps.filter(step => step.into is not none) }
 
 // The step's group is the run that begins at this place in the list.
-spec fn starts_at(nodes: [Node], list: [Int], place: Int, step: Step) -> Bool {
-  is_run(nodes, list, place, place + step.size, step.group.duration, step.group.weight)
+pub spec fn starts_at(nodes: [Node], list: [Int], place: Int, step: Step) -> Bool {
+  0 <= place < place + step.size <= list.size
+    and is_step_of(nodes, list[place..place + step.size], step)
+}
+
+pub spec fn is_step_of(nodes: [Node], run: [Int], step: Step) -> Bool {
+  opaque
+  step.group.duration == total_duration(nodes, run)
+    and step.group.weight == total_weight(nodes, run)
+    and every node in run { descends_from(nodes, node, step.group.lead) }
 }
 
 spec fn is_whole(nodes: [Node], model: Grouping, step: Step) -> Bool {
@@ -34,19 +47,6 @@ pub spec fn start_at_leads(nodes: [Node], order: [Int], steps: [Step]) -> Bool {
   }
 }
 
-// Each step's group is the run that ends with its lead, with its totals mirrored.
-pub spec fn end_at_leads(nodes: [Node], order: [Int], steps: [Step]) -> Bool {
-  every step in steps {
-    0 <= step.group.lead < nodes.size and every place, node in order {
-      if node == step.group.lead { ends_at(nodes, order, place, step) }
-    }
-  }
-}
-
-spec fn ends_at(nodes: [Node], list: [Int], place: Int, step: Step) -> Bool {
-  is_run(nodes, list, place + 1 - step.size, place + 1, step.group.weight, step.group.duration)
-}
-
 pub proof fn attaching_keeps_whole(
   nodes: [Node],
   model: Grouping,
@@ -61,28 +61,8 @@ pub proof fn attaching_keeps_whole(
 
   claim are_whole(nodes, model.attached(lead, into), steps + [step])
 
+  members_descend_from_lead(nodes, model, lead)
+  prove is_step_of(nodes, model.members[lead], step)
   prove model.members[lead][0..step.size] == model.members[lead]
   prove is_whole(nodes, model, step)
-}
-
-pub proof fn mirror_reverses_runs(nodes: [Node], mirror: [Node], order: [Int], steps: [Step]) {
-  require is_mirror(nodes, mirror), start_at_leads(mirror, order, steps)
-  claim end_at_leads(nodes, order.reversed(), steps)
-
-  prove every step in steps {
-    every place, node in order.reversed() {
-      if node == step.group.lead { ends_at(nodes, order.reversed(), place, step) }
-    }
-  } by {
-    start = order.size - 1 - place
-    prove order[start] == node and starts_at(mirror, order, start, step)
-    run = order[start..start + step.size]
-    prove order.reversed()[place + 1 - step.size..place + 1] == run.reversed()
-    prove total_duration(nodes, run.reversed())
-      == total_duration(nodes, run)
-      == total_weight(mirror, run)
-    prove total_weight(nodes, run.reversed())
-      == total_weight(nodes, run)
-      == total_duration(mirror, run)
-  }
 }

@@ -1,0 +1,20 @@
+// The terms for the claims that a plan's groups and merges explain its order. Like those in
+// rules.stet, they use none of the code that they judge, and nothing here is compiled.
+
+import ./plan { Form, Group, Plan }
+import ./rules { descends_from, total_duration, total_weight }
+import ./tree { Node }
+
+pub spec fn has_true_groups(nodes: [Node], plan: Plan, form: Form) -> Bool {
+  (every group in plan.groups { is_true_group(nodes, plan.order, group, form) })
+    and every merge in plan.merges { is_true_group(nodes, plan.order, merge.group, form) }
+}
+
+// It's a run of the order, with that run's totals, and the lead at one end is everyone's ancestor.
+pub spec fn is_true_group(nodes: [Node], order: [Int], group: Group, form: Form) -> Bool {
+  0 <= group.start < group.end <= order.size
+    and group.lead == order[if form is :parents_first { group.start } else { group.end - 1 }]
+    and group.duration == total_duration(nodes, order[group.start..group.end])
+    and group.weight == total_weight(nodes, order[group.start..group.end])
+    and every node in order[group.start..group.end] { descends_from(nodes, node, group.lead) }
+}
