@@ -18,3 +18,15 @@ pub spec fn is_true_group(nodes: [Node], order: [Int], group: Group, form: Form)
     and group.weight == total_weight(nodes, order[group.start..group.end])
     and every node in order[group.start..group.end] { descends_from(nodes, node, group.lead) }
 }
+
+// The groups follow each other with no gap or overlap, from the start of the order to its end.
+pub spec fn groups_cover_order(plan: Plan) -> Bool {
+  (every at, group in plan.groups { group.start == end_of_first(plan.groups, at) })
+    and end_of_first(plan.groups, plan.groups.size) == plan.order.size
+}
+
+pub spec fn end_of_first(groups: [Group], count: Int) -> Int {
+  require 0 <= count <= groups.size
+
+  if count == 0 { 0 } else { groups[count - 1].end }
+}

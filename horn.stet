@@ -5,7 +5,7 @@ pub module
 
 must not panic
 
-import ./explanation { has_true_groups }
+import ./explanation { groups_cover_order, has_true_groups }
 import ./merging
 import ./plan
 import ./proofs/mirroring
@@ -33,6 +33,9 @@ pub fn parents_first(nodes: [Node]) -> Plan fails Problem {
   claim if succeeds {
     has_true_times(nodes, result) and has_true_groups(nodes, result, :parents_first)
   }
+
+  // The groups cut up the whole order.
+  claim if succeeds { groups_cover_order(result) }
 
   // If any order is valid, there's an answer that costs no more, and wins a tie.
   claim every other: List<Int> {
@@ -67,6 +70,9 @@ pub fn children_first(nodes: [Node]) -> Plan fails Problem {
   claim if succeeds {
     has_true_times(nodes, result) and has_true_groups(nodes, result, :children_first)
   }
+
+  // The groups cut up the whole order.
+  claim if succeeds { groups_cover_order(result) }
 
   // If any order is valid, there's an answer that costs no more, and wins a tie from the end.
   claim every other: List<Int> {

@@ -2,9 +2,10 @@
 // after its parent's group, so the two can be treated as one from then on.
 
 import ./groups { Groups }
+import ./proofs/covering
 import ./proofs/optimality
 import ./proofs/queueing
-import ./proofs/steps { are_whole, attaching_keeps_whole, start_at_leads }
+import ./proofs/steps { are_whole, attaching_keeps_whole, settlings, start_at_leads }
 import ./proofs/tie_rule { is_best_against }
 import ./proofs/validity
 import ./rules { is_in_range, is_own_ancestor, is_parents_first }
@@ -22,6 +23,7 @@ pub fn merge_all(nodes: [Node], ties: Ties) -> Merged fails Problem {
   proved require is_in_range(nodes)
   claim if succeeds { is_parents_first(nodes, result.order) }
   claim if succeeds { start_at_leads(nodes, result.order, result.steps) }
+  claim if succeeds { covering.fill(result.order, settlings(result.steps)) }
   claim every other: List<Int> {
     if is_parents_first(nodes, other) {
       succeeds and is_best_against(nodes, ties, result.order, other)
@@ -45,6 +47,7 @@ pub fn merge_all(nodes: [Node], ties: Ties) -> Merged fails Problem {
 
     // No group that a step has recorded is split.
     invariant are_whole(nodes, groups.model(), steps)
+    invariant covering.fill_front(nodes, groups.model(), steps)
     decreases (groups.model().group_count(), waiting.items().size)
 
     // A group that grows is queued again, and its earlier candidates are dropped here.
@@ -62,6 +65,7 @@ pub fn merge_all(nodes: [Node], ties: Ties) -> Merged fails Problem {
     size = groups.size_of(best.lead)
     step = Step { group: best, size, into: if is_settled { none } else { into } }
     proof attaching_keeps_whole(nodes, groups.model(), steps, step, into)
+    proof covering.attaching_keeps_front_filled(nodes, groups.model(), steps, step, into)
     proof validity.attaching_keeps_parents_first(nodes, groups.model(), best.lead, into)
     proof queueing.best_is_most_urgent(nodes, ties, groups.model(), waiting.items() + [best], best)
     proof optimality.attaching_still_beats_all(nodes, ties, groups.model(), best.lead, into)

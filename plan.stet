@@ -1,8 +1,9 @@
 // The result: an order, what follows from it, and the groups that explain it.
 
-import ./explanation { has_true_groups }
+import ./explanation { groups_cover_order, has_true_groups }
 import ./merging { Merged, Step }
 import ./proofs/bounds
+import ./proofs/covering
 import ./proofs/orders
 import ./proofs/reporting { are_groups_of, are_merges_of, in_form, is_solved_as }
 import ./proofs/steps { joinings, settlings, start_at_leads }
@@ -43,8 +44,10 @@ internal fn Plan.of(
   proved require is_in_range(nodes), has_each_once(merged.order, nodes.size)
   proved require is_solved_as(nodes, solved, form)
   proved require start_at_leads(solved, merged.order, merged.steps)
+  proved require covering.fill(merged.order, settlings(merged.steps))
   claim result.order == in_form(old merged.order, form)
   claim has_true_times(nodes, result) and has_true_groups(nodes, result, form)
+  claim groups_cover_order(result)
 
   Merged { order: found, steps } = take merged
   order = if form is :parents_first { found } else { found.reversed() }
@@ -52,6 +55,7 @@ internal fn Plan.of(
   (groups, merges) = explain(order, steps, form)
   plan = Plan { order, finish_times, weighted_sum, groups, merges }
   proof reporting.groups_are_true(nodes, solved, old merged.order, steps, plan, form)
+  proof covering.groups_cover(old merged.order, steps, plan, form)
   plan
 }
 

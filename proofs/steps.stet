@@ -47,6 +47,14 @@ pub spec fn start_at_leads(nodes: [Node], order: [Int], steps: [Step]) -> Bool {
   }
 }
 
+// The step records that this group, as it is now, is attached to the group of `into`.
+pub spec fn is_next_step(nodes: [Node], model: Grouping, step: Step, into: Int) -> Bool {
+  joins_parent(nodes, model, step.group.lead, into)
+    and stands_for(step.group, nodes, model)
+    and step.size == model.members[step.group.lead].size
+    and if step.into is some(named) { named == into < nodes.size } else { into == nodes.size }
+}
+
 pub proof fn attaching_keeps_whole(
   nodes: [Node],
   model: Grouping,
@@ -56,8 +64,7 @@ pub proof fn attaching_keeps_whole(
 ) {
   spec lead = step.group.lead
 
-  require joins_parent(nodes, model, lead, into), are_whole(nodes, model, steps)
-  require stands_for(step.group, nodes, model), step.size == model.members[lead].size
+  require is_next_step(nodes, model, step, into), are_whole(nodes, model, steps)
 
   claim are_whole(nodes, model.attached(lead, into), steps + [step])
 
