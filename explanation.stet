@@ -30,3 +30,41 @@ pub spec fn end_of_first(groups: [Group], count: Int) -> Int {
 
   if count == 0 { 0 } else { groups[count - 1].end }
 }
+
+// The groups' ratios never rise, and the merges were made in the order of theirs.
+pub spec fn is_ranked(plan: Plan, form: Form) -> Bool {
+  (every j, later in plan.groups {
+    every i in 0..j { ranks_above(rank_of(plan.groups[i]), rank_of(later), form) }
+  })
+    and every j, later in plan.merges {
+      every i in 0..j {
+        is_taken_before(rank_of(plan.merges[i].group), rank_of(later.group), form)
+      }
+    }
+}
+
+// What decides when a group's turn comes.
+pub spec data Rank { lead: Int, duration: Int, weight: Int }
+
+pub spec fn rank_of(group: Group) -> Rank {
+  Rank { lead: group.lead, duration: group.duration, weight: group.weight }
+}
+
+// The method takes the highest group first, or the lowest when children come first.
+pub spec fn is_taken_before(a: Rank, b: Rank, form: Form) -> Bool {
+  if form is :parents_first { ranks_above(a, b, form) } else { ranks_above(b, a, form) }
+}
+
+// `a` has more weight per unit of time than `b`, or as much and the earlier lead.
+pub spec fn ranks_above(a: Rank, b: Rank, form: Form) -> Bool {
+  (a_weight, a_duration) = ratio(a, form)
+  (b_weight, b_duration) = ratio(b, form)
+  a_weight * b_duration > b_weight * a_duration
+    or (a_weight * b_duration == b_weight * a_duration and a.lead < b.lead)
+}
+
+// 0/0 counts as the highest ratio, or as the lowest when children come first.
+spec fn ratio(rank: Rank, form: Form) -> (Int, Int) {
+  if rank.weight != 0 or rank.duration != 0 { return (rank.weight, rank.duration) }
+  if form is :parents_first { (1, 0) } else { (0, 1) }
+}

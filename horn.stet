@@ -5,7 +5,7 @@ pub module
 
 must not panic
 
-import ./explanation { groups_cover_order, has_true_groups }
+import ./explanation { groups_cover_order, has_true_groups, is_ranked }
 import ./merging
 import ./plan
 import ./proofs/mirroring
@@ -34,8 +34,10 @@ pub fn parents_first(nodes: [Node]) -> Plan fails Problem {
     has_true_times(nodes, result) and has_true_groups(nodes, result, :parents_first)
   }
 
-  // The groups cut up the whole order.
-  claim if succeeds { groups_cover_order(result) }
+  // The groups cut up the whole order, and their ratios never rise. The merges are in rank too.
+  claim if succeeds {
+    groups_cover_order(result) and is_ranked(result, :parents_first)
+  }
 
   // If any order is valid, there's an answer that costs no more, and wins a tie.
   claim every other: List<Int> {
@@ -71,8 +73,10 @@ pub fn children_first(nodes: [Node]) -> Plan fails Problem {
     has_true_times(nodes, result) and has_true_groups(nodes, result, :children_first)
   }
 
-  // The groups cut up the whole order.
-  claim if succeeds { groups_cover_order(result) }
+  // The groups cut up the whole order, and their ratios never rise. The merges are in rank too.
+  claim if succeeds {
+    groups_cover_order(result) and is_ranked(result, :children_first)
+  }
 
   // If any order is valid, there's an answer that costs no more, and wins a tie from the end.
   claim every other: List<Int> {

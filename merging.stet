@@ -5,6 +5,7 @@ import ./groups { Groups }
 import ./proofs/covering
 import ./proofs/optimality
 import ./proofs/queueing
+import ./proofs/ranking
 import ./proofs/steps { are_whole, attaching_keeps_whole, settlings, start_at_leads }
 import ./proofs/tie_rule { is_best_against }
 import ./proofs/validity
@@ -24,6 +25,7 @@ pub fn merge_all(nodes: [Node], ties: Ties) -> Merged fails Problem {
   claim if succeeds { is_parents_first(nodes, result.order) }
   claim if succeeds { start_at_leads(nodes, result.order, result.steps) }
   claim if succeeds { covering.fill(result.order, settlings(result.steps)) }
+  claim if succeeds { ranking.fall_in_urgency(ties, result.steps) }
   claim every other: List<Int> {
     if is_parents_first(nodes, other) {
       succeeds and is_best_against(nodes, ties, result.order, other)
@@ -48,6 +50,8 @@ pub fn merge_all(nodes: [Node], ties: Ties) -> Merged fails Problem {
     // No group that a step has recorded is split.
     invariant are_whole(nodes, groups.model(), steps)
     invariant covering.fill_front(nodes, groups.model(), steps)
+    invariant ranking.fall_in_urgency(ties, steps)
+    invariant ranking.were_most_urgent(ties, groups.model(), steps, waiting.items())
     decreases (groups.model().group_count(), waiting.items().size)
 
     // A group that grows is queued again, and its earlier candidates are dropped here.
@@ -72,10 +76,22 @@ pub fn merge_all(nodes: [Node], ties: Ties) -> Merged fails Problem {
     proof queueing.attaching_keeps_durations_shown(nodes, ties, groups.model(), best.lead, into)
     spec before = groups.model()
     spec queued = waiting.items() + [best]
+    spec earlier = steps
+    proof ranking.next_step_is_less_urgent(ties, before, steps, queued, step)
     steps.push(step)
     groups.attach(best.lead, into)
     if not is_settled { waiting.push(groups.candidate(into)) }
     proof queueing.attaching_keeps_queued(nodes, before, queued, waiting.items(), best.lead, into)
+    proof ranking.attaching_keeps_most_urgent(
+      nodes,
+      ties,
+      before,
+      earlier,
+      queued,
+      waiting.items(),
+      step,
+      into,
+    )
   }
 
   order = groups.settled()

@@ -1,10 +1,11 @@
 // The result: an order, what follows from it, and the groups that explain it.
 
-import ./explanation { groups_cover_order, has_true_groups }
+import ./explanation { groups_cover_order, has_true_groups, is_ranked }
 import ./merging { Merged, Step }
 import ./proofs/bounds
 import ./proofs/covering
 import ./proofs/orders
+import ./proofs/ranking { fall_in_urgency, ties_for }
 import ./proofs/reporting { are_groups_of, are_merges_of, in_form, is_solved_as }
 import ./proofs/steps { joinings, settlings, start_at_leads }
 import ./rules { are_finish_times, has_each_once, has_true_times, is_in_range, total_duration }
@@ -45,9 +46,10 @@ internal fn Plan.of(
   proved require is_solved_as(nodes, solved, form)
   proved require start_at_leads(solved, merged.order, merged.steps)
   proved require covering.fill(merged.order, settlings(merged.steps))
+  proved require fall_in_urgency(ties_for(form), merged.steps)
   claim result.order == in_form(old merged.order, form)
   claim has_true_times(nodes, result) and has_true_groups(nodes, result, form)
-  claim groups_cover_order(result)
+  claim groups_cover_order(result) and is_ranked(result, form)
 
   Merged { order: found, steps } = take merged
   order = if form is :parents_first { found } else { found.reversed() }
@@ -56,6 +58,7 @@ internal fn Plan.of(
   plan = Plan { order, finish_times, weighted_sum, groups, merges }
   proof reporting.groups_are_true(nodes, solved, old merged.order, steps, plan, form)
   proof covering.groups_cover(old merged.order, steps, plan, form)
+  proof ranking.plan_is_ranked(old merged.order, steps, plan, form)
   plan
 }
 
