@@ -54,11 +54,11 @@ These hold for every input, in both forms. The claims are in horn.stet, their te
 - Each group that's reported is a run of the order, and has that run's duration and weight. Its `lead` is its first node, or its last when children come first, and the others descend from that.
 - The final groups cover the order, with no gap or overlap. Their ratios never rise, and equal ones are in the order of their leads.
 - The merges are made from the highest ratio down, with ties to the earlier lead. When children come first it's from the lowest up, with ties to the later.
+- Each merge's `into` is the lead of the group that held the parent at that point, and the merged group was due before that one, by the same rule. Starting from single nodes, the merges build exactly the groups that are reported.
 - A call succeeds exactly when the numbers are in range and some order is valid. It never panics or runs forever, though it can run out of memory.
 - A refusal is true: the node that it names has that fault or is on a cycle, or the total is too large. Of several faults, it's the one that NOTES.md puts first. Of the nodes on cycles, any may be named.
 
 ## What's only tested
-- That the groups and merges are those that the method forms. They're compared with the method done on plain lists.
 - The wording of each `Problem`.
 - The speed. test/large.stet runs a million nodes in five shapes, and prints the times.
 

@@ -1,8 +1,8 @@
 // The terms for the claims that a plan's groups and merges explain its order. Like those in
 // rules.stet, they use none of the code that they judge, and nothing here is compiled.
 
-import ./plan { Form, Group, Plan }
-import ./rules { descends_from, total_duration, total_weight }
+import ./plan { Form, Group, Merge, Plan }
+import ./rules { descends_from, is_parent, total_duration, total_weight }
 import ./tree { Node }
 
 pub spec fn has_true_groups(nodes: [Node], plan: Plan, form: Form) -> Bool {
@@ -29,6 +29,42 @@ pub spec fn end_of_first(groups: [Group], count: Int) -> Int {
   require 0 <= count <= groups.size
 
   if count == 0 { 0 } else { groups[count - 1].end }
+}
+
+// Starting from single nodes, each merge can be made in its turn, and together they build exactly
+// the groups that the plan mentions.
+pub spec fn merges_build_groups(nodes: [Node], plan: Plan, form: Form) -> Bool {
+  (every at, merge in plan.merges { is_true_merge(nodes, plan.merges[..at], merge, form) })
+    and (every merge in plan.merges { is_built(plan, merge.group, form) })
+    and every group in plan.groups { is_built(plan, group, form) }
+}
+
+// After the earlier merges, `into` still leads another group, which holds the parent and whose own
+// turn hasn't come.
+pub spec fn is_true_merge(nodes: [Node], earlier: [Merge], merge: Merge, form: Form) -> Bool {
+  joined = gathered(earlier, merge.into, form)
+  duration = total_duration(nodes, joined)
+  rank = Rank { lead: merge.into, duration, weight: total_weight(nodes, joined) }
+  merge.into != merge.group.lead
+    and (every other in earlier { other.group.lead != merge.into })
+    and (any parent in joined { is_parent(nodes, parent, merge.group.lead) })
+    and is_taken_before(rank_of(merge.group), rank, form)
+}
+
+pub spec fn is_built(plan: Plan, group: Group, form: Form) -> Bool {
+  0 <= group.start <= group.end <= plan.order.size
+    and plan.order[group.start..group.end] == gathered(plan.merges, group.lead, form)
+}
+
+// The lead, and all that these merges attach to it, in order.
+pub spec fn gathered(merges: [Merge], lead: Int, form: Form) -> [Int] {
+  last = merges.last() else return [lead]
+  earlier = merges[..merges.size - 1]
+  own = gathered(earlier, lead, form)
+  if last.into != lead { return own }
+
+  attached = gathered(earlier, last.group.lead, form)
+  if form is :parents_first { own + attached } else { attached + own }
 }
 
 // The groups' ratios never rise, and the merges were made in the order of theirs.

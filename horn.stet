@@ -5,7 +5,7 @@ pub module
 
 must not panic
 
-import ./explanation { groups_cover_order, has_true_groups, is_ranked }
+import ./explanation { groups_cover_order, has_true_groups, is_ranked, merges_build_groups }
 import ./merging
 import ./plan
 import ./proofs/mirroring
@@ -38,6 +38,9 @@ pub fn parents_first(nodes: [Node]) -> Plan fails Problem {
   claim if succeeds {
     groups_cover_order(result) and is_ranked(result, :parents_first)
   }
+
+  // Each merge joins a group to its parent's, and together they build exactly those groups.
+  claim if succeeds { merges_build_groups(nodes, result, :parents_first) }
 
   // If any order is valid, there's an answer that costs no more, and wins a tie.
   claim every other: List<Int> {
@@ -77,6 +80,9 @@ pub fn children_first(nodes: [Node]) -> Plan fails Problem {
   claim if succeeds {
     groups_cover_order(result) and is_ranked(result, :children_first)
   }
+
+  // Each merge joins a group to its parent's, and together they build exactly those groups.
+  claim if succeeds { merges_build_groups(nodes, result, :children_first) }
 
   // If any order is valid, there's an answer that costs no more, and wins a tie from the end.
   claim every other: List<Int> {

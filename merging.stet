@@ -6,7 +6,8 @@ import ./proofs/covering
 import ./proofs/optimality
 import ./proofs/queueing
 import ./proofs/ranking
-import ./proofs/steps { are_whole, attaching_keeps_whole, settlings, start_at_leads }
+import ./proofs/replaying
+import ./proofs/steps { are_whole, attaching_keeps_whole, joinings, settlings, start_at_leads }
 import ./proofs/tie_rule { is_best_against }
 import ./proofs/validity
 import ./rules { is_in_range, is_own_ancestor, is_parents_first }
@@ -26,6 +27,11 @@ pub fn merge_all(nodes: [Node], ties: Ties) -> Merged fails Problem {
   claim if succeeds { start_at_leads(nodes, result.order, result.steps) }
   claim if succeeds { covering.fill(result.order, settlings(result.steps)) }
   claim if succeeds { ranking.fall_in_urgency(ties, result.steps) }
+  claim if succeeds { replaying.order_matches_replay(result.order, result.steps) }
+  claim if succeeds {
+    replaying.are_true_joinings(nodes, ties, joinings(result.steps))
+  }
+
   claim every other: List<Int> {
     if is_parents_first(nodes, other) {
       succeeds and is_best_against(nodes, ties, result.order, other)
@@ -52,6 +58,8 @@ pub fn merge_all(nodes: [Node], ties: Ties) -> Merged fails Problem {
     invariant covering.fill_front(nodes, groups.model(), steps)
     invariant ranking.fall_in_urgency(ties, steps)
     invariant ranking.were_most_urgent(ties, groups.model(), steps, waiting.items())
+    invariant replaying.match_replay(nodes, groups.model(), steps)
+    invariant replaying.are_true_joinings(nodes, ties, joinings(steps))
     decreases (groups.model().group_count(), waiting.items().size)
 
     // A group that grows is queued again, and its earlier candidates are dropped here.
@@ -78,6 +86,8 @@ pub fn merge_all(nodes: [Node], ties: Ties) -> Merged fails Problem {
     spec queued = waiting.items() + [best]
     spec earlier = steps
     proof ranking.next_step_is_less_urgent(ties, before, steps, queued, step)
+    proof replaying.next_joining_is_true(nodes, ties, before, steps, queued, step, into)
+    proof replaying.attaching_matches_replay(nodes, before, steps, step, into)
     steps.push(step)
     groups.attach(best.lead, into)
     if not is_settled { waiting.push(groups.candidate(into)) }
@@ -98,5 +108,6 @@ pub fn merge_all(nodes: [Node], ties: Ties) -> Merged fails Problem {
   proof validity.all_settled_is_valid(nodes, groups.model(), order)
   proof optimality.all_settled_is_best(nodes, ties, groups.model(), order)
   proof tie_rule.best_wins_every_tie(nodes, ties, order)
+  proof replaying.all_settled_matches_replay(nodes, groups.model(), steps, order)
   Merged { order, steps }
 }

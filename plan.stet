@@ -1,11 +1,12 @@
 // The result: an order, what follows from it, and the groups that explain it.
 
-import ./explanation { groups_cover_order, has_true_groups, is_ranked }
+import ./explanation { groups_cover_order, has_true_groups, is_ranked, merges_build_groups }
 import ./merging { Merged, Step }
 import ./proofs/bounds
 import ./proofs/covering
 import ./proofs/orders
 import ./proofs/ranking { fall_in_urgency, ties_for }
+import ./proofs/replaying
 import ./proofs/reporting { are_groups_of, are_merges_of, in_form, is_solved_as }
 import ./proofs/steps { joinings, settlings, start_at_leads }
 import ./rules { are_finish_times, has_each_once, has_true_times, is_in_range, total_duration }
@@ -47,9 +48,12 @@ internal fn Plan.of(
   proved require start_at_leads(solved, merged.order, merged.steps)
   proved require covering.fill(merged.order, settlings(merged.steps))
   proved require fall_in_urgency(ties_for(form), merged.steps)
+  proved require replaying.order_matches_replay(merged.order, merged.steps)
+  proved require replaying.are_true_joinings(solved, ties_for(form), joinings(merged.steps))
   claim result.order == in_form(old merged.order, form)
   claim has_true_times(nodes, result) and has_true_groups(nodes, result, form)
   claim groups_cover_order(result) and is_ranked(result, form)
+  claim merges_build_groups(nodes, result, form)
 
   Merged { order: found, steps } = take merged
   order = if form is :parents_first { found } else { found.reversed() }
@@ -59,6 +63,7 @@ internal fn Plan.of(
   proof reporting.groups_are_true(nodes, solved, old merged.order, steps, plan, form)
   proof covering.groups_cover(old merged.order, steps, plan, form)
   proof ranking.plan_is_ranked(old merged.order, steps, plan, form)
+  proof replaying.plan_is_built(nodes, solved, old merged.order, steps, plan, form)
   plan
 }
 
