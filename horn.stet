@@ -34,7 +34,7 @@ pub fn parents_first(nodes: [Node]) -> Plan fails Problem {
     has_true_times(nodes, result) and has_true_groups(nodes, result, :parents_first)
   }
 
-  // The groups cut up the whole order, and their ratios never rise. The merges are in rank too.
+  // The groups cut up the whole order, their ratios never rise, and each merge is made in its turn.
   claim if succeeds {
     groups_cover_order(result) and is_ranked(result, :parents_first)
   }
@@ -76,7 +76,7 @@ pub fn children_first(nodes: [Node]) -> Plan fails Problem {
     has_true_times(nodes, result) and has_true_groups(nodes, result, :children_first)
   }
 
-  // The groups cut up the whole order, and their ratios never rise. The merges are in rank too.
+  // The groups cut up the whole order, their ratios never rise, and each merge is made in its turn.
   claim if succeeds {
     groups_cover_order(result) and is_ranked(result, :children_first)
   }

@@ -2,12 +2,9 @@
 // after its parent's group, so the two can be treated as one from then on.
 
 import ./groups { Groups }
-import ./proofs/covering
+import ./proofs/history { State, is_recorded, steps_explain }
 import ./proofs/optimality
 import ./proofs/queueing
-import ./proofs/ranking
-import ./proofs/replaying
-import ./proofs/steps { are_whole, attaching_keeps_whole, joinings, settlings, start_at_leads }
 import ./proofs/tie_rule { is_best_against }
 import ./proofs/validity
 import ./rules { is_in_range, is_own_ancestor, is_parents_first }
@@ -24,14 +21,7 @@ pub data Merged { order: List<Int>, steps: List<Step> }
 pub fn merge_all(nodes: [Node], ties: Ties) -> Merged fails Problem {
   proved require is_in_range(nodes)
   claim if succeeds { is_parents_first(nodes, result.order) }
-  claim if succeeds { start_at_leads(nodes, result.order, result.steps) }
-  claim if succeeds { covering.fill(result.order, settlings(result.steps)) }
-  claim if succeeds { ranking.fall_in_urgency(ties, result.steps) }
-  claim if succeeds { replaying.order_matches_replay(result.order, result.steps) }
-  claim if succeeds {
-    replaying.are_true_joinings(nodes, ties, joinings(result.steps))
-  }
-
+  claim if succeeds { steps_explain(nodes, ties, result.order, result.steps) }
   claim every other: List<Int> {
     if is_parents_first(nodes, other) {
       succeeds and is_best_against(nodes, ties, result.order, other)
@@ -45,6 +35,7 @@ pub fn merge_all(nodes: [Node], ties: Ties) -> Merged fails Problem {
   var groups = Groups.new(nodes), steps = List<Step>()
   var waiting = Waiting.new(List.filled_by(nodes.size, lead => groups.candidate(lead)), ties)
   proof optimality.singles_beat_all(nodes, ties)
+  proof history.singles_are_recorded(nodes, ties, state_of(groups, steps, waiting.items()))
   while waiting.pop() is some(best) {
     invariant validity.has_parents_first(nodes, groups.model())
     invariant queueing.all_are_queued(nodes, groups.model(), waiting.items())
@@ -53,13 +44,8 @@ pub fn merge_all(nodes: [Node], ties: Ties) -> Merged fails Problem {
     // Any valid order is no worse for keeping each of these groups together.
     invariant optimality.beats_all(nodes, ties, groups.model())
 
-    // No group that a step has recorded is split.
-    invariant are_whole(nodes, groups.model(), steps)
-    invariant covering.fill_front(nodes, groups.model(), steps)
-    invariant ranking.fall_in_urgency(ties, steps)
-    invariant ranking.were_most_urgent(ties, groups.model(), steps, waiting.items())
-    invariant replaying.match_replay(nodes, groups.model(), steps)
-    invariant replaying.are_true_joinings(nodes, ties, joinings(steps))
+    // The steps so far say how these groups were built, and why in that order.
+    invariant is_recorded(nodes, ties, state_of(groups, steps, waiting.items()))
     decreases (groups.model().group_count(), waiting.items().size)
 
     // A group that grows is queued again, and its earlier candidates are dropped here.
@@ -76,38 +62,34 @@ pub fn merge_all(nodes: [Node], ties: Ties) -> Merged fails Problem {
     is_settled = into == groups.front()
     size = groups.size_of(best.lead)
     step = Step { group: best, size, into: if is_settled { none } else { into } }
-    proof attaching_keeps_whole(nodes, groups.model(), steps, step, into)
-    proof covering.attaching_keeps_front_filled(nodes, groups.model(), steps, step, into)
-    proof validity.attaching_keeps_parents_first(nodes, groups.model(), best.lead, into)
-    proof queueing.best_is_most_urgent(nodes, ties, groups.model(), waiting.items() + [best], best)
-    proof optimality.attaching_still_beats_all(nodes, ties, groups.model(), best.lead, into)
-    proof queueing.attaching_keeps_durations_shown(nodes, ties, groups.model(), best.lead, into)
-    spec before = groups.model()
-    spec queued = waiting.items() + [best]
-    spec earlier = steps
-    proof ranking.next_step_is_less_urgent(ties, before, steps, queued, step)
-    proof replaying.next_joining_is_true(nodes, ties, before, steps, queued, step, into)
-    proof replaying.attaching_matches_replay(nodes, before, steps, step, into)
+    spec before = state_of(groups, steps, waiting.items() + [best])
+    proof validity.attaching_keeps_parents_first(nodes, before.model, best.lead, into)
+    proof queueing.best_is_most_urgent(nodes, ties, before.model, before.queue, best)
+    proof queueing.attaching_keeps_durations_shown(nodes, ties, before.model, best.lead, into)
+    proof optimality.attaching_still_beats_all(nodes, ties, before.model, best.lead, into)
     steps.push(step)
     groups.attach(best.lead, into)
     if not is_settled { waiting.push(groups.candidate(into)) }
-    proof queueing.attaching_keeps_queued(nodes, before, queued, waiting.items(), best.lead, into)
-    proof ranking.attaching_keeps_most_urgent(
-      nodes,
-      ties,
-      before,
-      earlier,
-      queued,
-      waiting.items(),
-      step,
-      into,
+    spec after = state_of(groups, steps, waiting.items())
+    proof queueing.attaching_keeps_queued(
+      nodes, before.model, before.queue, after.queue, best.lead, into,
     )
+    proof history.attaching_is_recorded(nodes, ties, before, after, step, into)
   }
 
   order = groups.settled()
   proof validity.all_settled_is_valid(nodes, groups.model(), order)
   proof optimality.all_settled_is_best(nodes, ties, groups.model(), order)
   proof tie_rule.best_wins_every_tie(nodes, ties, order)
-  proof replaying.all_settled_matches_replay(nodes, groups.model(), steps, order)
+  proof history.all_settled_is_explained(
+    nodes,
+    ties,
+    state_of(groups, steps, waiting.items()),
+    order,
+  )
   Merged { order, steps }
+}
+
+spec fn state_of(groups: Groups, steps: [Step], queue: [Candidate]) -> State {
+  State { model: groups.model(), steps, queue }
 }

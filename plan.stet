@@ -3,12 +3,11 @@
 import ./explanation { groups_cover_order, has_true_groups, is_ranked, merges_build_groups }
 import ./merging { Merged, Step }
 import ./proofs/bounds
-import ./proofs/covering
+import ./proofs/history { steps_explain }
 import ./proofs/orders
-import ./proofs/ranking { fall_in_urgency, ties_for }
-import ./proofs/replaying
+import ./proofs/ranking { ties_for }
 import ./proofs/reporting { are_groups_of, are_merges_of, in_form, is_solved_as }
-import ./proofs/steps { joinings, settlings, start_at_leads }
+import ./proofs/steps { joinings, settlings }
 import ./rules { are_finish_times, has_each_once, has_true_times, is_in_range, total_duration }
 import ./tree { Node }
 
@@ -45,11 +44,7 @@ internal fn Plan.of(
 ) -> Plan {
   proved require is_in_range(nodes), has_each_once(merged.order, nodes.size)
   proved require is_solved_as(nodes, solved, form)
-  proved require start_at_leads(solved, merged.order, merged.steps)
-  proved require covering.fill(merged.order, settlings(merged.steps))
-  proved require fall_in_urgency(ties_for(form), merged.steps)
-  proved require replaying.order_matches_replay(merged.order, merged.steps)
-  proved require replaying.are_true_joinings(solved, ties_for(form), joinings(merged.steps))
+  proved require steps_explain(solved, ties_for(form), merged.order, merged.steps)
   claim result.order == in_form(old merged.order, form)
   claim has_true_times(nodes, result) and has_true_groups(nodes, result, form)
   claim groups_cover_order(result) and is_ranked(result, form)
@@ -60,10 +55,7 @@ internal fn Plan.of(
   (finish_times, weighted_sum) = time(nodes, order)
   (groups, merges) = explain(order, steps, form)
   plan = Plan { order, finish_times, weighted_sum, groups, merges }
-  proof reporting.groups_are_true(nodes, solved, old merged.order, steps, plan, form)
-  proof covering.groups_cover(old merged.order, steps, plan, form)
-  proof ranking.plan_is_ranked(old merged.order, steps, plan, form)
-  proof replaying.plan_is_built(nodes, solved, old merged.order, steps, plan, form)
+  proof history.plan_is_explained(nodes, solved, old merged.order, steps, plan, form)
   plan
 }
 

@@ -26,7 +26,6 @@ pub spec fn were_most_urgent(
   steps: [Step],
   queue: [Candidate],
 ) -> Bool {
-  opaque
   every step in steps {
     not model.is_lead(step.group.lead)
       and every candidate in queue { not is_more_urgent(candidate, step.group, ties) }
