@@ -60,6 +60,6 @@ These hold for every input, in both forms. The claims are in horn.stet, their te
 
 ## What's only tested
 - The wording of each `Problem`.
-- The speed. test/large.stet runs a million nodes in five shapes, and prints the times.
+- The speed. test/large.stet runs a million nodes in seven shapes and as one cycle, prints the times, and fails if a call takes over 30 seconds.
 
 The tests also compare the orders with a search of all valid ones, on small trees.

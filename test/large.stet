@@ -1,12 +1,16 @@
 // Orders trees of a million nodes, in shapes that would be slow or overflow the stack if the
-// package scanned, copied or recursed. It prints the time that each takes.
+// package scanned, copied or recursed. It prints the time that each takes, and fails if one is far
+// slower than it should be.
 
 import horn { Node, Plan }
 import random
 
 const size = 1_000_000
 
-type Shape = bushy | rising_chain | falling_chain | star | all_tied
+// Each takes about a second at most, and a quadratic method would take many minutes.
+const time_limit = 30s
+
+type Shape = bushy | rising_chain | falling_chain | star | all_tied | broom | mostly_folders
 
 fn node_at(shape: Shape, index: Int, edit rng: random.Rng) -> Node {
   (parent, duration, weight) = match shape {
@@ -15,6 +19,9 @@ fn node_at(shape: Shape, index: Int, edit rng: random.Rng) -> Node {
     :falling_chain => (index - 1, index, size - index)
     :star => (0, if index == 0 { 1 << 40 } else { rng.below(1000) }, rng.below(1000))
     :all_tied => (index / 2, 1, 1)
+    // The handle becomes one group, and then each bristle has to find its lead from the far end.
+    :broom => if index < size / 2 { (index - 1, 1, 1 + index) } else { (size / 2 - 1, 1, 1) }
+    :mostly_folders => (rng.below(max(index, 1)), rng.below(4) / 3, rng.below(4) / 3)
   }
 
   Node { parent: if index == 0 { none } else { parent }, duration, weight }
@@ -33,15 +40,36 @@ fn is_valid(nodes: [Node], plan: Plan, direction: Int) -> Bool {
   }
 }
 
+fn plan_for(nodes: [Node], direction: Int) -> Plan {
+  if direction == 1 { horn.parents_first(nodes) } else { horn.children_first(nodes) }
+}
+
+fn report_time(title: Str, start: MonotonicTime) {
+  time = Clock.monotonic() - start
+  Console.print("{title}: {time}")
+  if time > time_limit { panic("that's far too slow") }
+}
+
 fn main() {
   var rng = random.new(3)
   for shape in Shape.all {
     nodes = List.filled_by(size, index => node_at(shape, index, edit rng))
     for direction in [1, -1] {
       start = Clock.monotonic()
-      plan = if direction == 1 { horn.parents_first(nodes) } else { horn.children_first(nodes) }
-      Console.print("{shape.name}, direction {direction}: {Clock.monotonic() - start}")
+      plan = plan_for(nodes, direction)
+      report_time("{shape.name}, direction {direction}", start)
       if not is_valid(nodes, plan, direction) { panic("the order isn't valid") }
     }
+  }
+
+  ring = List.filled_by(size, index => Node { parent: (index + 1) % size, duration: 1, weight: 1 })
+  for direction in [1, -1] {
+    start = Clock.monotonic()
+    _ = plan_for(ring, direction) catch :own_ancestor(_) {
+      report_time("ring, direction {direction}", start)
+      continue
+    }
+
+    panic("a cycle wasn't refused")
   }
 }
