@@ -103,10 +103,10 @@ pub fn children_first(nodes: [Node]) -> Plan fails Problem {
   tree.check_ranges(nodes)
   mirror = tree.mirrored(nodes)
   proof mirroring.mirror_reverses_every_order(nodes, mirror)
+
+  // A cycle that's found in the mirror is a cycle in the nodes.
   proof mirroring.mirror_keeps_ancestors(nodes, mirror)
   merged = merging.merge_all(mirror, :highest_first)
-  proof mirroring.mirror_reverses_order(nodes, mirror, merged.order.reversed())
   proof mirroring.mirror_keeps_best(nodes, mirror, merged.order)
-  prove merged.order.reversed().reversed() == merged.order
   Plan.of(nodes, proof_only(mirror), merged, :children_first)
 }

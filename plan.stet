@@ -100,7 +100,6 @@ fn explain(order: [Int], steps: [Step], form: Form) -> (List<Group>, List<Merge>
     invariant are_groups_of(order, settlings(steps[..at]), groups, form)
     invariant are_merges_of(order, joinings(steps[..at]), merges, form)
 
-    prove 0 <= step.group.lead < order.size and order.has(step.group.lead)
     group = locate(step, places[step.group.lead], form)
     if step.into is some(into) { merges.push(Merge { group, into }) } else { groups.push(group) }
   }

@@ -1,13 +1,13 @@
 // Why the final groups cover the order: the front only grows by a whole group, at its end.
 
-import ../explanation { end_of_first, groups_cover_order }
+import ../explanation { groups_cover_order }
 import ../grouping { Grouping }
 import ../merging { Step }
-import ../plan { Form, Group, Plan }
+import ../plan { Form, Plan }
 import ../rules { has_each_once }
 import ../tree { Node }
 import ./orders { each_once_is_an_arrangement }
-import ./reporting { in_form, is_located, place_found, reports }
+import ./reporting { in_form, place_found, reports }
 import ./steps { is_next_step, settlings }
 
 spec fn total_size(steps: [Step]) -> Int { steps.sum(step => step.size) }
@@ -35,19 +35,13 @@ pub proof fn attaching_keeps_front_filled(
 
   if into == nodes.size {
     (front, run) = (model.members[into][1..], model.members[step.group.lead])
-    prove model.attached(step.group.lead, into).members[into][1..] == front + run
-    prove settlings(steps + [step]) == settlings(steps) + [step]
     one_more_fills(front, run, settlings(steps), step)
-  } else {
-    prove settlings(steps + [step]) == settlings(steps)
   }
 }
 
 proof fn one_more_fills(list: [Int], run: [Int], settled: [Step], step: Step) {
   require fill(list, settled), run.size == step.size > 0, run[0] == step.group.lead
   claim fill(list + run, settled + [step])
-
-  prove every at in 0..=settled.size { (settled + [step])[..at] == settled[..at] }
 }
 
 pub proof fn groups_cover(found: [Int], steps: [Step], plan: Plan, form: Form) {
@@ -61,18 +55,5 @@ pub proof fn groups_cover(found: [Int], steps: [Step], plan: Plan, form: Form) {
       and group.end - group.start == total_size(settled[..at + 1]) - total_size(settled[..at])
   } by {
     each_once_is_an_arrangement(found, found.size)
-    prove is_located(plan.order, settled[at], group, form)
-    prove found[place_found(found, group, form)] == group.lead
-    prove found.get(total_size(settled[..at])) == group.lead
-  }
-
-  prove total_size(settled[..settled.size]) == found.size and total_size(settled[..0]) == 0
-  if form is :children_first {
-    prove every at, group in plan.groups {
-      group.end == found.size - total_size(settled[..settled.size - 1 - at])
-        and group.start == found.size - total_size(settled[..settled.size - at])
-    } by {
-      prove group == groups[settled.size - 1 - at]
-    }
   }
 }

@@ -69,6 +69,8 @@ pub proof fn attaching_is_recorded(
   (model, steps, queue) = (before.model, before.steps, before.queue)
   attaching_keeps_whole(nodes, model, steps, step, into)
   covering.attaching_keeps_front_filled(nodes, model, steps, step, into)
+
+  // This step's group was in the queue, so no earlier one was less urgent.
   ranking.next_step_is_less_urgent(ties, model, steps, queue, step)
   ranking.attaching_keeps_most_urgent(nodes, ties, model, steps, queue, after.queue, step, into)
   replaying.next_joining_is_true(nodes, ties, model, steps, queue, step, into)

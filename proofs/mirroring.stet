@@ -2,8 +2,8 @@
 // and weight exchanged.
 
 import ../rules {
-  climbs_to, descends_from, is_children_first, is_in_range, is_parents_first, total_duration,
-  total_weight, weighted_sum, wins_tie,
+  descends_from, is_children_first, is_in_range, is_parents_first, total_duration, total_weight,
+  weighted_sum, wins_tie,
 }
 import ../tree { Node }
 import ./exchange { weighted_sum_of_join }
@@ -70,7 +70,6 @@ pub proof fn mirror_keeps_best(nodes: [Node], mirror: [Node], found: [Int]) {
     mirror_reverses_order(nodes, mirror, other)
     mirror_reverses_order(nodes, mirror, found.reversed())
     prove found.reversed().reversed() == found
-    prove is_best_against(mirror, :highest_first, found, other.reversed())
     if weighted_sum(nodes, found.reversed()) == weighted_sum(nodes, other) {
       mirror_keeps_tie(nodes, mirror, found, other.reversed())
     }
@@ -101,23 +100,5 @@ pub proof fn mirror_keeps_ancestors(nodes: [Node], mirror: [Node]) {
     every ancestor: Int {
       descends_from(mirror, node, ancestor) == descends_from(nodes, node, ancestor)
     }
-  } by {
-    mirror_climbs_alike(nodes, mirror, node, ancestor, nodes.size)
-  }
-}
-
-pub proof fn mirror_climbs_alike(
-  nodes: [Node],
-  mirror: [Node],
-  node: Int,
-  ancestor: Int,
-  limit: Int,
-) {
-  require is_mirror(nodes, mirror)
-  decreases limit
-  claim climbs_to(mirror, node, ancestor, limit) == climbs_to(nodes, node, ancestor, limit)
-
-  if limit > 0 and 0 <= node < nodes.size and nodes[node].parent is some(parent) {
-    mirror_climbs_alike(nodes, mirror, parent, ancestor, limit - 1)
   }
 }

@@ -10,7 +10,7 @@ import ../tree { Node }
 import ../urgency { Ties }
 import ./exchange {
   is_no_worse, may_overtake, no_worse_than_itself, overtakes_both, overtaking_is_no_worse,
-  same_start_keeps_tie, weighted_sum_of_join, winning_is_transitive,
+  weighted_sum_of_join, winning_is_transitive,
 }
 import ./orders { is_arrangement }
 import ./validity { has_parents_first, is_all_settled, joins_parent, parent_or_front }
@@ -232,11 +232,9 @@ pub proof fn all_settled_is_best(nodes: [Node], ties: Ties, model: Grouping, ord
   } by {
     front = [nodes.size]
     prove beats(nodes, ties, model, front + other)
-    prove (front + other)[1..] == other
     prove rewritten(model, other) == []
     prove rewritten(model, front + other) == front + order
     weighted_sum_of_join(nodes, front, order)
     weighted_sum_of_join(nodes, front, other)
-    same_start_keeps_tie(nodes, ties, front, order, other)
   }
 }

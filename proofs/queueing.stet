@@ -5,7 +5,6 @@ import ../groups { stands_for }
 import ../rules { duration_of, is_in_range, total_duration }
 import ../tree { Node }
 import ../urgency { Candidate, Ties, is_more_urgent }
-import ./exchange { may_overtake }
 import ./optimality { is_most_urgent }
 import ./validity { joins_parent }
 
@@ -65,7 +64,6 @@ pub proof fn attaching_keeps_durations_shown(
   claim leads_show_durations(nodes, model.attached(lead, into))
 
   if into < nodes.size {
-    prove may_overtake(nodes, ties, model.members[lead], model.members[into])
     prove if duration_of(nodes, into) == 0 { duration_of(nodes, lead) == 0 }
   }
 }
@@ -84,10 +82,4 @@ pub proof fn best_is_most_urgent(
   require leads_show_durations(nodes, model)
   require every other in queue { not is_more_urgent(other, best, ties) }
   claim is_most_urgent(nodes, ties, model, best.lead)
-
-  prove every other in queue {
-    if stands_for(other, nodes, model) and other.lead != best.lead {
-      may_overtake(nodes, ties, model.members[best.lead], model.members[other.lead])
-    }
-  }
 }

@@ -9,7 +9,7 @@ import ../plan { Form, Plan }
 import ../tree { Node }
 import ../urgency { Candidate, Ties, is_more_urgent }
 import ./queueing { all_are_queued }
-import ./reporting { has_totals_of, in_form, reports }
+import ./reporting { in_form, reports }
 import ./steps { is_next_step, joinings, settlings }
 
 pub spec fn fall_in_urgency(ties: Ties, steps: [Step]) -> Bool {
@@ -42,15 +42,6 @@ pub proof fn next_step_is_less_urgent(
   require fall_in_urgency(ties, steps), were_most_urgent(ties, model, steps, queue)
   require queue.has(step.group), model.is_lead(step.group.lead)
   claim fall_in_urgency(ties, steps + [step])
-
-  prove every earlier in steps { is_more_urgent(earlier.group, step.group, ties) } by {
-    one_is_more_urgent(ties, earlier.group, step.group)
-  }
-}
-
-pub proof fn one_is_more_urgent(ties: Ties, a: Candidate, b: Candidate) {
-  require a.lead != b.lead
-  claim is_more_urgent(a, b, ties) or is_more_urgent(b, a, ties)
 }
 
 // `before` and `after` are the queue before the step's group was taken from it, and after the step.
@@ -90,8 +81,6 @@ pub proof fn attaching_keeps_most_urgent(
 
   prove every earlier in steps {
     every candidate in after { not is_more_urgent(candidate, earlier.group, ties) }
-  } by {
-    no_more_urgent_is_transitive(ties, candidate, step.group, earlier.group)
   }
 }
 
@@ -101,17 +90,12 @@ proof fn blend_is_no_more_urgent(ties: Ties, head: Candidate, tail: Candidate, b
   claim not is_more_urgent(blend, tail, ties)
 }
 
-proof fn no_more_urgent_is_transitive(ties: Ties, a: Candidate, b: Candidate, c: Candidate) {
-  require not is_more_urgent(a, b, ties), not is_more_urgent(b, c, ties)
-  claim not is_more_urgent(a, c, ties)
-}
-
 pub spec fn ties_for(form: Form) -> Ties {
   if form is :parents_first { :lowest_first } else { :highest_first }
 }
 
 // A candidate's rank among the real nodes.
-pub spec fn rank_in_form(candidate: Candidate, form: Form) -> Rank {
+spec fn rank_in_form(candidate: Candidate, form: Form) -> Rank {
   (lead, duration, weight) = (candidate.lead, candidate.duration, candidate.weight)
   if form is :parents_first {
     Rank { lead, duration, weight }
@@ -120,7 +104,7 @@ pub spec fn rank_in_form(candidate: Candidate, form: Form) -> Rank {
   }
 }
 
-pub proof fn urgency_is_rank(a: Candidate, b: Candidate, form: Form) {
+proof fn urgency_is_rank(a: Candidate, b: Candidate, form: Form) {
   claim is_more_urgent(a, b, ties_for(form))
     == is_taken_before(rank_in_form(a, form), rank_in_form(b, form), form)
 }
@@ -135,11 +119,11 @@ pub proof fn plan_is_ranked(found: [Int], steps: [Step], plan: Plan, form: Form)
   claim is_ranked(plan, form)
 
   both_kinds_fall(ties_for(form), steps)
-  (settled, joined, groups) = (settlings(steps), joinings(steps), in_form(plan.groups, form))
+  (settled, groups) = (settlings(steps), in_form(plan.groups, form))
   prove every j, later in groups {
     every i in 0..j { is_taken_before(rank_of(groups[i]), rank_of(later), form) }
   } by {
-    prove has_totals_of(settled[i], groups[i], form) and has_totals_of(settled[j], later, form)
+    // The code's comparison agrees with the one that the claims use.
     urgency_is_rank(settled[i].group, settled[j].group, form)
   }
 
@@ -155,7 +139,5 @@ pub proof fn plan_is_ranked(found: [Int], steps: [Step], plan: Plan, form: Form)
     every i in 0..j {
       is_taken_before(rank_of(plan.merges[i].group), rank_of(later.group), form)
     }
-  } by {
-    urgency_is_rank(joined[i].group, joined[j].group, form)
   }
 }

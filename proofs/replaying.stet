@@ -1,8 +1,6 @@
 // Why the merges, made again from single nodes, build the groups that the method had.
 
-import ../explanation {
-  Rank, gathered, is_built, is_taken_before, is_true_merge, merges_build_groups, rank_of,
-}
+import ../explanation { gathered, is_built, is_true_merge, merges_build_groups }
 import ../grouping { Grouping }
 import ../groups { stands_for }
 import ../merging { Step }
@@ -12,7 +10,7 @@ import ../tree { Node }
 import ../urgency { Candidate, Ties, is_more_urgent }
 import ./mirroring { mirror_exchanges_totals }
 import ./queueing { all_are_queued }
-import ./ranking { one_is_more_urgent, rank_in_form, ties_for, urgency_is_rank }
+import ./ranking { ties_for }
 import ./reporting { are_merges_of, in_form, is_located, is_solved_as, place_found, reports }
 import ./steps { is_next_step, joinings, settlings }
 import ./validity { is_all_settled, parent_or_front }
@@ -101,8 +99,6 @@ pub proof fn all_settled_matches_replay(
 ) {
   require is_all_settled(nodes, model, order), match_replay(nodes, model, steps)
   claim order_matches_replay(order, steps)
-
-  prove every place, node in order { model.members[nodes.size][place + 1] == node }
 }
 
 pub spec fn are_true_joinings(nodes: [Node], ties: Ties, joined: [Step]) -> Bool {
@@ -165,12 +161,9 @@ pub proof fn next_joining_is_true(
       if head.lead == into and stands_for(head, nodes, model) {
         is_duller(nodes, ties, into, run, head, step.group)
       }
-    } by {
-      one_is_more_urgent(ties, head, step.group)
     }
 
     prove is_true_joining(nodes, ties, was, step)
-    prove every at in 0..=was.size { (was + [step])[..at] == was[..at] }
   }
 }
 
@@ -208,11 +201,9 @@ pub proof fn plan_is_built(
   (settled, joined) = (settlings(steps), joinings(steps))
   prove every at, group in in_form(plan.groups, form) { is_built(plan, group, form) } by {
     prove steps.has(settled[at])
-    located_group_is_built(found, steps, plan, settled[at], group, form)
   }
 
   prove every at, merge in plan.merges { is_built(plan, merge.group, form) } by {
-    prove steps.has(joined[at])
     located_group_is_built(found, steps, plan, joined[at], merge.group, form)
   }
 
@@ -235,7 +226,6 @@ proof fn located_group_is_built(
 
   (start, run) = (place_found(found, group, form), replayed(joinings(steps), group.lead))
   prove found[start] == group.lead and run.size == step.size and has_run(found, start, run)
-  prove plan.order[group.start..group.end] == in_form(run, form)
   gathered_is_replayed(plan.order, joinings(steps), plan.merges, group.lead, form)
 }
 
@@ -252,26 +242,8 @@ proof fn merge_is_true(
   require 0 <= at < merges.size, is_true_joining(solved, ties_for(form), joined[..at], joined[at])
   claim is_true_merge(nodes, merges[..at], merges[at], form)
 
-  (step, merge) = (joined[at], merges[at])
+  merge = merges[at]
   run = replayed(joined[..at], merge.into)
   gathered_is_replayed(order, joined[..at], merges[..at], merge.into, form)
   if form is :children_first { mirror_exchanges_totals(nodes, solved, run) }
-  members = in_form(run, form)
-  rank = Rank {
-    lead: merge.into,
-    duration: total_duration(nodes, members),
-    weight: total_weight(nodes, members),
-  }
-
-  prove every head: Candidate {
-    if is_duller(solved, ties_for(form), merge.into, run, head, step.group) {
-      is_taken_before(rank_of(merge.group), rank, form)
-    }
-  } by {
-    prove rank == rank_in_form(head, form)
-      and rank_of(merge.group) == rank_in_form(step.group, form)
-    urgency_is_rank(step.group, head, form)
-  }
-
-  prove every parent in run { members.has(parent) }
 }

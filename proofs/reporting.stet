@@ -3,10 +3,10 @@
 import ../explanation { has_true_groups, is_true_group }
 import ../merging { Step }
 import ../plan { Form, Group, Merge, Plan }
-import ../rules { descends_from, total_duration, total_weight }
+import ../rules { descends_from }
 import ../tree { Node }
-import ./mirroring { is_mirror, mirror_climbs_alike }
-import ./steps { is_step_of, joinings, settlings, start_at_leads, starts_at }
+import ./mirroring { is_mirror }
+import ./steps { joinings, settlings, start_at_leads, starts_at }
 
 // `solved` is what the method has to be run on, for this form.
 pub spec fn is_solved_as(nodes: [Node], solved: [Node], form: Form) -> Bool {
@@ -68,12 +68,10 @@ pub proof fn groups_are_true(
   prove every at, group in in_form(plan.groups, form) {
     is_true_group(nodes, plan.order, group, form)
   } by {
-    prove steps.has(settlings(steps)[at])
     located_group_is_true(nodes, solved, found, settlings(steps)[at], group, form)
   }
 
   prove every at, merge in plan.merges { is_true_group(nodes, plan.order, merge.group, form) } by {
-    prove steps.has(joinings(steps)[at])
     located_group_is_true(nodes, solved, found, joinings(steps)[at], merge.group, form)
   }
 }
@@ -98,12 +96,8 @@ proof fn located_group_is_true(
   start = place_found(found, group, form)
   prove found[start] == step.group.lead and starts_at(solved, found, start, step)
   run = found[start..start + step.size]
-  prove in_form(found, form)[group.start..group.end] == in_form(run, form)
-  prove is_step_of(solved, run, step)
   if form is :children_first {
     mirroring.mirror_exchanges_totals(nodes, solved, run)
-    prove every node in run { descends_from(nodes, node, group.lead) } by {
-      mirror_climbs_alike(nodes, solved, node, group.lead, nodes.size)
-    }
+    prove every node in run { descends_from(nodes, node, group.lead) }
   }
 }

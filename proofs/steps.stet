@@ -70,6 +70,4 @@ pub proof fn attaching_keeps_whole(
 
   members_descend_from_lead(nodes, model, lead)
   prove is_step_of(nodes, model.members[lead], step)
-  prove model.members[lead][0..step.size] == model.members[lead]
-  prove is_whole(nodes, model, step)
 }

@@ -42,16 +42,14 @@ pub proof fn best_wins_every_tie(nodes: [Node], ties: Ties, order: [Int]) {
           and not must_precede(nodes, order[place], other[place])
       }
     } by {
-      prove order == order[..place] + order[place..]
-      prove other == order[..place] + other[place..]
       same_start_keeps_tie(nodes, ties, order[..place], order[place..], other[place..])
       if must_precede(nodes, order[place], other[place]) {
         each_once_is_an_arrangement(order, nodes.size)
-        each_once_is_an_arrangement(other, nodes.size)
         from = place_of(other, order[place])
-        prove from > place
         moving_up_is_valid(nodes, order, other, from, place)
         moving_up_is_cheaper(nodes, other, from, place)
+
+        // That can't be, since the moved order would then be cheaper than the best.
         prove is_no_worse(nodes, ties, order, moved_up(other, from, place))
       }
     }
@@ -75,9 +73,6 @@ proof fn moving_up_is_valid(nodes: [Node], order: [Int], other: [Int], from: Int
   moved = moved_up(other, from, to)
   prove other == other[..to] + (other[to..from] + [other[from]]) + other[from + 1..]
   prove is_permutation(moved, other)
-  prove every place, node in moved {
-    node == other[if place == to { from } else if to < place <= from { place - 1 } else { place }]
-  }
 }
 
 proof fn moving_up_is_cheaper(nodes: [Node], order: [Int], from: Int, to: Int) {
