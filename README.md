@@ -49,7 +49,8 @@ fn main() {
 These hold for every input, in both forms. The claims are in horn.stet, their terms in rules.stet, and the reasons in proofs/.
 - Every node appears exactly once, after its parent, or before it in the children-first form.
 - No other valid order has a smaller weighted sum of finishing times.
-- Ties go as described above, in trees with free nodes too. That leaves only one possible order.
+- Ties go as described above, in trees with free nodes too. That rule leaves only one possible order.
+- A list that's already in a best order, and has no free node, stays as it is.
 - The finishing times and the weighted sum are right for the order.
 - Each group that's reported is a run of the order, and has that run's duration and weight. Its `lead` is its first node, or its last when children come first, and the others descend from that.
 - The final groups cover the order, with no gap or overlap. Their ratios never rise, and equal ones are in the order of their leads.

@@ -9,9 +9,10 @@ import ./explanation { groups_cover_order, has_true_groups, is_ranked, merges_bu
 import ./merging
 import ./plan
 import ./proofs/mirroring
+import ./proofs/stability
 import ./rules {
-  has_true_times, is_children_first, is_in_range, is_parents_first, is_true_problem, weighted_sum,
-  wins_tie,
+  has_true_times, is_children_first, is_in_range, is_parents_first, is_true_problem,
+  keeps_good_list, weighted_sum, wins_tie,
 }
 import ./tree
 
@@ -53,13 +54,20 @@ pub fn parents_first(nodes: [Node]) -> Plan fails Problem {
     }
   }
 
+  // A list that's already in a best order stays as it is, unless it has a free node.
+  claim if succeeds and is_parents_first(nodes, range_list(0, nodes.size)) {
+    keeps_good_list(nodes, result.order)
+  }
+
   // A refusal names a real fault, and the first of several.
   claim if fails problem { is_true_problem(nodes, problem) }
 
   claim terminates
 
   tree.check_ranges(nodes)
-  Plan.of(nodes, proof_only(nodes), merging.merge_all(nodes, :lowest_first), :parents_first)
+  merged = merging.merge_all(nodes, :lowest_first)
+  proof stability.winner_keeps_good_list(nodes, merged.order, :parents_first)
+  Plan.of(nodes, proof_only(nodes), merged, :parents_first)
 }
 
 // The same, for orders that have each node before its parent. If several are as good, each place
@@ -95,6 +103,11 @@ pub fn children_first(nodes: [Node]) -> Plan fails Problem {
     }
   }
 
+  // A list that's already in a best order stays as it is, unless it has a free node.
+  claim if succeeds and is_children_first(nodes, range_list(0, nodes.size)) {
+    keeps_good_list(nodes, result.order)
+  }
+
   // A refusal names a real fault, and the first of several.
   claim if fails problem { is_true_problem(nodes, problem) }
 
@@ -108,5 +121,6 @@ pub fn children_first(nodes: [Node]) -> Plan fails Problem {
   proof mirroring.mirror_keeps_ancestors(nodes, mirror)
   merged = merging.merge_all(mirror, :highest_first)
   proof mirroring.mirror_keeps_best(nodes, mirror, merged.order)
+  proof stability.winner_keeps_good_list(nodes, merged.order.reversed(), :children_first)
   Plan.of(nodes, proof_only(mirror), merged, :children_first)
 }

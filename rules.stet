@@ -150,7 +150,6 @@ pub spec fn first_differ_at(a: [Int], b: [Int], place: Int) -> Bool {
   0 <= place < a.size and place < b.size and a[..place] == b[..place] and a[place] != b[place]
 }
 
-// Of two different nodes exactly one wins, so only one order can win every tie.
 spec fn wins_place(nodes: [Node], a: Int, b: Int, form: Form) -> Bool {
   if is_free(nodes, a) and yields_to_free(nodes, b, form) { return true }
   if is_free(nodes, b) and yields_to_free(nodes, a, form) { return false }
@@ -164,4 +163,12 @@ spec fn is_free(nodes: [Node], node: Int) -> Bool {
 
 spec fn yields_to_free(nodes: [Node], node: Int, form: Form) -> Bool {
   if form is :parents_first { duration_of(nodes, node) > 0 } else { weight_of(nodes, node) > 0 }
+}
+
+// A list that was as good as the order, and has no free node, hasn't been shuffled for nothing.
+pub spec fn keeps_good_list(nodes: [Node], order: [Int]) -> Bool {
+  original = range_list(0, nodes.size)
+  order == original
+    or weighted_sum(nodes, order) < weighted_sum(nodes, original)
+    or any node in nodes { node.duration == 0 and node.weight == 0 }
 }
