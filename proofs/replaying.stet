@@ -147,7 +147,6 @@ pub proof fn next_joining_is_true(
   claim are_true_joinings(nodes, ties, joinings(steps + [step]))
 
   was = joinings(steps)
-  prove joinings(steps + [step]) == if into == nodes.size { was } else { was + [step] }
   if into < nodes.size {
     run = replayed(was, into)
     prove run == model.members[into]

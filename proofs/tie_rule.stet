@@ -44,7 +44,6 @@ pub proof fn best_wins_every_tie(nodes: [Node], ties: Ties, order: [Int]) {
     } by {
       same_start_keeps_tie(nodes, ties, order[..place], order[place..], other[place..])
       if must_precede(nodes, order[place], other[place]) {
-        each_once_is_an_arrangement(order, nodes.size)
         from = place_of(other, order[place])
         moving_up_is_valid(nodes, order, other, from, place)
         moving_up_is_cheaper(nodes, other, from, place)
