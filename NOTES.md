@@ -10,7 +10,7 @@
 2. No other valid order has a smaller weighted sum of finishing times.
 3. Ratios are compared exactly, however large the numbers, and ties follow the original order.
 4. The finishing times and their weighted sum are those of the order that's returned.
-5. The groups are the ones that the method formed, and their totals are those of their nodes.
+5. The groups are the ones that the method formed, and their totals are those of their nodes. The final ones cover the order, with ratios that never rise. A group's nodes descend from its lead, and a merge's `into` leads the group that held the parent.
 6. Every real tree gets an order. Anything else is refused with a reason that's true, and never crashes or hangs the caller.
 
 ## Other rules

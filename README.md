@@ -41,12 +41,12 @@ fn main() {
 
 **Input.** There may be many roots, and a parent may be listed before or after its children. Durations and weights are whole numbers from 0 up, so scale any fractions first. A call fails with a `Problem` if a parent isn't in the list, a node is its own ancestor, a number is negative, or the durations or the weights add up to more than 2^63 - 1.
 
-**Ties.** Ratios are compared exactly. Of several best orders, `parents_first` gives each place, from the first on, to the earliest node in your list that can have it. `children_first` gives each place, from the last back, to the latest. So a list that's already in a best order stays as it is. The exception is a *free* node, whose duration and weight are both 0, such as an empty folder. It stays by its parent: in `parents_first` it wins a place from any node that has a duration, and in `children_first` from any that has a weight. Between any other two nodes, your list's order decides. Among groups, 0/0 counts as the highest ratio in `parents_first`, and as the lowest in `children_first`.
+**Ties.** Ratios are compared exactly. Of several best orders, `parents_first` gives each place, from the first on, to the earliest node in your list that can have it. `children_first` gives each place, from the last back, to the latest. So a list that's already in a best order stays as it is. The exception is a *free* node, whose duration and weight are both 0, such as an empty folder. In `parents_first` it wins a place from any node that has a duration, and in `children_first` from any that has a weight. Between any other two nodes, your list's order decides. Among groups, 0/0 counts as the highest ratio in `parents_first`, and as the lowest in `children_first`.
 
-**Speed.** It takes O(n log n) time. A million nodes took 0.1 to 0.9 seconds, depending on the tree's shape.
+**Speed.** It takes O(n log n) time. A million nodes took 0.03 to 0.8 seconds, depending on the tree's shape.
 
 ## What's proved
-These hold for every input, in both forms. The claims are in horn.stet, their terms in rules.stet, and the reasons in proofs/.
+These hold for every input, in both forms. Nothing is left to a check at run time. The claims are in horn.stet, their terms in rules.stet and explanation.stet, and the reasons in proofs/.
 - Every node appears exactly once, after its parent, or before it in the children-first form.
 - No other valid order has a smaller weighted sum of finishing times.
 - Ties go as described above, in trees with free nodes too. That rule leaves only one possible order.
@@ -60,7 +60,9 @@ These hold for every input, in both forms. The claims are in horn.stet, their te
 - A refusal is true: the node that it names has that fault or is on a cycle, or the total is too large. Of several faults, it's the one that NOTES.md puts first. Of the nodes on cycles, any may be named.
 
 ## What's only tested
+- That the groups and merges are, step for step, those of the method done on plain lists. The conditions above are proved, but not that only one list of merges meets them.
+- That free nodes don't disturb the order of nodes that have both a duration and a weight. It's tested by adding empty folders to trees.
 - The wording of each `Problem`.
 - The speed. test/large.stet runs a million nodes in seven shapes and as one cycle, prints the times, and fails if a call takes over 30 seconds.
 
-The tests also compare the orders with a search of all valid ones, on small trees.
+The tests also compare the orders and their ties with a search of all valid ones, on small trees with and without free nodes, and try mixes of faults in lists of up to three nodes.
