@@ -11,16 +11,35 @@ stet new user tool empty > /dev/null
 cd user
 stet add "$package" local/horn
 
+# The program only passes if it can rely on both calls to end, not to panic, and to return nodes and
+# ranges that are in bounds.
 cat > src/main.stet <<'END'
 must not panic
+must terminate
 
 import local/horn { Node }
 
 fn main() {
-  plan = horn.parents_first([Node { duration: 2, weight: 3 }])
-  Console.print("{plan.order}")
+  nodes = [Node { duration: 3, weight: 1 }, Node { parent: 0, duration: 1, weight: 2 }]
+
+  down = horn.parents_first(nodes)
+  for node in down.order { Console.print("{node} at {down.finish_times[node]}") }
+  for group in down.groups { Console.print("{down.order[group.start..group.end]}") }
+
+  up = horn.children_first(nodes)
+  for node in up.order { Console.print("{node} at {up.finish_times[node]}") }
+  for group in up.groups { Console.print("{up.order[group.start..group.end]}") }
 }
 END
 
 stet release
-test "$(out/main)" = "[0]"
+out/main > printed
+diff - printed <<'END'
+0 at 3
+1 at 4
+[0, 1]
+1 at 1
+0 at 4
+[1]
+[0]
+END
