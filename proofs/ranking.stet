@@ -12,10 +12,23 @@ import ./queueing { all_are_queued }
 import ./reporting { in_form, reports }
 import ./steps { is_next_step, joinings, settlings }
 
+// The order that the package's claims use, for two candidates. `steps_explain` needs this in place
+// of `is_more_urgent`: if a `proved require` calls that code, an importer has to assume that it
+// returns, and then can't rule out any panic in the package.
+pub spec fn is_due_before(a: Candidate, b: Candidate, ties: Ties) -> Bool {
+  form = if ties is :lowest_first { Form.parents_first } else { Form.children_first }
+  is_taken_before(rank_in_form(a, form), rank_in_form(b, form), form)
+}
+
+// The code's comparison agrees with it.
+pub proof fn urgency_is_rank(a: Candidate, b: Candidate, ties: Ties) {
+  claim is_more_urgent(a, b, ties) == is_due_before(a, b, ties)
+}
+
 pub spec fn fall_in_urgency(ties: Ties, steps: [Step]) -> Bool {
   opaque
   every j, later in steps {
-    every i in 0..j { is_more_urgent(steps[i].group, later.group, ties) }
+    every i in 0..j { is_due_before(steps[i].group, later.group, ties) }
   }
 }
 
@@ -104,11 +117,6 @@ spec fn rank_in_form(candidate: Candidate, form: Form) -> Rank {
   }
 }
 
-proof fn urgency_is_rank(a: Candidate, b: Candidate, form: Form) {
-  claim is_more_urgent(a, b, ties_for(form))
-    == is_taken_before(rank_in_form(a, form), rank_in_form(b, form), form)
-}
-
 proof fn both_kinds_fall(ties: Ties, steps: [Step]) {
   require fall_in_urgency(ties, steps)
   claim fall_in_urgency(ties, settlings(steps)) and fall_in_urgency(ties, joinings(steps))
@@ -123,8 +131,7 @@ pub proof fn plan_is_ranked(found: [Int], steps: [Step], plan: Plan, form: Form)
   prove every j, later in groups {
     every i in 0..j { is_taken_before(rank_of(groups[i]), rank_of(later), form) }
   } by {
-    // The code's comparison agrees with the one that the claims use.
-    urgency_is_rank(settled[i].group, settled[j].group, form)
+    prove is_due_before(settled[i].group, settled[j].group, ties_for(form))
   }
 
   prove every j, later in plan.groups {

@@ -10,7 +10,7 @@ import ../tree { Node }
 import ../urgency { Candidate, Ties, is_more_urgent }
 import ./mirroring { mirror_exchanges_totals }
 import ./queueing { all_are_queued }
-import ./ranking { ties_for }
+import ./ranking { is_due_before, ties_for }
 import ./reporting { are_merges_of, in_form, is_located, is_solved_as, place_found, reports }
 import ./steps { is_next_step, joinings, settlings }
 import ./validity { is_all_settled, parent_or_front }
@@ -129,7 +129,7 @@ spec fn is_duller(
   head.lead == lead
     and head.duration == total_duration(nodes, run)
     and head.weight == total_weight(nodes, run)
-    and is_more_urgent(tail, head, ties)
+    and is_due_before(tail, head, ties)
 }
 
 pub proof fn next_joining_is_true(
