@@ -2,7 +2,7 @@
 // after its parent's group, so the two can be treated as one from then on.
 
 import ./groups { Groups }
-import ./proofs/history { State, is_recorded, steps_explain }
+import ./proofs/history { is_recorded, steps_explain }
 import ./proofs/optimality
 import ./proofs/queueing
 import ./proofs/tie_rule { is_best_against }
@@ -35,7 +35,7 @@ pub fn merge_all(nodes: [Node], ties: Ties) -> Merged fails Problem {
   var groups = Groups.new(nodes), steps = List<Step>()
   var waiting = Waiting.new(List.filled_by(nodes.size, lead => groups.candidate(lead)), ties)
   proof optimality.singles_beat_all(nodes, ties)
-  proof history.singles_are_recorded(nodes, ties, state_of(groups, steps, waiting.items()))
+  proof history.singles_are_recorded(nodes, ties, groups.model(), steps, waiting.items())
   while waiting.pop() is some(best) {
     invariant validity.has_parents_first(nodes, groups.model())
     invariant queueing.all_are_queued(nodes, groups.model(), waiting.items())
@@ -45,7 +45,7 @@ pub fn merge_all(nodes: [Node], ties: Ties) -> Merged fails Problem {
     invariant optimality.beats_all(nodes, ties, groups.model())
 
     // The steps so far say how these groups were built, and why in that order.
-    invariant is_recorded(nodes, ties, state_of(groups, steps, waiting.items()))
+    invariant is_recorded(nodes, ties, groups.model(), steps, waiting.items())
     decreases (groups.model().group_count(), waiting.items().size)
 
     // A group that grows is queued again, and its earlier candidates are dropped here.
@@ -62,34 +62,33 @@ pub fn merge_all(nodes: [Node], ties: Ties) -> Merged fails Problem {
     is_settled = into == groups.front()
     size = groups.size_of(best.lead)
     step = Step { group: best, size, into: if is_settled { none } else { into } }
-    spec before = state_of(groups, steps, waiting.items() + [best])
-    proof validity.attaching_keeps_parents_first(nodes, before.model, best.lead, into)
-    proof queueing.best_is_most_urgent(nodes, ties, before.model, before.queue, best)
-    proof queueing.attaching_keeps_durations_shown(nodes, ties, before.model, best.lead, into)
-    proof optimality.attaching_still_beats_all(nodes, ties, before.model, best.lead, into)
+    spec model = groups.model()
+    spec earlier = steps
+    spec queue = waiting.items() + [best]
+    proof validity.attaching_keeps_parents_first(nodes, model, best.lead, into)
+    proof queueing.best_is_most_urgent(nodes, ties, model, queue, best)
+    proof queueing.attaching_keeps_durations_shown(nodes, ties, model, best.lead, into)
+    proof optimality.attaching_still_beats_all(nodes, ties, model, best.lead, into)
     steps.push(step)
     groups.attach(best.lead, into)
     if not is_settled { waiting.push(groups.candidate(into)) }
-    spec after = state_of(groups, steps, waiting.items())
-    proof queueing.attaching_keeps_queued(
-      nodes, before.model, before.queue, after.queue, best.lead, into,
+    proof queueing.attaching_keeps_queued(nodes, model, queue, waiting.items(), best.lead, into)
+    proof history.attaching_is_recorded(
+      nodes,
+      ties,
+      model,
+      earlier,
+      queue,
+      waiting.items(),
+      step,
+      into,
     )
-    proof history.attaching_is_recorded(nodes, ties, before, after, step, into)
   }
 
   order = groups.settled()
   proof validity.all_settled_is_valid(nodes, groups.model(), order)
   proof optimality.all_settled_is_best(nodes, ties, groups.model(), order)
   proof tie_rule.best_wins_every_tie(nodes, ties, order)
-  proof history.all_settled_is_explained(
-    nodes,
-    ties,
-    state_of(groups, steps, waiting.items()),
-    order,
-  )
+  proof history.all_settled_is_explained(nodes, ties, groups.model(), steps, waiting.items(), order)
   Merged { order, steps }
-}
-
-spec fn state_of(groups: Groups, steps: [Step], queue: [Candidate]) -> State {
-  State { model: groups.model(), steps, queue }
 }

@@ -19,16 +19,21 @@ import ./steps {
 }
 import ./validity { is_all_settled }
 
-// The method's state between two steps.
-pub spec data State { model: Grouping, steps: List<Step>, queue: List<Candidate> }
-
-pub spec fn is_recorded(nodes: [Node], ties: Ties, state: State) -> Bool {
-  are_whole(nodes, state.model, state.steps)
-    and covering.fill_front(nodes, state.model, state.steps)
-    and ranking.fall_in_urgency(ties, state.steps)
-    and ranking.were_most_urgent(ties, state.model, state.steps, state.queue)
-    and replaying.match_replay(nodes, state.model, state.steps)
-    and replaying.are_true_joinings(nodes, ties, joinings(state.steps))
+// What holds of the groups, the steps so far and the queue, between two steps.
+pub spec fn is_recorded(
+  nodes: [Node],
+  ties: Ties,
+  model: Grouping,
+  steps: [Step],
+  queue: [Candidate],
+) -> Bool {
+  opaque
+  are_whole(nodes, model, steps)
+    and covering.fill_front(nodes, model, steps)
+    and ranking.fall_in_urgency(ties, steps)
+    and ranking.were_most_urgent(ties, model, steps, queue)
+    and replaying.match_replay(nodes, model, steps)
+    and replaying.are_true_joinings(nodes, ties, joinings(steps))
 }
 
 // What that comes to once every node is settled.
@@ -41,47 +46,62 @@ pub spec fn steps_explain(nodes: [Node], ties: Ties, order: [Int], steps: [Step]
     and replaying.are_true_joinings(nodes, ties, joinings(steps))
 }
 
-pub proof fn singles_are_recorded(nodes: [Node], ties: Ties, state: State) {
-  require state.model == singles(nodes.size + 1), state.steps.size == 0
-  claim is_recorded(nodes, ties, state)
+pub proof fn singles_are_recorded(
+  nodes: [Node],
+  ties: Ties,
+  model: Grouping,
+  steps: [Step],
+  queue: [Candidate],
+) {
+  require model == singles(nodes.size + 1), steps.size == 0
+  claim is_recorded(nodes, ties, model, steps, queue)
 }
 
+// `after` is the queue after the step.
 pub proof fn attaching_is_recorded(
   nodes: [Node],
   ties: Ties,
-  before: State,
-  after: State,
+  model: Grouping,
+  steps: [Step],
+  queue: [Candidate],
+  after: [Candidate],
   step: Step,
   into: Int,
 ) {
-  require is_next_step(nodes, before.model, step, into), is_recorded(nodes, ties, before)
-  require all_are_queued(nodes, before.model, before.queue), before.queue.has(step.group)
-  require every other in before.queue { not is_more_urgent(other, step.group, ties) }
-  require after.model == before.model.attached(step.group.lead, into)
-  require after.steps == before.steps + [step]
-  require every candidate in after.queue {
-    before.queue.has(candidate)
-      or (candidate.lead == into < nodes.size and stands_for(candidate, nodes, after.model))
+  spec attached = model.attached(step.group.lead, into)
+
+  require is_next_step(nodes, model, step, into), is_recorded(nodes, ties, model, steps, queue)
+  require all_are_queued(nodes, model, queue), queue.has(step.group)
+  require every other in queue { not is_more_urgent(other, step.group, ties) }
+  require every candidate in after {
+    queue.has(candidate)
+      or (candidate.lead == into < nodes.size and stands_for(candidate, nodes, attached))
   }
 
-  claim is_recorded(nodes, ties, after)
+  claim is_recorded(nodes, ties, attached, steps + [step], after)
 
-  (model, steps, queue) = (before.model, before.steps, before.queue)
   attaching_keeps_whole(nodes, model, steps, step, into)
   covering.attaching_keeps_front_filled(nodes, model, steps, step, into)
 
   // This step's group was in the queue, so no earlier one was less urgent.
   ranking.next_step_is_less_urgent(ties, model, steps, queue, step)
-  ranking.attaching_keeps_most_urgent(nodes, ties, model, steps, queue, after.queue, step, into)
+  ranking.attaching_keeps_most_urgent(nodes, ties, model, steps, queue, after, step, into)
   replaying.next_joining_is_true(nodes, ties, model, steps, queue, step, into)
   replaying.attaching_matches_replay(nodes, model, steps, step, into)
 }
 
-pub proof fn all_settled_is_explained(nodes: [Node], ties: Ties, state: State, order: [Int]) {
-  require is_all_settled(nodes, state.model, order), is_recorded(nodes, ties, state)
-  claim steps_explain(nodes, ties, order, state.steps)
+pub proof fn all_settled_is_explained(
+  nodes: [Node],
+  ties: Ties,
+  model: Grouping,
+  steps: [Step],
+  queue: [Candidate],
+  order: [Int],
+) {
+  require is_all_settled(nodes, model, order), is_recorded(nodes, ties, model, steps, queue)
+  claim steps_explain(nodes, ties, order, steps)
 
-  replaying.all_settled_matches_replay(nodes, state.model, state.steps, order)
+  replaying.all_settled_matches_replay(nodes, model, steps, order)
 }
 
 pub proof fn plan_is_explained(
