@@ -89,6 +89,8 @@ pub fn merge_all(nodes: [Node], ties: Ties) -> Merged fails Problem {
   proof validity.all_settled_is_valid(nodes, groups.model(), order)
   proof optimality.all_settled_is_best(nodes, ties, groups.model(), order)
   proof tie_rule.best_wins_every_tie(nodes, ties, order)
+
+  // The front is now the whole order, so what's recorded of its groups explains that.
   proof history.all_settled_is_explained(nodes, ties, groups.model(), steps, waiting.items(), order)
   Merged { order, steps }
 }

@@ -13,7 +13,7 @@ import ./queueing { all_are_queued }
 import ./ranking { is_due_before, ties_for }
 import ./reporting { are_merges_of, in_form, is_located, is_solved_as, place_found, reports }
 import ./steps { is_next_step, joinings, settlings }
-import ./validity { is_all_settled, parent_or_front }
+import ./validity { is_all_settled }
 
 // What `gathered` is to merges, this is to the steps that they come from.
 spec fn replayed(joined: [Step], lead: Int) -> [Int] {
@@ -149,12 +149,7 @@ pub proof fn next_joining_is_true(
   was = joinings(steps)
   if into < nodes.size {
     run = replayed(was, into)
-    prove run == model.members[into]
-    parent = parent_or_front(nodes, step.group.lead)
-    prove run[model.place[parent]] == parent and is_parent(nodes, parent, step.group.lead)
-    prove every other in was { not model.is_lead(other.group.lead) } by {
-      prove is_kept(model, other, replayed(was, other.group.lead))
-    }
+    prove every other in was { not model.is_lead(other.group.lead) }
 
     prove every head in queue {
       if head.lead == into and stands_for(head, nodes, model) {
