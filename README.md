@@ -43,7 +43,7 @@ fn main() {
 
 **Ties.** Ratios are compared exactly. Of several best orders, `parents_first` gives each place, from the first on, to the earliest node in your list that can have it. `children_first` gives each place, from the last back, to the latest. So a list that's already in a best order stays as it is. The exception is a *free* node, whose duration and weight are both 0, such as an empty folder. In `parents_first` it wins a place from any node that has a duration, and in `children_first` from any that has a weight. Between any other two nodes, your list's order decides. Among groups, 0/0 counts as the highest ratio in `parents_first`, and as the lowest in `children_first`.
 
-**Speed.** It takes O(n log n) time. A million nodes took 0.03 to 0.8 seconds, depending on the tree's shape.
+**Speed.** It takes O(n log n) time. A million nodes took 0.03 to 1.8 seconds, depending on the tree's shape and the order of the list.
 
 ## What's proved
 These hold for every input, in both forms. Nothing is left to a check at run time. The claims are in horn.stet, their terms in rules.stet and explanation.stet, and the reasons in proofs/.
@@ -62,6 +62,7 @@ These hold for every input, in both forms. Nothing is left to a check at run tim
 ## What's only tested
 - That the groups and merges are, step for step, those of the method done on plain lists. The conditions above are proved, but not that only one list of merges meets them.
 - That free nodes don't disturb the order of nodes that have both a duration and a weight. It's tested by adding empty folders to trees.
+- That a program that says `must not panic` and `must terminate` can use the package. Its release proves those again, and test/importer.sh tries one.
 - The wording of each `Problem`.
 - The speed. test/large.stet runs a million nodes in seven shapes and as one cycle, prints the times, and fails if a call takes over 30 seconds.
 
