@@ -34,6 +34,14 @@ pub data Merge { group: Group, into: Int }
 
 pub type Form = parents_first | children_first
 
+// A parent and its child, with the one that's the other's prerequisite first.
+internal fn Form.in_turn(self, parent: Int, child: Int) -> (Int, Int) {
+  match self {
+    :parents_first => (parent, child)
+    :children_first => (child, parent)
+  }
+}
+
 // `merged` is the method's answer for `solved`: the nodes, or their mirror when children come
 // first.
 internal fn Plan.of(
