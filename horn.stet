@@ -6,10 +6,13 @@ pub module
 must not panic
 
 import ./explanation { groups_cover_order, has_true_groups, is_ranked, merges_build_groups }
+import ./holding
 import ./merging
 import ./plan
+import ./progress
 import ./proofs/mirroring
 import ./proofs/stability
+import ./replanning
 import ./rules {
   has_true_times, is_children_first, is_in_range, is_parents_first, is_true_problem,
   keeps_good_list, weighted_sum, wins_tie,
@@ -21,6 +24,11 @@ pub type Problem = tree.Problem
 pub type Plan = plan.Plan
 pub type Group = plan.Group
 pub type Merge = plan.Merge
+pub type Form = plan.Form
+pub type Progress = progress.Progress
+pub type ProgressProblem = progress.ProgressProblem
+pub type Replan = replanning.Replan
+pub type Held = holding.Held
 
 // Finds the order with the least weighted sum of finishing times, of those that have each node
 // after its parent. If several are as good, each place from the first on goes to the earliest node
@@ -123,4 +131,26 @@ pub fn children_first(nodes: [Node]) -> Plan fails Problem {
   proof mirroring.mirror_keeps_best(nodes, mirror, merged.order)
   proof stability.winner_keeps_good_list(nodes, merged.order.reversed(), :children_first)
   Plan.of(nodes, proof_only(mirror), merged, :children_first)
+}
+
+// Plans what's left, part-way through the work. `nodes` is the whole list, with its current
+// durations and weights. The committed nodes go first. The others that are neither done nor held
+// follow, as `parents_first` or `children_first` would order them alone. It takes O(n log n) time.
+pub fn replan(nodes: [Node], form: Form, progress: Progress = Progress {}) -> Replan
+    fails Problem | ProgressProblem {
+  // Planning the whole list refuses a bad one, even for a fault among the done or held nodes. It
+  // also gives a valid order, in which to follow what waits for what.
+  whole = plan_in(nodes, form)
+  progress.check(nodes, form)
+  held = holding.find_held(nodes, form, whole.order, progress.blocked)
+  others = replanning.find_others(nodes.size, progress, held)
+  rest = plan_in(replanning.cut(nodes, others), form)
+  Replan.of(nodes, progress, held, others, rest)
+}
+
+fn plan_in(nodes: [Node], form: Form) -> Plan fails Problem {
+  match form {
+    :parents_first => parents_first(nodes)
+    :children_first => children_first(nodes)
+  }
 }

@@ -18,6 +18,7 @@ pub type ProgressProblem =
   | named_twice(Int)
   | done_too_soon(Int)
   | committed_too_soon(Int)
+  | finish_time_too_large
 
 ProgressProblem is Shown {
   fn text(self) -> Text {
@@ -27,6 +28,7 @@ ProgressProblem is Shown {
       :named_twice(node) => "node {node} is named twice"
       :done_too_soon(node) => "node {node} is done before its prerequisite"
       :committed_too_soon(node) => "node {node} is committed before its prerequisite"
+      :finish_time_too_large => "a finishing time is above 2^63 - 1"
     }
   }
 }

@@ -63,4 +63,5 @@ test shown {
   :named_twice(4)        => "node 4 is named twice"
   :done_too_soon(4)      => "node 4 is done before its prerequisite"
   :committed_too_soon(4) => "node 4 is committed before its prerequisite"
+  :finish_time_too_large => "a finishing time is above 2^63 - 1"
 }
