@@ -30,7 +30,7 @@ pub fn valid_orders(nodes: [Node], form: Form, start: [Int] = []) -> List<List<I
   orders
 }
 
-fn is_ready(nodes: [Node], form: Form, done: [Int], node: Int) -> Bool {
+pub fn is_ready(nodes: [Node], form: Form, done: [Int], node: Int) -> Bool {
   match form {
     :parents_first => if nodes[node].parent is some(parent) { done.has(parent) } else { true }
     :children_first => every child in 0..nodes.size {

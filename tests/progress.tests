@@ -1,0 +1,127 @@
+import horn { Group, Node, Progress }
+import random
+import ./forms { plan_for, replan_for }
+import ./model { Form }
+import ./progress_model
+
+fn expect_what_a_search_finds(nodes: [Node], form: Form, progress: Progress) {
+  if progress_model.first_fault(nodes, form, progress) is some(expected) {
+    expect replan_for(nodes, form, progress) fails horn.ProgressProblem(problem)
+      and problem == expected
+    return
+  }
+
+  plan = replan_for(nodes, form, progress)
+  expect plan.held == progress_model.held(nodes, form, progress.blocked)
+  expect (progress.done + plan.held.map(held => held.node) + plan.order).sorted()
+    == progress_model.all_nodes(nodes)
+  expect plan.finish_times == progress_model.finish_times(nodes, progress.time, plan.order)
+  expect plan.weighted_sum == progress_model.weighted_sum(nodes, progress.time, plan.order)
+
+  others = progress_model.others(nodes, form, progress)
+  orders = progress_model.valid_orders(nodes, form, progress.done, progress.committed, others)
+  sums = orders.map(order => progress_model.weighted_sum(nodes, progress.time, order))
+  expect plan.weighted_sum == sums.min()
+
+  best = orders.filter(order => {
+    progress_model.weighted_sum(nodes, progress.time, order) == plan.weighted_sum
+  })
+
+  expect plan.order == model.winner_of_tie(nodes, best, form)
+}
+
+test "random progress gets what a search of all orders finds" {
+  form = each(Form.all)
+  limit = each(2, 3, 100, Int.max_value() / 8)
+  var rng = random.new(5)
+  for _ in 0..300 {
+    nodes = model.random_forest(edit rng, 7, limit)
+    expect_what_a_search_finds(nodes, form, progress_model.random_progress(edit rng, nodes, form))
+  }
+}
+
+fn random_numbers(edit rng: random.Rng) -> List<Int> {
+  List.filled_by(rng.below(3), _ => rng.below(8) - 1)
+}
+
+test "any numbers at all are planned, or refused for their first fault" {
+  form = each(Form.all)
+  var rng = random.new(6)
+  for _ in 0..3000 {
+    nodes = model.random_forest(edit rng, 6, 3)
+    time = [-1, 0, 7, Int.max_value() - 4, Int.max_value()][rng.below(5)]
+    done = random_numbers(edit rng)
+    committed = random_numbers(edit rng)
+    blocked = random_numbers(edit rng)
+    expect_what_a_search_finds(nodes, form, Progress { time, done, committed, blocked })
+  }
+}
+
+test "with no progress, the answer is the whole list's plan" {
+  form = each(Form.all)
+  var rng = random.new(7)
+  for size in 0..60 {
+    nodes = model.random_forest(edit rng, size, 4)
+    (plan, again) = (plan_for(nodes, form), replan_for(nodes, form, Progress {}))
+    expect again.order == plan.order and again.weighted_sum == plan.weighted_sum
+    expect again.finish_times == plan.finish_times.map(time => some(time))
+    expect again.groups == plan.groups and again.merges == plan.merges and again.held == []
+  }
+}
+
+// A group as its lead, its nodes and its totals, with each node's number looked up in `names`.
+fn spelled_out(group: Group, order: [Int], names: [Int]) -> (Int, List<Int>, Int, Int) {
+  members = order[group.start..group.end].map(node => names[node])
+  (names[group.lead], members, group.duration, group.weight)
+}
+
+test "the order, groups and merges are those of the others, planned alone" {
+  form = each(Form.all)
+  limit = each(2, 4, 100)
+  var rng = random.new(8)
+  for _ in 0..100 {
+    nodes = model.random_forest(edit rng, 30, limit)
+    progress = progress_model.random_progress(edit rng, nodes, form)
+    plan = replan_for(nodes, form, progress)
+    expect plan.held == progress_model.held(nodes, form, progress.blocked)
+
+    (all, others) = (progress_model.all_nodes(nodes), progress_model.others(nodes, form, progress))
+    alone = plan_for(
+      others.map(node => {
+        Node { ..nodes[node], parent: others.find_where(other => other == nodes[node].parent) }
+      }),
+      form,
+    )
+
+    expect plan.order == progress.committed + alone.order.map(node => others[node])
+    expect plan.groups.map(group => spelled_out(group, plan.order, all))
+      == alone.groups.map(group => spelled_out(group, alone.order, others))
+    expect plan.merges.map(merge => (spelled_out(merge.group, plan.order, all), merge.into))
+      == alone.merges.map(
+        merge => (spelled_out(merge.group, alone.order, others), others[merge.into])
+      )
+  }
+}
+
+// The small limits make many ties, and many free nodes.
+test "after any number of nodes are done on time, the rest keeps its order and its times" {
+  form = each(Form.all)
+  limit = each(2, 3, 100)
+  var rng = random.new(9)
+  for _ in 0..60 {
+    nodes = model.random_forest(edit rng, 20, limit)
+    var progress = progress_model.random_progress(edit rng, nodes, form)
+    plan = replan_for(nodes, form, progress)
+    var times = copy plan.finish_times
+    for place, node in plan.order {
+      progress.time = times[node] else panic("each node in the order has a time")
+      progress.done.push(node)
+      progress.committed.retain(other => other != node)
+      times[node] = none
+
+      again = replan_for(nodes, form, progress)
+      expect again.order == plan.order[place + 1..]
+      expect again.finish_times == times and again.held == plan.held
+    }
+  }
+}
