@@ -1,13 +1,13 @@
-// Orders trees of a million nodes, in shapes that would be slow or overflow the stack if the
-// package scanned, copied or recursed. It prints the time that each takes, and fails if one is far
-// slower than it should be.
+// Orders trees of a million nodes, and plans them again part-way through, in shapes that would be
+// slow or overflow the stack if the package scanned, copied or recursed. It prints the time that
+// each call takes, and fails if one is far slower than it should be.
 
-import horn { Node, Plan }
+import horn { Node, Plan, Progress }
 import random
 
 const size = 1_000_000
 
-// Each takes about a second at most, and a quadratic method would take many minutes.
+// Each takes a few seconds at most, and a quadratic method would take many minutes.
 const time_limit = 30s
 
 type Shape = bushy | rising_chain | falling_chain | star | all_tied | broom | mostly_folders
@@ -50,6 +50,31 @@ fn report_time(title: Str, start: MonotonicTime) {
   if time > time_limit { panic("that's far too slow") }
 }
 
+// A quarter of the plan is done, and the next is committed. Every other node of the last quarter is
+// blocked, so that in a chain each held node waits for many.
+fn plan_again(title: Str, nodes: [Node], plan: Plan, direction: Int) {
+  quarter = size / 4
+  done = plan.order[..quarter].reversed()
+  progress = Progress {
+    time: plan.finish_times[done[0]],
+    done,
+    committed: plan.order[quarter..2 * quarter],
+    blocked: List.filled_by(quarter / 2, at => plan.order[3 * quarter + 2 * at]),
+  }
+
+  start = Clock.monotonic()
+  again =
+    horn.replan(nodes, if direction == 1 { :parents_first } else { :children_first }, progress)
+  report_time("{title}, again", start)
+  if (done + again.order + again.held.map(held => held.node)).sorted() != plan.order.sorted() {
+    panic("a node was lost or repeated")
+  }
+
+  if progress.committed.any(node => again.finish_times[node] != plan.finish_times[node]) {
+    panic("a committed node's time has moved")
+  }
+}
+
 fn main() {
   var rng = random.new(3)
   for shape in Shape.all {
@@ -57,8 +82,10 @@ fn main() {
     for direction in [1, -1] {
       start = Clock.monotonic()
       plan = plan_for(nodes, direction)
-      report_time("{shape.name}, direction {direction}", start)
+      title = "{shape.name}, direction {direction}"
+      report_time(title, start)
       if not is_valid(nodes, plan, direction) { panic("the order isn't valid") }
+      plan_again(title, nodes, plan, direction)
     }
   }
 
