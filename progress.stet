@@ -1,6 +1,11 @@
 // How far the work has got, and the reasons why such a report is refused.
 
 import ./plan { Form }
+import ./progress_rules {
+  are_distinct_nodes, are_ready_at_once, are_ready_in_turn, is_first_bad_name, is_possible,
+  is_prerequisite, is_ready, is_true_progress_problem,
+}
+import ./rules { is_in_range }
 import ./tree { Node }
 
 // Each node is known by its position in the whole list, and may be named at most once.
@@ -35,22 +40,44 @@ ProgressProblem is Shown {
 
 // Refuses progress that can't have been made through these nodes.
 internal fn Progress.check(self, nodes: [Node], form: Form) fails ProgressProblem {
+  proved require is_in_range(nodes)
+  claim if succeeds { is_possible(nodes, form, self) }
+  claim if fails problem { is_true_progress_problem(nodes, form, self, problem) }
+
   if @time < 0 { fail :negative_time }
   places = places_in(@done + @committed + @blocked, nodes.size)
   latest = latest_prerequisites(nodes, form, places)
-  for node in @done {
+  for at, node in @done {
+    invariant are_ready_at_once(nodes, form, @done, @done[..at])
+
+    prove is_ready(nodes, form, @done, [], node) == (latest[node] < @done.size)
     if latest[node] >= @done.size { fail :done_too_soon(node) }
   }
 
   for at, node in @committed {
+    invariant are_ready_in_turn(nodes, form, @done, @committed[..at])
+
+    prove is_ready(nodes, form, @done, @committed[..at], node) == (latest[node] < @done.size + at)
     if latest[node] >= @done.size + at { fail :committed_too_soon(node) }
   }
 }
 
 // Each node's place among the named ones. A node that isn't named counts as coming after them all.
 fn places_in(named: [Int], count: Size) -> List<Int> fails ProgressProblem {
+  claim if succeeds {
+    are_distinct_nodes(named, count) and are_places(named, count, result)
+  }
+
+  claim if fails problem { is_first_bad_name(named, count, problem) }
+
   var places = List.filled(count, Int(named.size))
   for place, node in named {
+    invariant are_distinct_nodes(named[..place], count) and places.size == count
+    invariant every at in 0..place { places[named[at]] == at }
+    invariant every other, at in places {
+      at == named.size or (0 <= at < place and named[at] == other)
+    }
+
     if not (0 <= node < count) { fail :unknown_node(node) }
     if places[node] < place { fail :named_twice(node) }
     places[node] = place
@@ -59,10 +86,45 @@ fn places_in(named: [Int], count: Size) -> List<Int> fails ProgressProblem {
   places
 }
 
+spec fn are_places(named: [Int], count: Int, places: [Int]) -> Bool {
+  places.size == count
+    and (every at, node in named { 0 <= node < count and places[node] == at })
+    and every node, at in places {
+      at == named.size or (0 <= at < named.size and named[at] == node)
+    }
+}
+
 // For each node, the latest place that one of its prerequisites has, or -1 if it has none.
 fn latest_prerequisites(nodes: [Node], form: Form, places: [Int]) -> List<Int> {
+  proved require is_in_range(nodes), places.size == nodes.size
+  claim result.size == nodes.size
+  claim every second, place in result {
+    every first in 0..nodes.size {
+      if is_prerequisite(nodes, form, first, second) { places[first] <= place }
+    }
+  }
+
+  claim every second, place in result {
+    place == -1 or any first in 0..nodes.size {
+      is_prerequisite(nodes, form, first, second) and places[first] == place
+    }
+  }
+
   var latest = List.filled(nodes.size, -1)
   for child, node in nodes {
+    invariant latest.size == nodes.size
+    invariant every seen in 0..child {
+      if nodes[seen].parent is some(above) {
+        places[form.in_turn(above, seen).0] <= latest[form.in_turn(above, seen).1]
+      }
+    }
+
+    invariant every second, place in latest {
+      place == -1 or any first in 0..nodes.size {
+        is_prerequisite(nodes, form, first, second) and places[first] == place
+      }
+    }
+
     parent = node.parent else continue
     (first, second) = form.in_turn(parent, child)
     latest[second] = max(latest[second], places[first])

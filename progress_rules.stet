@@ -1,0 +1,88 @@
+// The terms for the claims about planning again. Like those in rules.stet, they use none of the
+// code that they judge, and nothing here is compiled.
+
+import ./plan { Form }
+import ./progress { Progress, ProgressProblem }
+import ./rules { is_parent }
+import ./tree { Node }
+
+pub spec fn is_prerequisite(nodes: [Node], form: Form, first: Int, second: Int) -> Bool {
+  if form is :parents_first {
+    is_parent(nodes, first, second)
+  } else {
+    is_parent(nodes, second, first)
+  }
+}
+
+// Each of the node's prerequisites is done, or is one of the earlier nodes.
+pub spec fn is_ready(nodes: [Node], form: Form, done: [Int], earlier: [Int], node: Int) -> Bool {
+  every first in 0..nodes.size {
+    if is_prerequisite(nodes, form, first, node) { done.has(first) or earlier.has(first) }
+  }
+}
+
+pub spec fn are_ready_at_once(nodes: [Node], form: Form, done: [Int], run: [Int]) -> Bool {
+  every node in run { is_ready(nodes, form, done, [], node) }
+}
+
+pub spec fn are_ready_in_turn(nodes: [Node], form: Form, done: [Int], run: [Int]) -> Bool {
+  every place, node in run { is_ready(nodes, form, done, run[..place], node) }
+}
+
+// Each number is a node's, and none is repeated.
+pub spec fn are_distinct_nodes(numbers: [Int], count: Int) -> Bool {
+  (every node in numbers { 0 <= node < count }) and numbers.all_distinct(node => node)
+}
+
+pub spec fn all_named(progress: Progress) -> [Int] {
+  progress.done + progress.committed + progress.blocked
+}
+
+pub spec fn is_possible(nodes: [Node], form: Form, progress: Progress) -> Bool {
+  progress.time >= 0
+    and are_distinct_nodes(all_named(progress), nodes.size)
+    and are_ready_at_once(nodes, form, progress.done, progress.done)
+    and are_ready_in_turn(nodes, form, progress.done, progress.committed)
+}
+
+// The fault is real, and nothing that should be reported before it is wrong.
+pub spec fn is_true_progress_problem(
+  nodes: [Node],
+  form: Form,
+  progress: Progress,
+  problem: ProgressProblem,
+) -> Bool {
+  (done, committed) = (progress.done, progress.committed)
+  has_good_names = progress.time >= 0 and are_distinct_nodes(all_named(progress), nodes.size)
+  match problem {
+    :negative_time => progress.time < 0
+    :unknown_node(_) | :named_twice(_) => {
+      progress.time >= 0 and is_first_bad_name(all_named(progress), nodes.size, problem)
+    }
+    :done_too_soon(named) => {
+      has_good_names and any at, node in done {
+        node == named
+          and are_ready_at_once(nodes, form, done, done[..at])
+          and not is_ready(nodes, form, done, [], node)
+      }
+    }
+    :committed_too_soon(named) => {
+      has_good_names and are_ready_at_once(nodes, form, done, done) and any at, node in committed {
+        node == named
+          and are_ready_in_turn(nodes, form, done, committed[..at])
+          and not is_ready(nodes, form, done, committed[..at], node)
+      }
+    }
+    :finish_time_too_large => false
+  }
+}
+
+pub spec fn is_first_bad_name(numbers: [Int], count: Int, problem: ProgressProblem) -> Bool {
+  any at, number in numbers {
+    are_distinct_nodes(numbers[..at], count) and match problem {
+      :unknown_node(named) => named == number and not (0 <= number < count)
+      :named_twice(named) => named == number and numbers[..at].has(number)
+      else => false
+    }
+  }
+}
