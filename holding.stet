@@ -1,6 +1,13 @@
 // Finds the nodes that can't be done while some are blocked.
 
 import ./plan { Form }
+import ./progress_rules {
+  are_the_held, has_true_cause, is_earliest_blocker, is_held, is_or_waits_for, is_valid_order,
+}
+import ./proofs/ancestry
+import ./proofs/blocking { are_real_blockers, are_earliest_blockers, include_blocked, is_passed_on }
+import ./proofs/orders
+import ./rules { is_in_range }
 import ./tree { Node }
 
 // The cause is the node itself if it's blocked. Otherwise it's the earliest in the list of the
@@ -9,11 +16,40 @@ pub data Held { node: Int, cause: Int }
 
 // Returns them in the list's order. `order` is any valid order of all the nodes.
 pub fn find_held(nodes: [Node], form: Form, order: [Int], blocked: [Int]) -> List<Held> {
+  proved require is_in_range(nodes), is_valid_order(nodes, form, order)
+  proved require every node in blocked { 0 <= node < nodes.size }
+  claim are_the_held(nodes, form, blocked, result)
+
   var causes = earliest_blockers(nodes, form, order, blocked)
-  for node in blocked { causes[node] = node }
+  spec earliest = causes
+  for at, node in blocked {
+    invariant causes.size == nodes.size
+    invariant every other, cause in causes {
+      if blocked[..at].has(other) { cause == other } else { cause == earliest[other] }
+    }
+
+    causes[node] = node
+  }
+
+  prove every node, found in causes { is_held(nodes, form, blocked, node) == (found is not none) }
+  prove every node, found in causes {
+    if found is some(cause) { has_true_cause(nodes, form, blocked, Held { node, cause }) }
+  }
 
   var held = List<Held>()
   for node, found in causes {
+    invariant every j, later in held {
+      every i in 0..j { held[i].node < later.node }
+    }
+
+    invariant every listed in held {
+      0 <= listed.node < node and causes[listed.node] == listed.cause
+    }
+
+    invariant every seen in 0..node {
+      if causes[seen] is not none { held.any(listed => listed.node == seen) }
+    }
+
     if found is some(cause) { held.push(Held { node, cause }) }
   }
 
@@ -22,17 +58,34 @@ pub fn find_held(nodes: [Node], form: Form, order: [Int], blocked: [Int]) -> Lis
 
 // For each node, the earliest blocked one among itself and all that it waits for.
 fn earliest_blockers(nodes: [Node], form: Form, order: [Int], blocked: [Int]) -> List<Int?> {
+  proved require is_in_range(nodes), is_valid_order(nodes, form, order)
+  proved require every node in blocked { 0 <= node < nodes.size }
+  claim are_earliest_blockers(nodes, form, blocked, result)
+
   var earliest = List<Int?>.filled(nodes.size, none)
-  for node in blocked { earliest[node] = node }
+  for at, node in blocked {
+    invariant are_real_blockers(nodes, form, blocked, earliest)
+      and include_blocked(blocked[..at], earliest)
+
+    earliest[node] = node
+  }
+
+  proof orders.each_once_is_an_arrangement(order, nodes.size)
 
   // In a valid order, a node has heard from all of its prerequisites before it passes anything on.
-  for child in order {
+  for place, child in order {
+    invariant are_real_blockers(nodes, form, blocked, earliest)
+      and include_blocked(blocked, earliest)
+    invariant every seen in 0..place { is_passed_on(nodes, form, earliest, order[seen]) }
+
     parent = nodes[child].parent else continue
     (first, second) = form.in_turn(parent, child)
     if earliest[first] is some(blocker) {
+      proof ancestry.waiting_is_passed_on(nodes, form, order, first, second, blocker)
       earliest[second] = min(blocker, earliest[second] else blocker)
     }
   }
 
+  proof blocking.passing_on_finds_earliest(nodes, form, blocked, earliest)
   earliest
 }

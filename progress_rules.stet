@@ -1,16 +1,67 @@
 // The terms for the claims about planning again. Like those in rules.stet, they use none of the
 // code that they judge, and nothing here is compiled.
 
+import ./holding { Held }
 import ./plan { Form }
 import ./progress { Progress, ProgressProblem }
-import ./rules { is_parent }
+import ./rules { descends_from, is_children_first, is_parent, is_parents_first }
 import ./tree { Node }
+
+pub spec fn is_valid_order(nodes: [Node], form: Form, order: [Int]) -> Bool {
+  if form is :parents_first {
+    is_parents_first(nodes, order)
+  } else {
+    is_children_first(nodes, order)
+  }
+}
 
 pub spec fn is_prerequisite(nodes: [Node], form: Form, first: Int, second: Int) -> Bool {
   if form is :parents_first {
     is_parent(nodes, first, second)
   } else {
     is_parent(nodes, second, first)
+  }
+}
+
+pub spec fn is_or_waits_for(nodes: [Node], form: Form, node: Int, other: Int) -> Bool {
+  if form is :parents_first {
+    descends_from(nodes, node, other)
+  } else {
+    descends_from(nodes, other, node)
+  }
+}
+
+pub spec fn is_held(nodes: [Node], form: Form, blocked: [Int], node: Int) -> Bool {
+  any other in blocked { is_or_waits_for(nodes, form, node, other) }
+}
+
+// These are just the held nodes, in the list's order, and each has its own cause.
+pub spec fn are_the_held(nodes: [Node], form: Form, blocked: [Int], held: [Held]) -> Bool {
+  (every j, later in held {
+    every i in 0..j { held[i].node < later.node }
+  })
+    and (every found in held {
+      0 <= found.node < nodes.size and has_true_cause(nodes, form, blocked, found)
+    })
+    and every node in 0..nodes.size {
+      is_held(nodes, form, blocked, node) == held.any(found => found.node == node)
+    }
+}
+
+pub spec fn has_true_cause(nodes: [Node], form: Form, blocked: [Int], held: Held) -> Bool {
+  if blocked.has(held.node) { return held.cause == held.node }
+  is_earliest_blocker(nodes, form, blocked, held.node, held.cause)
+}
+
+pub spec fn is_earliest_blocker(
+  nodes: [Node],
+  form: Form,
+  blocked: [Int],
+  node: Int,
+  blocker: Int,
+) -> Bool {
+  blocked.has(blocker) and is_or_waits_for(nodes, form, node, blocker) and every other in blocked {
+    if is_or_waits_for(nodes, form, node, other) { blocker <= other }
   }
 }
 
