@@ -10,11 +10,18 @@ import ./holding
 import ./merging
 import ./plan
 import ./progress
+import ./progress_rules {
+  are_the_held, duration_left, has_true_times_from, is_forest, is_possible,
+  is_true_progress_problem, is_valid_order, is_valid_rest,
+}
+import ./proofs/ancestry
+import ./proofs/cutting { renamed }
 import ./proofs/mirroring
+import ./proofs/resuming
 import ./proofs/stability
 import ./replanning
 import ./rules {
-  has_true_times, is_children_first, is_in_range, is_parents_first, is_true_problem,
+  has_each_once, has_true_times, is_children_first, is_in_range, is_parents_first, is_true_problem,
   keeps_good_list, weighted_sum, wins_tie,
 }
 import ./tree
@@ -138,19 +145,70 @@ pub fn children_first(nodes: [Node]) -> Plan fails Problem {
 // follow, as `parents_first` or `children_first` would order them alone. It takes O(n log n) time.
 pub fn replan(nodes: [Node], form: Form, progress: Progress = Progress {}) -> Replan
     fails Problem | ProgressProblem {
+  // There's an answer exactly when the list and the progress are possible, and the times fit.
+  claim succeeds
+    == (is_forest(nodes)
+      and is_possible(nodes, form, progress)
+      and progress.time + duration_left(nodes, form, progress) < 1 << 63)
+
+  // A refusal names a real fault, and the first of several.
+  claim if fails Problem(problem) { is_true_problem(nodes, problem) }
+  claim if fails ProgressProblem(problem) {
+    is_forest(nodes) and is_true_progress_problem(nodes, form, progress, problem)
+  }
+
+  // Every node is done, held or in the order, and just one of those, once.
+  claim if succeeds {
+    has_each_once(progress.done + result.held.map(held => held.node) + result.order, nodes.size)
+  }
+
+  // The held nodes are those that are blocked or wait for one that is, each with its cause.
+  claim if succeeds { are_the_held(nodes, form, progress.blocked, result.held) }
+
+  // The committed nodes are first, and each node's prerequisites are done or come before it.
+  claim if succeeds { is_valid_rest(nodes, form, progress, result.order) }
+
+  // The times count on from the given one, and only the nodes in the order have them.
+  claim if succeeds { has_true_times_from(progress.time, nodes, result) }
+
+  claim terminates
+
   // Planning the whole list refuses a bad one, even for a fault among the done or held nodes. It
   // also gives a valid order, in which to follow what waits for what.
   whole = plan_in(nodes, form)
   progress.check(nodes, form)
+  proof resuming.named_nodes_are_apart(progress, nodes.size)
   held = holding.find_held(nodes, form, whole.order, progress.blocked)
   others = replanning.find_others(nodes.size, progress, held)
-  rest = plan_in(replanning.cut(nodes, others), form)
+  part = replanning.cut(nodes, others)
+
+  // So this call can't fail, and name a node by its number in the part.
+  proof cutting.cut_of_forest_is_forest(nodes, others, part)
+  rest = plan_in(part, form)
+
+  spec order = progress.committed + renamed(others, rest.order)
+  proof cutting.true_plan_is_in_bounds(part, rest, form)
+  proof resuming.resumed_order_is_valid(
+    nodes, form, progress, whole.order, others, part, rest.order,
+  )
+  proof resuming.rest_takes_the_time_left(nodes, form, progress, order)
+  proof resuming.no_node_is_lost(nodes, form, progress, held, order)
   Replan.of(nodes, progress, held, others, rest)
 }
 
 fn plan_in(nodes: [Node], form: Form) -> Plan fails Problem {
-  match form {
+  claim succeeds == is_forest(nodes)
+  claim if fails problem { is_true_problem(nodes, problem) }
+  claim if succeeds { is_valid_order(nodes, form, result.order) }
+  claim if succeeds {
+    has_true_groups(nodes, result, form) and merges_build_groups(nodes, result, form)
+  }
+
+  found = match form {
     :parents_first => parents_first(nodes)
     :children_first => children_first(nodes)
   }
+
+  proof ancestry.valid_order_has_no_cycle(nodes, form, found.order)
+  found
 }

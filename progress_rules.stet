@@ -4,8 +4,17 @@
 import ./holding { Held }
 import ./plan { Form }
 import ./progress { Progress, ProgressProblem }
-import ./rules { descends_from, is_children_first, is_parent, is_parents_first }
+import ./replanning { Replan }
+import ./rules {
+  descends_from, is_children_first, is_in_range, is_own_ancestor, is_parent, is_parents_first,
+  total_duration, weight_of,
+}
 import ./tree { Node }
+
+// Nothing is wrong with the list itself.
+pub spec fn is_forest(nodes: [Node]) -> Bool {
+  is_in_range(nodes) and every node in 0..nodes.size { not is_own_ancestor(nodes, node) }
+}
 
 pub spec fn is_valid_order(nodes: [Node], form: Form, order: [Int]) -> Bool {
   if form is :parents_first {
@@ -124,7 +133,10 @@ pub spec fn is_true_progress_problem(
           and not is_ready(nodes, form, done, committed[..at], node)
       }
     }
-    :finish_time_too_large => false
+    :finish_time_too_large => {
+      is_possible(nodes, form, progress)
+        and progress.time + duration_left(nodes, form, progress) >= 1 << 63
+    }
   }
 }
 
@@ -136,4 +148,46 @@ pub spec fn is_first_bad_name(numbers: [Int], count: Int, problem: ProgressProbl
       else => false
     }
   }
+}
+
+pub spec fn is_left(nodes: [Node], form: Form, progress: Progress, node: Int) -> Bool {
+  not progress.done.has(node) and not is_held(nodes, form, progress.blocked, node)
+}
+
+pub spec fn duration_left(nodes: [Node], form: Form, progress: Progress) -> Int {
+  total_duration(
+    nodes,
+    range_list(0, nodes.size).filter(node => is_left(nodes, form, progress, node)),
+  )
+}
+
+// It has each node that's left once, starts with the committed ones, and has none too soon.
+pub spec fn is_valid_rest(nodes: [Node], form: Form, progress: Progress, order: [Int]) -> Bool {
+  are_distinct_nodes(order, nodes.size)
+    and (every node in 0..nodes.size { order.has(node) == is_left(nodes, form, progress, node) })
+    and progress.committed.is_prefix_of(order)
+    and are_ready_in_turn(nodes, form, progress.done, order)
+}
+
+// Each node's weight times its finishing time, if the order starts at this time.
+pub spec fn weighted_sum_from(time: Int, nodes: [Node], order: [Int]) -> Int {
+  last = order.last() else return 0
+  weighted_sum_from(time, nodes, order[..order.size - 1])
+    + weight_of(nodes, last) * (time + total_duration(nodes, order))
+}
+
+pub spec fn has_true_times_from(time: Int, nodes: [Node], plan: Replan) -> Bool {
+  plan.weighted_sum == weighted_sum_from(time, nodes, plan.order)
+    and are_finish_times_from(time, nodes, plan.order, plan.finish_times)
+}
+
+// The nodes in the order have their finishing times, and no other node has one.
+pub spec fn are_finish_times_from(time: Int, nodes: [Node], order: [Int], times: [Int?]) -> Bool {
+  times.size == nodes.size
+    and (every node, finish in times { order.has(node) or finish is none })
+    and every place, node in order {
+      0 <= node < times.size
+        and times[node] is some(finish)
+        and finish == time + total_duration(nodes, order[..place + 1])
+    }
 }

@@ -4,6 +4,12 @@
 import ./holding { Held }
 import ./plan { Group, Merge, Plan }
 import ./progress { Progress, ProgressProblem }
+import ./progress_rules {
+  are_distinct_nodes, are_finish_times_from, has_true_times_from, weighted_sum_from,
+}
+import ./proofs/bounds
+import ./proofs/cutting { are_rising_nodes, is_cut, is_in_bounds, renamed }
+import ./rules { is_in_range, total_duration, total_weight }
 import ./tree { Node }
 
 // Each node is known by its position in the whole list.
@@ -24,8 +30,22 @@ pub data Replan {
 
 // The nodes that aren't done, committed or held, in the list's order.
 pub fn find_others(count: Size, progress: Progress, held: [Held]) -> List<Int> {
+  proved require every node in progress.done + progress.committed { 0 <= node < count }
+  proved require every found in held { 0 <= found.node < count }
+  claim are_rising_nodes(result, count)
+  claim every node in 0..count {
+    result.has(node)
+      != (progress.done.has(node)
+        or progress.committed.has(node)
+        or held.any(found => found.node == node))
+  }
+
+  left_out = progress.done + progress.committed + held.map(found => found.node)
   var is_other = List.filled(count, true)
-  for node in progress.done + progress.committed + held.map(found => found.node) {
+  for at, node in left_out {
+    invariant is_other.size == count
+    invariant every other in 0..count { is_other[other] != left_out[..at].has(other) }
+
     is_other[node] = false
   }
 
@@ -34,8 +54,18 @@ pub fn find_others(count: Size, progress: Progress, held: [Held]) -> List<Int> {
 
 // The kept nodes alone, numbered from 0. One whose parent is left out becomes a root.
 pub fn cut(nodes: [Node], kept: [Int]) -> List<Node> {
+  proved require is_in_range(nodes), are_rising_nodes(kept, nodes.size)
+  claim is_cut(nodes, kept, result)
+
   var numbers = List<Int?>.filled(nodes.size, none)
-  for number, node in kept { numbers[node] = number }
+  for number, node in kept {
+    invariant numbers.size == nodes.size and every seen in 0..number { numbers[kept[seen]] == seen }
+    invariant every other, found in numbers {
+      if found is some(seen) { 0 <= seen < number and kept[seen] == other }
+    }
+
+    numbers[node] = number
+  }
 
   kept.map(node => {
     parent = if nodes[node].parent is some(named) { numbers[named] } else { none }
@@ -51,7 +81,17 @@ internal fn Replan.of(
   others: [Int],
   plan: Plan,
 ) -> Replan fails ProgressProblem {
+  spec resumed = progress.committed + renamed(others, plan.order)
+
+  proved require is_in_range(nodes), progress.time >= 0, is_in_bounds(plan, others.size)
+  proved require are_distinct_nodes(resumed, nodes.size)
+  claim succeeds == (progress.time + total_duration(nodes, resumed) < 1 << 63)
+  claim if fails problem { problem is :finish_time_too_large }
+  claim if succeeds { result.order == resumed and result.held == old held }
+  claim if succeeds { has_true_times_from(progress.time, nodes, result) }
+
   order = progress.committed + plan.order.map(number => others[number])
+  prove order == resumed
   (finish_times, weighted_sum) = time_from(progress.time, nodes, order)
   shift = progress.committed.size
   groups = plan.groups.map(group => restore(group, others, shift))
@@ -64,13 +104,28 @@ internal fn Replan.of(
 
 // Gives a group its lead's own number, and moves its range past the committed nodes.
 fn restore(group: Group, others: [Int], shift: Size) -> Group {
+  proved require 0 <= group.lead < others.size, 0 <= group.start < group.end <= others.size
+
   Group { ..group, lead: others[group.lead], start: group.start + shift, end: group.end + shift }
 }
 
 // Does the nodes in this order one at a time, with no pauses.
 fn time_from(start: Int, nodes: [Node], order: [Int]) -> (List<Int?>, i128) fails ProgressProblem {
+  proved require is_in_range(nodes), start >= 0, are_distinct_nodes(order, nodes.size)
+  claim succeeds == (start + total_duration(nodes, order) < 1 << 63)
+  claim if fails problem { problem is :finish_time_too_large }
+  claim if succeeds { are_finish_times_from(start, nodes, order, result.0) }
+  claim if succeeds { result.1 == weighted_sum_from(start, nodes, order) }
+
   var finish_times = List<Int?>.filled(nodes.size, none), now = start, weighted_sum = i128(0)
-  for node in order {
+  for place, node in order {
+    invariant now == start + total_duration(nodes, order[..place]) and now >= 0
+    invariant weighted_sum == weighted_sum_from(start, nodes, order[..place])
+    invariant 0 <= weighted_sum <= total_weight(nodes, order[..place]) * (1 << 63)
+    invariant are_finish_times_from(start, nodes, order[..place], finish_times)
+
+    proof bounds.distinct_nodes_fit(nodes, order[..place + 1])
+    proof bounds.distinct_nodes_fit(nodes, order[place + 1..])
     now = now.checked_add(nodes[node].duration) else fail :finish_time_too_large
     finish_times[node] = now
     weighted_sum += i128(nodes[node].weight) * now

@@ -1,8 +1,8 @@
 // Lemmas about what waits for what, in a list that has a valid order.
 
 import ../plan { Form }
-import ../progress_rules { is_or_waits_for, is_prerequisite, is_valid_order }
-import ../rules { climbs_to, is_in_range, is_parent, is_parents_first }
+import ../progress_rules { is_forest, is_or_waits_for, is_prerequisite, is_valid_order }
+import ../rules { climbs_to, is_in_range, is_own_ancestor, is_parent, is_parents_first }
 import ../tree { Node }
 import ./optimality { place_of }
 import ./orders { each_once_is_an_arrangement }
@@ -79,6 +79,27 @@ pub proof fn waiting_is_passed_on(
   } else {
     climbs_one_more(nodes, other, first, second, nodes.size)
     climb_is_short(nodes, downward, place_of(downward, other), second, nodes.size + 1, nodes.size)
+  }
+}
+
+// Along a cycle, a node would have to come after itself.
+pub proof fn valid_order_has_no_cycle(nodes: [Node], form: Form, order: [Int]) {
+  require is_in_range(nodes), is_valid_order(nodes, form, order)
+  claim is_forest(nodes)
+
+  downward = in_form(order, form)
+  read_downward_has_parents_first(nodes, form, order)
+  each_once_is_an_arrangement(downward, nodes.size)
+  prove every node in 0..nodes.size { not is_own_ancestor(nodes, node) } by {
+    if is_own_ancestor(nodes, node) and nodes[node].parent is some(parent) {
+      rank_follows_waiting(
+        nodes,
+        :parents_first,
+        at => if downward.has(at) { place_of(downward, at) } else { 0 },
+        parent,
+        node,
+      )
+    }
   }
 }
 

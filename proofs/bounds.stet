@@ -1,7 +1,9 @@
 // Why no finishing time or weighted sum overflows.
 
+import ../progress_rules { are_distinct_nodes }
 import ../rules { has_each_once, is_in_range, total_duration, total_weight, weighted_sum }
 import ../tree { Node }
+import ./orders { same_nodes_are_a_permutation }
 
 pub proof fn start_of_order_fits(nodes: [Node], order: [Int], count: Int) {
   require is_in_range(nodes), has_each_once(order, nodes.size), 0 <= count <= order.size
@@ -11,6 +13,14 @@ pub proof fn start_of_order_fits(nodes: [Node], order: [Int], count: Int) {
   totals_of_first(nodes, nodes.size)
   weighted_sum_is_at_most_product(nodes, order[..count])
   weighted_sum_is_at_most_product(nodes, order[count..])
+}
+
+pub proof fn distinct_nodes_fit(nodes: [Node], run: [Int]) {
+  require is_in_range(nodes), are_distinct_nodes(run, nodes.size)
+  claim 0 <= total_duration(nodes, run) < 1 << 63 and 0 <= total_weight(nodes, run) < 1 << 63
+
+  totals_of_first(nodes, nodes.size)
+  same_nodes_are_a_permutation(run, nodes.size, node => run.has(node))
 }
 
 proof fn totals_of_first(nodes: [Node], count: Int) {

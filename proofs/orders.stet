@@ -27,3 +27,16 @@ pub proof fn distinct_nodes_are_each_once(order: [Int], count: Int) {
     prove range_list(0, count)[node] == node
   }
 }
+
+// A list of distinct nodes is the list of all that pass its test, in some order.
+pub proof fn same_nodes_are_a_permutation(run: [Int], count: Int, is_in: fn(Int) -> Bool) {
+  require count >= 0, run.all_distinct(node => node), every node in run { 0 <= node < count }
+  require every node in 0..count { run.has(node) == is_in(node) }
+  claim is_permutation(run, range_list(0, count).filter(is_in))
+
+  listed = range_list(0, count).filter(is_in)
+  prove listed.all_distinct(node => node)
+  prove every node in run + listed { run.count_of(node) == listed.count_of(node) } by {
+    prove range_list(0, count)[node] == node
+  }
+}

@@ -1,0 +1,120 @@
+// What a list that's been cut out of a longer one has in common with it.
+
+import ../explanation { gathered, has_true_groups, is_true_merge, merges_build_groups }
+import ../plan { Form, Merge, Plan }
+import ../progress_rules { are_distinct_nodes, is_forest }
+import ../rules {
+  climbs_to, has_each_once, is_in_range, is_own_ancestor, is_parent, total_duration, total_weight,
+}
+import ../tree { Node }
+import ./bounds { distinct_nodes_fit }
+import ./orders
+
+pub spec fn are_rising_nodes(kept: [Int], count: Int) -> Bool {
+  (every node in kept { 0 <= node < count }) and every j, later in kept {
+    every i in 0..j { kept[i] < later }
+  }
+}
+
+// `part` is the kept nodes, in the same order, with just the links between them.
+pub spec fn is_cut(nodes: [Node], kept: [Int], part: [Node]) -> Bool {
+  are_rising_nodes(kept, nodes.size) and part.size == kept.size and every number, node in part {
+    node.duration == nodes[kept[number]].duration
+      and node.weight == nodes[kept[number]].weight
+      and if node.parent is some(parent) {
+        0 <= parent < kept.size and is_parent(nodes, kept[parent], kept[number])
+      } else {
+        every other in kept { not is_parent(nodes, other, kept[number]) }
+      }
+  }
+}
+
+// These nodes of the part, by their numbers in the whole list.
+pub spec fn renamed(kept: [Int], run: [Int]) -> [Int] { run.map(number => name_of(kept, number)) }
+
+pub spec fn name_of(kept: [Int], number: Int) -> Int {
+  if 0 <= number < kept.size { kept[number] } else { -1 }
+}
+
+pub proof fn cut_of_forest_is_forest(nodes: [Node], kept: [Int], part: [Node]) {
+  require is_forest(nodes), is_cut(nodes, kept, part)
+  claim is_forest(part)
+
+  distinct_nodes_fit(nodes, kept)
+  cut_has_totals_of_kept(nodes, kept, part, kept.size)
+  pigeonhole_in_range(kept, node => node, 0, nodes.size)
+  prove every number in 0..part.size { not is_own_ancestor(part, number) } by {
+    if is_own_ancestor(part, number) and part[number].parent is some(parent) {
+      cut_keeps_climb(nodes, kept, part, parent, number, part.size, nodes.size)
+      prove is_own_ancestor(nodes, kept[number])
+    }
+  }
+}
+
+proof fn cut_has_totals_of_kept(nodes: [Node], kept: [Int], part: [Node], count: Int) {
+  require is_cut(nodes, kept, part), 0 <= count <= kept.size
+  claim part[..count].sum(node => node.duration) == total_duration(nodes, kept[..count])
+  claim part[..count].sum(node => node.weight) == total_weight(nodes, kept[..count])
+
+  if count > 0 { cut_has_totals_of_kept(nodes, kept, part, count - 1) }
+}
+
+pub proof fn cut_keeps_climb(
+  nodes: [Node],
+  kept: [Int],
+  part: [Node],
+  number: Int,
+  ancestor: Int,
+  limit: Int,
+  longer: Int,
+) {
+  require is_cut(nodes, kept, part), climbs_to(part, number, ancestor, limit), limit <= longer
+  decreases limit
+  claim climbs_to(nodes, name_of(kept, number), name_of(kept, ancestor), longer)
+
+  if number != ancestor and part[number].parent is some(parent) {
+    cut_keeps_climb(nodes, kept, part, parent, ancestor, limit - 1, longer - 1)
+  }
+}
+
+// A plan mentions only its own nodes and places, so they can be looked up among the kept ones.
+pub spec fn is_in_bounds(plan: Plan, count: Int) -> Bool {
+  (every number in plan.order { 0 <= number < count })
+    and (every group in plan.groups {
+      0 <= group.lead < count and 0 <= group.start < group.end <= count
+    })
+    and every merge in plan.merges {
+      0 <= merge.group.lead < count
+        and 0 <= merge.group.start < merge.group.end <= count
+        and 0 <= merge.into < count
+    }
+}
+
+pub proof fn true_plan_is_in_bounds(part: [Node], plan: Plan, form: Form) {
+  require is_in_range(part), has_each_once(plan.order, part.size)
+  require has_true_groups(part, plan, form), merges_build_groups(part, plan, form)
+  claim is_in_bounds(plan, part.size)
+
+  orders.each_once_is_an_arrangement(plan.order, part.size)
+  merges_go_into_nodes(part, plan.merges, form, plan.merges.size)
+}
+
+// The first merge into a lead finds it alone, and so it's the parent.
+proof fn merges_go_into_nodes(part: [Node], merges: [Merge], form: Form, count: Int) {
+  require is_in_range(part), 0 <= count <= merges.size
+  require every at, merge in merges { is_true_merge(part, merges[..at], merge, form) }
+  claim every at in 0..count { 0 <= merges[at].into < part.size }
+
+  if count > 0 {
+    merges_go_into_nodes(part, merges, form, count - 1)
+    (earlier, into) = (merges[..count - 1], merges[count - 1].into)
+    if not (0 <= into < part.size) { lead_stays_alone(earlier, into, form) }
+  }
+}
+
+proof fn lead_stays_alone(merges: [Merge], lead: Int, form: Form) {
+  require every merge in merges { merge.into != lead }
+  claim gathered(merges, lead, form) == [lead]
+
+  if merges.size > 0 { lead_stays_alone(merges[..merges.size - 1], lead, form) }
+}

@@ -1,0 +1,198 @@
+// Why the committed nodes, followed by a valid order of the others, are a valid order of what's
+// left.
+
+import ../holding { Held }
+import ../plan { Form }
+import ../progress { Progress }
+import ../progress_rules {
+  all_named, are_distinct_nodes, are_ready_in_turn, are_the_held, duration_left, is_held, is_left,
+  is_or_waits_for, is_possible, is_prerequisite, is_ready, is_valid_order, is_valid_rest,
+}
+import ../rules { has_each_once, is_in_range, total_duration }
+import ../tree { Node }
+import ./ancestry { rank_follows_waiting, waiting_is_passed_on }
+import ./cutting { are_rising_nodes, is_cut, renamed }
+import ./optimality { place_of }
+import ./orders {
+  distinct_nodes_are_each_once, each_once_is_an_arrangement, same_nodes_are_a_permutation,
+}
+
+pub spec fn are_the_others(nodes: [Node], form: Form, progress: Progress, others: [Int]) -> Bool {
+  are_rising_nodes(others, nodes.size) and every node in 0..nodes.size {
+    others.has(node) == (is_left(nodes, form, progress, node) and not progress.committed.has(node))
+  }
+}
+
+// What it means for each list that no node is named twice.
+pub proof fn named_nodes_are_apart(progress: Progress, count: Int) {
+  require are_distinct_nodes(all_named(progress), count)
+  claim are_distinct_nodes(progress.done, count) and are_distinct_nodes(progress.committed, count)
+  claim are_distinct_nodes(progress.blocked, count)
+  claim every node in progress.done {
+    not progress.committed.has(node) and not progress.blocked.has(node)
+  }
+
+  claim every node in progress.committed { not progress.blocked.has(node) }
+}
+
+// A done or committed node waits only for others of those, and none of them is blocked.
+proof fn started_nodes_are_not_held(nodes: [Node], form: Form, progress: Progress) {
+  require is_in_range(nodes), is_possible(nodes, form, progress)
+  claim every node in progress.done + progress.committed {
+    not is_held(nodes, form, progress.blocked, node)
+  }
+
+  named_nodes_are_apart(progress, nodes.size)
+  started = progress.done + progress.committed
+  prove every node in started {
+    every first in 0..nodes.size {
+      if is_prerequisite(nodes, form, first, node) { started.has(first) }
+    }
+  }
+
+  prove every node in started {
+    every other in progress.blocked { not is_or_waits_for(nodes, form, node, other) }
+  } by {
+    if is_or_waits_for(nodes, form, node, other) {
+      rank_follows_waiting(nodes, form, at => if started.has(at) { 0 } else { 1 }, node, other)
+    }
+  }
+}
+
+// `whole` is a valid order of all the nodes, and `found` is one of the others.
+pub proof fn resumed_order_is_valid(
+  nodes: [Node],
+  form: Form,
+  progress: Progress,
+  whole: [Int],
+  others: [Int],
+  part: [Node],
+  found: [Int],
+) {
+  require is_in_range(nodes), is_valid_order(nodes, form, whole), is_possible(nodes, form, progress)
+  require are_the_others(nodes, form, progress, others), is_cut(nodes, others, part)
+  require is_valid_order(part, form, found)
+  claim is_valid_rest(nodes, form, progress, progress.committed + renamed(others, found))
+
+  named_nodes_are_apart(progress, nodes.size)
+  started_nodes_are_not_held(nodes, form, progress)
+  renamed_order_has_kept(nodes.size, others, found)
+  rest = renamed(others, found)
+  order = progress.committed + rest
+  prove are_distinct_nodes(order, nodes.size)
+  prove every node in 0..nodes.size { order.has(node) == is_left(nodes, form, progress, node) }
+  prove every place, node in rest {
+    every first in 0..nodes.size {
+      if is_prerequisite(nodes, form, first, node) {
+        progress.done.has(first) or progress.committed.has(first) or rest[..place].has(first)
+      }
+    }
+  } by {
+    prerequisite_is_not_held(nodes, form, progress.blocked, whole, first, node)
+    if others.has(first) {
+      kept_prerequisite_is_earlier(nodes, form, others, part, found, first, place)
+    }
+  }
+
+  ready_runs_join(nodes, form, progress.done, progress.committed, rest)
+}
+
+pub proof fn ready_runs_join(nodes: [Node], form: Form, done: [Int], start: [Int], rest: [Int]) {
+  require are_ready_in_turn(nodes, form, done, start)
+  require every place, node in rest {
+    every first in 0..nodes.size {
+      if is_prerequisite(nodes, form, first, node) {
+        done.has(first) or start.has(first) or rest[..place].has(first)
+      }
+    }
+  }
+
+  claim are_ready_in_turn(nodes, form, done, start + rest)
+
+  prove every place, node in start + rest {
+    is_ready(nodes, form, done, (start + rest)[..place], node)
+  } by {
+    if place < start.size {
+      prove (start + rest)[..place] == start[..place]
+    } else {
+      prove (start + rest)[..place] == start + rest[..place - start.size]
+        and node == rest[place - start.size]
+    }
+  }
+}
+
+proof fn renamed_order_has_kept(count: Int, kept: [Int], found: [Int]) {
+  require are_rising_nodes(kept, count), has_each_once(found, kept.size)
+  claim are_distinct_nodes(renamed(kept, found), count)
+  claim every node in 0..count { renamed(kept, found).has(node) == kept.has(node) }
+
+  prove renamed(kept, range_list(0, kept.size)) == kept
+  prove is_permutation(renamed(kept, found), kept)
+}
+
+proof fn prerequisite_is_not_held(
+  nodes: [Node],
+  form: Form,
+  blocked: [Int],
+  whole: [Int],
+  first: Int,
+  second: Int,
+) {
+  require is_in_range(nodes), is_valid_order(nodes, form, whole)
+  require is_prerequisite(nodes, form, first, second), not is_held(nodes, form, blocked, second)
+  claim not is_held(nodes, form, blocked, first)
+
+  if blocked.first_where(other => is_or_waits_for(nodes, form, first, other)) is some(other) {
+    waiting_is_passed_on(nodes, form, whole, first, second, other)
+  }
+}
+
+proof fn kept_prerequisite_is_earlier(
+  nodes: [Node],
+  form: Form,
+  kept: [Int],
+  part: [Node],
+  found: [Int],
+  first: Int,
+  place: Int,
+) {
+  require is_cut(nodes, kept, part), is_valid_order(part, form, found), 0 <= place < found.size
+  require kept.has(first), is_prerequisite(nodes, form, first, renamed(kept, found)[place])
+  claim renamed(kept, found)[..place].has(first)
+
+  each_once_is_an_arrangement(found, part.size)
+  number = place_of(kept, first)
+  at = place_of(found, number)
+  prove is_prerequisite(part, form, found[at], found[place])
+  prove at < place and renamed(kept, found)[..place][at] == first
+}
+
+pub proof fn rest_takes_the_time_left(nodes: [Node], form: Form, progress: Progress, order: [Int]) {
+  require is_valid_rest(nodes, form, progress, order)
+  claim total_duration(nodes, order) == duration_left(nodes, form, progress)
+
+  same_nodes_are_a_permutation(order, nodes.size, node => is_left(nodes, form, progress, node))
+}
+
+pub proof fn no_node_is_lost(
+  nodes: [Node],
+  form: Form,
+  progress: Progress,
+  held: [Held],
+  order: [Int],
+) {
+  require is_in_range(nodes), is_possible(nodes, form, progress)
+  require are_the_held(nodes, form, progress.blocked, held),
+    is_valid_rest(nodes, form, progress, order)
+  claim has_each_once(progress.done + held.map(found => found.node) + order, nodes.size)
+
+  named_nodes_are_apart(progress, nodes.size)
+  started_nodes_are_not_held(nodes, form, progress)
+  waiting = held.map(found => found.node)
+  prove are_distinct_nodes(waiting, nodes.size)
+  prove every node in 0..nodes.size {
+    waiting.has(node) == is_held(nodes, form, progress.blocked, node)
+  }
+
+  distinct_nodes_are_each_once(progress.done + waiting + order, nodes.size)
+}
