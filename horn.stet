@@ -11,10 +11,11 @@ import ./merging
 import ./plan
 import ./progress
 import ./progress_rules {
-  are_the_held, duration_left, has_true_times_from, is_forest, is_possible,
+  are_the_held, duration_left, has_true_times_from, is_best_rest, is_forest, is_possible,
   is_true_progress_problem, is_valid_order, is_valid_rest,
 }
 import ./proofs/ancestry
+import ./proofs/best_rest { is_best_order }
 import ./proofs/cutting { renamed }
 import ./proofs/mirroring
 import ./proofs/resuming
@@ -168,6 +169,9 @@ pub fn replan(nodes: [Node], form: Form, progress: Progress = Progress {}) -> Re
   // The committed nodes are first, and each node's prerequisites are done or come before it.
   claim if succeeds { is_valid_rest(nodes, form, progress, result.order) }
 
+  // Of all such orders, it costs the least, and wins any tie as it would in the two calls above.
+  claim if succeeds { is_best_rest(nodes, form, progress, result.order) }
+
   // The times count on from the given one, and only the nodes in the order have them.
   claim if succeeds { has_true_times_from(progress.time, nodes, result) }
 
@@ -193,6 +197,7 @@ pub fn replan(nodes: [Node], form: Form, progress: Progress = Progress {}) -> Re
   )
   proof resuming.rest_takes_the_time_left(nodes, form, progress, order)
   proof resuming.no_node_is_lost(nodes, form, progress, held, order)
+  proof best_rest.resumed_order_is_best(nodes, form, progress, others, part, rest.order)
   Replan.of(nodes, progress, held, others, rest)
 }
 
@@ -200,6 +205,7 @@ fn plan_in(nodes: [Node], form: Form) -> Plan fails Problem {
   claim succeeds == is_forest(nodes)
   claim if fails problem { is_true_problem(nodes, problem) }
   claim if succeeds { is_valid_order(nodes, form, result.order) }
+  claim if succeeds { is_best_order(nodes, form, result.order) }
   claim if succeeds {
     has_true_groups(nodes, result, form) and merges_build_groups(nodes, result, form)
   }

@@ -7,7 +7,7 @@ import ./progress { Progress, ProgressProblem }
 import ./replanning { Replan }
 import ./rules {
   descends_from, is_children_first, is_in_range, is_own_ancestor, is_parent, is_parents_first,
-  total_duration, weight_of,
+  total_duration, weight_of, wins_tie,
 }
 import ./tree { Node }
 
@@ -167,6 +167,26 @@ pub spec fn is_valid_rest(nodes: [Node], form: Form, progress: Progress, order: 
     and (every node in 0..nodes.size { order.has(node) == is_left(nodes, form, progress, node) })
     and progress.committed.is_prefix_of(order)
     and are_ready_in_turn(nodes, form, progress.done, order)
+}
+
+// It's valid, and it's no worse than any other order that is.
+pub spec fn is_best_rest(nodes: [Node], form: Form, progress: Progress, order: [Int]) -> Bool {
+  is_valid_rest(nodes, form, progress, order) and every other: List<Int> {
+    if is_valid_rest(nodes, form, progress, other) {
+      is_no_worse_from(progress.time, nodes, form, order, other)
+    }
+  }
+}
+
+// `a` costs less than `b`, or costs as much and wins the tie.
+pub spec fn is_no_worse_from(time: Int, nodes: [Node], form: Form, a: [Int], b: [Int]) -> Bool {
+  (ours, theirs) = (weighted_sum_from(time, nodes, a), weighted_sum_from(time, nodes, b))
+  if ours != theirs { return ours < theirs }
+  if form is :parents_first {
+    wins_tie(nodes, a, b, form)
+  } else {
+    wins_tie(nodes, a.reversed(), b.reversed(), form)
+  }
 }
 
 // Each node's weight times its finishing time, if the order starts at this time.

@@ -5,6 +5,7 @@ import ../plan { Form, Merge, Plan }
 import ../progress_rules { are_distinct_nodes, is_forest }
 import ../rules {
   climbs_to, has_each_once, is_in_range, is_own_ancestor, is_parent, total_duration, total_weight,
+  weighted_sum,
 }
 import ../tree { Node }
 import ./bounds { distinct_nodes_fit }
@@ -57,6 +58,18 @@ proof fn cut_has_totals_of_kept(nodes: [Node], kept: [Int], part: [Node], count:
   claim part[..count].sum(node => node.weight) == total_weight(nodes, kept[..count])
 
   if count > 0 { cut_has_totals_of_kept(nodes, kept, part, count - 1) }
+}
+
+pub proof fn cut_keeps_totals(nodes: [Node], kept: [Int], part: [Node], run: [Int]) {
+  require is_cut(nodes, kept, part)
+  claim total_duration(nodes, renamed(kept, run)) == total_duration(part, run)
+  claim total_weight(nodes, renamed(kept, run)) == total_weight(part, run)
+  claim weighted_sum(nodes, renamed(kept, run)) == weighted_sum(part, run)
+
+  if run.size > 0 {
+    cut_keeps_totals(nodes, kept, part, run[..run.size - 1])
+    prove renamed(kept, run)[..run.size - 1] == renamed(kept, run[..run.size - 1])
+  }
 }
 
 pub proof fn cut_keeps_climb(

@@ -1,0 +1,214 @@
+// Why no valid order of what's left is better.
+//
+// Every rival has the same committed start, and the same nodes after it. So rivals differ in cost
+// and in ties just as their orders of the others do, and those are valid orders of the cut list.
+
+import ../plan { Form }
+import ../progress { Progress }
+import ../progress_rules {
+  are_distinct_nodes, is_best_rest, is_no_worse_from, is_prerequisite, is_ready, is_valid_order,
+  is_valid_rest, weighted_sum_from,
+}
+import ../rules {
+  first_differ_at, has_each_once, is_parent, total_duration, total_weight, weighted_sum, wins_tie,
+}
+import ../tree { Node }
+import ./cutting { is_cut, renamed }
+import ./exchange { weighted_sum_of_join }
+import ./optimality { place_of }
+import ./orders { distinct_nodes_are_each_once, each_once_is_an_arrangement }
+import ./reporting { in_form }
+import ./resuming { are_the_others }
+
+// What `parents_first` and `children_first` each claim of their order.
+pub spec fn is_best_order(nodes: [Node], form: Form, order: [Int]) -> Bool {
+  is_valid_order(nodes, form, order) and every other: List<Int> {
+    if is_valid_order(nodes, form, other) { is_no_worse_in(nodes, form, order, other) }
+  }
+}
+
+spec fn is_no_worse_in(nodes: [Node], form: Form, a: [Int], b: [Int]) -> Bool {
+  weighted_sum(nodes, a) <= weighted_sum(nodes, b)
+    and if weighted_sum(nodes, a) == weighted_sum(nodes, b) {
+      wins_tie(nodes, in_form(a, form), in_form(b, form), form)
+    }
+}
+
+pub proof fn resumed_order_is_best(
+  nodes: [Node],
+  form: Form,
+  progress: Progress,
+  others: [Int],
+  part: [Node],
+  found: [Int],
+) {
+  spec order = progress.committed + renamed(others, found)
+
+  require are_the_others(nodes, form, progress, others), is_cut(nodes, others, part)
+  require is_best_order(part, form, found), is_valid_rest(nodes, form, progress, order)
+  require others.size <= 1 << 48
+
+  claim is_best_rest(nodes, form, progress, order)
+
+  prove every other: List<Int> {
+    if is_valid_rest(nodes, form, progress, other) {
+      is_no_worse_from(progress.time, nodes, form, order, other)
+    }
+  } by {
+    rival = numbered(others, other[progress.committed.size..])
+    rival_orders_the_part(nodes, form, progress, others, part, other)
+    each_once_is_an_arrangement(rival, part.size)
+    prove is_no_worse_in(part, form, found, rival)
+    renaming_keeps_verdict(nodes, form, others, part, found, rival)
+    same_start_keeps_verdict(
+      progress.time,
+      nodes,
+      form,
+      progress.committed,
+      renamed(others, found),
+      renamed(others, rival),
+    )
+  }
+}
+
+// These kept nodes, by their numbers in the part.
+spec fn numbered(kept: [Int], run: [Int]) -> [Int] {
+  run.map(node => if kept.has(node) { place_of(kept, node) } else { -1 })
+}
+
+proof fn rival_orders_the_part(
+  nodes: [Node],
+  form: Form,
+  progress: Progress,
+  others: [Int],
+  part: [Node],
+  order: [Int],
+) {
+  require are_the_others(nodes, form, progress, others), is_cut(nodes, others, part)
+  require is_valid_rest(nodes, form, progress, order)
+
+  spec rest = order[progress.committed.size..]
+  spec rival = numbered(others, rest)
+  claim is_valid_order(part, form, rival) and order == progress.committed + renamed(others, rival)
+
+  prove order == progress.committed + rest
+  prove every node in rest { others.has(node) }
+  prove every node in others { rest.has(node) }
+  prove renamed(others, rival) == rest
+  prove every number in 0..part.size { rival.has(number) } by {
+    prove rival[place_of(rest, others[number])] == number
+  }
+
+  distinct_nodes_are_each_once(rival, part.size)
+  prove every i, first in rival {
+    every j, second in rival {
+      if is_prerequisite(part, form, first, second) { i < j }
+    }
+  } by {
+    skipped = progress.committed.size
+    prove is_prerequisite(nodes, form, order[skipped + i], order[skipped + j])
+    prove order[..skipped + j].has(order[skipped + i])
+  }
+}
+
+proof fn renaming_keeps_verdict(
+  nodes: [Node],
+  form: Form,
+  kept: [Int],
+  part: [Node],
+  a: [Int],
+  b: [Int],
+) {
+  require is_cut(nodes, kept, part), has_each_once(a, part.size), has_each_once(b, part.size)
+  require is_no_worse_in(part, form, a, b)
+  claim is_no_worse_in(nodes, form, renamed(kept, a), renamed(kept, b))
+  claim is_permutation(renamed(kept, a), renamed(kept, b))
+
+  each_once_is_an_arrangement(a, part.size)
+  each_once_is_an_arrangement(b, part.size)
+  cutting.cut_keeps_totals(nodes, kept, part, a)
+  cutting.cut_keeps_totals(nodes, kept, part, b)
+  if weighted_sum(part, a) == weighted_sum(part, b) {
+    renaming_keeps_tie(nodes, form, kept, part, in_form(a, form), in_form(b, form))
+    prove in_form(renamed(kept, a), form) == renamed(kept, in_form(a, form))
+    prove in_form(renamed(kept, b), form) == renamed(kept, in_form(b, form))
+  }
+}
+
+// The kept nodes are numbered in their listed order, so the same one of any two is the earlier.
+proof fn renaming_keeps_tie(
+  nodes: [Node],
+  form: Form,
+  kept: [Int],
+  part: [Node],
+  a: [Int],
+  b: [Int],
+) {
+  require is_cut(nodes, kept, part), wins_tie(part, a, b, form)
+  require every number in a { 0 <= number < part.size },
+    every number in b { 0 <= number < part.size }
+  claim wins_tie(nodes, renamed(kept, a), renamed(kept, b), form)
+
+  prove every place in 0..a.size {
+    if first_differ_at(renamed(kept, a), renamed(kept, b), place) { first_differ_at(a, b, place) }
+  } by {
+    prove every at in 0..place {
+      renamed(kept, a)[at] == renamed(kept, b)[at] and a[at] == b[at]
+    }
+  }
+}
+
+// Of two orders of the same nodes, the better one stays so after any start, at any time.
+pub proof fn same_start_keeps_verdict(
+  time: Int,
+  nodes: [Node],
+  form: Form,
+  start: [Int],
+  a: [Int],
+  b: [Int],
+) {
+  require is_permutation(a, b)
+  claim is_no_worse_from(time, nodes, form, start + a, start + b)
+    == is_no_worse_in(nodes, form, a, b)
+
+  late_start_delays_all(time, nodes, start + a)
+  late_start_delays_all(time, nodes, start + b)
+  weighted_sum_of_join(nodes, start, a)
+  weighted_sum_of_join(nodes, start, b)
+  prove total_weight(nodes, a) == total_weight(nodes, b)
+  if form is :parents_first {
+    same_start_keeps_winner(nodes, form, start, a, b)
+  } else {
+    reversed_join(start, a)
+    reversed_join(start, b)
+    same_end_keeps_winner(nodes, form, a.reversed(), b.reversed(), start.reversed())
+  }
+}
+
+proof fn late_start_delays_all(time: Int, nodes: [Node], order: [Int]) {
+  claim weighted_sum_from(time, nodes, order)
+    == weighted_sum(nodes, order) + time * total_weight(nodes, order)
+
+  if order.size > 0 { late_start_delays_all(time, nodes, order[..order.size - 1]) }
+}
+
+proof fn same_start_keeps_winner(nodes: [Node], form: Form, start: [Int], a: [Int], b: [Int]) {
+  claim wins_tie(nodes, start + a, start + b, form) == wins_tie(nodes, a, b, form)
+
+  prove every place in 0..a.size {
+    first_differ_at(a, b, place) == first_differ_at(start + a, start + b, start.size + place)
+  }
+
+  prove every place in 0..start.size + a.size {
+    first_differ_at(start + a, start + b, place) == first_differ_at(a, b, place - start.size)
+  }
+}
+
+proof fn same_end_keeps_winner(nodes: [Node], form: Form, a: [Int], b: [Int], end: [Int]) {
+  require a.size == b.size
+  claim wins_tie(nodes, a + end, b + end, form) == wins_tie(nodes, a, b, form)
+
+  prove every place in 0..a.size + end.size {
+    first_differ_at(a + end, b + end, place) == first_differ_at(a, b, place)
+  }
+}
