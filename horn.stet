@@ -11,13 +11,14 @@ import ./merging
 import ./plan
 import ./progress
 import ./progress_rules {
-  are_the_held, duration_left, has_true_times_from, is_best_rest, is_forest, is_possible,
-  is_true_progress_problem, is_valid_order, is_valid_rest,
+  are_the_held, duration_left, has_true_times_from, is_best_rest, is_explained_after, is_forest,
+  is_possible, is_true_progress_problem, is_valid_order, is_valid_rest,
 }
 import ./proofs/ancestry
 import ./proofs/best_rest { is_best_order }
 import ./proofs/cutting { renamed }
 import ./proofs/mirroring
+import ./proofs/restoring { is_explained }
 import ./proofs/resuming
 import ./proofs/stability
 import ./replanning
@@ -175,6 +176,11 @@ pub fn replan(nodes: [Node], form: Form, progress: Progress = Progress {}) -> Re
   // The times count on from the given one, and only the nodes in the order have them.
   claim if succeeds { has_true_times_from(progress.time, nodes, result) }
 
+  // The groups and merges explain the order after the committed nodes, as in the two calls above.
+  claim if succeeds {
+    is_explained_after(progress.committed.size, nodes, form, result)
+  }
+
   claim terminates
 
   // Planning the whole list refuses a bad one, even for a fault among the done or held nodes. It
@@ -198,7 +204,11 @@ pub fn replan(nodes: [Node], form: Form, progress: Progress = Progress {}) -> Re
   proof resuming.rest_takes_the_time_left(nodes, form, progress, order)
   proof resuming.no_node_is_lost(nodes, form, progress, held, order)
   proof best_rest.resumed_order_is_best(nodes, form, progress, others, part, rest.order)
-  Replan.of(nodes, progress, held, others, rest)
+  answer = Replan.of(nodes, progress, held, others, rest)
+  proof restoring.restored_plan_is_explained(
+    nodes, form, progress.committed, others, part, rest, answer,
+  )
+  answer
 }
 
 fn plan_in(nodes: [Node], form: Form) -> Plan fails Problem {
@@ -206,9 +216,7 @@ fn plan_in(nodes: [Node], form: Form) -> Plan fails Problem {
   claim if fails problem { is_true_problem(nodes, problem) }
   claim if succeeds { is_valid_order(nodes, form, result.order) }
   claim if succeeds { is_best_order(nodes, form, result.order) }
-  claim if succeeds {
-    has_true_groups(nodes, result, form) and merges_build_groups(nodes, result, form)
-  }
+  claim if succeeds { is_explained(nodes, form, result) }
 
   found = match form {
     :parents_first => parents_first(nodes)

@@ -1,8 +1,9 @@
 // The terms for the claims about planning again. Like those in rules.stet, they use none of the
 // code that they judge, and nothing here is compiled.
 
+import ./explanation { has_true_groups, is_ranked, merges_build_groups }
 import ./holding { Held }
-import ./plan { Form }
+import ./plan { Form, Plan }
 import ./progress { Progress, ProgressProblem }
 import ./replanning { Replan }
 import ./rules {
@@ -210,4 +211,32 @@ pub spec fn are_finish_times_from(time: Int, nodes: [Node], order: [Int], times:
         and times[node] is some(finish)
         and finish == time + total_duration(nodes, order[..place + 1])
     }
+}
+
+// The groups and merges explain the order as a whole plan's do, but leave out its first nodes.
+pub spec fn is_explained_after(skipped: Int, nodes: [Node], form: Form, plan: Replan) -> Bool {
+  has_true_groups(nodes, as_plan(plan), form)
+    and groups_cover_rest(skipped, plan)
+    and is_ranked(as_plan(plan), form)
+    and merges_build_groups(nodes, as_plan(plan), form)
+}
+
+// The groups follow each other from there to the order's end, and none starts any sooner.
+pub spec fn groups_cover_rest(skipped: Int, plan: Replan) -> Bool {
+  (every at, group in plan.groups {
+    group.start == if at == 0 { skipped } else { plan.groups[at - 1].end }
+  })
+    and (plan.groups.last()?.end else skipped) == plan.order.size
+    and every merge in plan.merges { merge.group.start >= skipped }
+}
+
+// The terms in explanation.stet take a Plan, but don't look at its times.
+pub spec fn as_plan(plan: Replan) -> Plan {
+  Plan {
+    order: plan.order,
+    finish_times: [],
+    weighted_sum: 0,
+    groups: plan.groups,
+    merges: plan.merges,
+  }
 }

@@ -9,6 +9,7 @@ import ./progress_rules {
 }
 import ./proofs/bounds
 import ./proofs/cutting { are_rising_nodes, is_cut, is_in_bounds, renamed }
+import ./proofs/restoring { is_restored }
 import ./rules { is_in_range, total_duration, total_weight }
 import ./tree { Node }
 
@@ -87,7 +88,10 @@ internal fn Replan.of(
   proved require are_distinct_nodes(resumed, nodes.size)
   claim succeeds == (progress.time + total_duration(nodes, resumed) < 1 << 63)
   claim if fails problem { problem is :finish_time_too_large }
-  claim if succeeds { result.order == resumed and result.held == old held }
+  claim if succeeds {
+    is_restored(progress.committed, others, plan, result) and result.held == old held
+  }
+
   claim if succeeds { has_true_times_from(progress.time, nodes, result) }
 
   order = progress.committed + plan.order.map(number => others[number])

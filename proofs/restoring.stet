@@ -1,0 +1,162 @@
+// Why the groups and merges that explain the cut list's order explain the rest of the work too.
+
+import ../explanation {
+  gathered, groups_cover_order, has_true_groups, is_built, is_ranked, is_true_group, is_true_merge,
+  merges_build_groups,
+}
+import ../plan { Form, Group, Merge, Plan }
+import ../progress_rules { as_plan, groups_cover_rest, is_explained_after }
+import ../replanning { Replan }
+import ../rules { descends_from, is_parent }
+import ../tree { Node }
+import ./cutting { cut_keeps_climb, cut_keeps_totals, is_cut, renamed }
+
+// What `parents_first` and `children_first` each claim of their groups and merges.
+pub spec fn is_explained(nodes: [Node], form: Form, plan: Plan) -> Bool {
+  has_true_groups(nodes, plan, form)
+    and groups_cover_order(plan)
+    and is_ranked(plan, form)
+    and merges_build_groups(nodes, plan, form)
+}
+
+// `whole` is the plan of the kept nodes, in the caller's numbers, and after the nodes in `start`.
+pub spec fn is_restored(start: [Int], kept: [Int], plan: Plan, whole: Replan) -> Bool {
+  whole.order == start + renamed(kept, plan.order)
+    and whole.groups.size == plan.groups.size
+    and (every at, group in plan.groups { is_moved(start.size, kept, group, whole.groups[at]) })
+    and are_moved(start.size, kept, plan.merges, whole.merges)
+}
+
+spec fn is_moved(shift: Int, kept: [Int], group: Group, moved: Group) -> Bool {
+  0 <= group.lead < kept.size
+    and moved.lead == kept[group.lead]
+    and moved.start == group.start + shift
+    and moved.end == group.end + shift
+    and moved.duration == group.duration
+    and moved.weight == group.weight
+}
+
+spec fn are_moved(shift: Int, kept: [Int], merges: [Merge], moved: [Merge]) -> Bool {
+  moved.size == merges.size and every at, merge in merges {
+    is_moved(shift, kept, merge.group, moved[at].group)
+      and 0 <= merge.into < kept.size
+      and moved[at].into == kept[merge.into]
+  }
+}
+
+pub proof fn restored_plan_is_explained(
+  nodes: [Node],
+  form: Form,
+  start: [Int],
+  kept: [Int],
+  part: [Node],
+  plan: Plan,
+  whole: Replan,
+) {
+  require is_cut(nodes, kept, part),
+    is_explained(part, form, plan),
+    is_restored(start, kept, plan, whole)
+  claim is_explained_after(start.size, nodes, form, whole)
+
+  prove every at, group in whole.groups {
+    is_true_group(nodes, whole.order, group, form) and is_built(as_plan(whole), group, form)
+  } by {
+    moved_group_is_true(nodes, form, start, kept, part, plan, whole, plan.groups[at], group)
+  }
+
+  prove every at, merge in whole.merges {
+    is_true_group(nodes, whole.order, merge.group, form)
+      and is_built(as_plan(whole), merge.group, form)
+  } by {
+    moved_group_is_true(
+      nodes,
+      form,
+      start,
+      kept,
+      part,
+      plan,
+      whole,
+      plan.merges[at].group,
+      merge.group,
+    )
+  }
+
+  prove every at, merge in whole.merges {
+    is_true_merge(nodes, whole.merges[..at], merge, form)
+  } by {
+    moved_merge_is_true(nodes, form, start.size, kept, part, plan.merges, whole.merges, at)
+  }
+
+  prove groups_cover_rest(start.size, whole)
+  prove is_ranked(as_plan(whole), form)
+}
+
+proof fn moved_group_is_true(
+  nodes: [Node],
+  form: Form,
+  start: [Int],
+  kept: [Int],
+  part: [Node],
+  plan: Plan,
+  whole: Replan,
+  group: Group,
+  moved: Group,
+) {
+  require is_cut(nodes, kept, part),
+    is_restored(start, kept, plan, whole),
+    is_moved(start.size, kept, group, moved)
+  require is_true_group(part, plan.order, group, form), is_built(plan, group, form)
+  claim is_true_group(nodes, whole.order, moved, form) and is_built(as_plan(whole), moved, form)
+
+  run = plan.order[group.start..group.end]
+  prove whole.order[moved.start..moved.end] == renamed(kept, run)
+  cut_keeps_totals(nodes, kept, part, run)
+  moved_merges_gather_the_same(start.size, kept, plan.merges, whole.merges, group.lead, form)
+  pigeonhole_in_range(kept, node => node, 0, nodes.size)
+  prove every at, node in renamed(kept, run) { descends_from(nodes, node, moved.lead) } by {
+    cut_keeps_climb(nodes, kept, part, run[at], group.lead, part.size, nodes.size)
+  }
+}
+
+proof fn moved_merge_is_true(
+  nodes: [Node],
+  form: Form,
+  shift: Int,
+  kept: [Int],
+  part: [Node],
+  merges: [Merge],
+  moved: [Merge],
+  at: Int,
+) {
+  require is_cut(nodes, kept, part), are_moved(shift, kept, merges, moved), 0 <= at < merges.size
+  require is_true_merge(part, merges[..at], merges[at], form)
+  claim is_true_merge(nodes, moved[..at], moved[at], form)
+
+  joined = gathered(merges[..at], merges[at].into, form)
+  moved_merges_gather_the_same(shift, kept, merges[..at], moved[..at], merges[at].into, form)
+  cut_keeps_totals(nodes, kept, part, joined)
+  if joined.find_where(parent => is_parent(part, parent, merges[at].group.lead)) is some(place) {
+    prove is_parent(nodes, renamed(kept, joined)[place], moved[at].group.lead)
+  }
+}
+
+proof fn moved_merges_gather_the_same(
+  shift: Int,
+  kept: [Int],
+  merges: [Merge],
+  moved: [Merge],
+  lead: Int,
+  form: Form,
+) {
+  require kept.all_distinct(node => node),
+    are_moved(shift, kept, merges, moved),
+    0 <= lead < kept.size
+  decreases merges.size
+  claim gathered(moved, kept[lead], form) == renamed(kept, gathered(merges, lead, form))
+
+  if merges.last() is some(last) {
+    (earlier, moved_earlier) = (merges[..merges.size - 1], moved[..merges.size - 1])
+    moved_merges_gather_the_same(shift, kept, earlier, moved_earlier, lead, form)
+    moved_merges_gather_the_same(shift, kept, earlier, moved_earlier, last.group.lead, form)
+  }
+}
