@@ -166,7 +166,8 @@ pub spec fn duration_left(nodes: [Node], form: Form, progress: Progress) -> Int 
 pub spec fn is_valid_rest(nodes: [Node], form: Form, progress: Progress, order: [Int]) -> Bool {
   are_distinct_nodes(order, nodes.size)
     and (every node in 0..nodes.size { order.has(node) == is_left(nodes, form, progress, node) })
-    and progress.committed.is_prefix_of(order)
+    and progress.committed.size <= order.size
+    and order[..progress.committed.size] == progress.committed
     and are_ready_in_turn(nodes, form, progress.done, order)
 }
 
@@ -239,4 +240,20 @@ pub spec fn as_plan(plan: Replan) -> Plan {
     groups: plan.groups,
     merges: plan.merges,
   }
+}
+
+// This many nodes of the order were done on time, and were marked done, in any order. Those that
+// were committed no longer are, and nothing else has changed.
+pub spec fn has_done_on_time(
+  nodes: [Node],
+  before: Progress,
+  order: [Int],
+  count: Int,
+  after: Progress,
+) -> Bool {
+  0 <= count <= order.size
+    and after.time == before.time + total_duration(nodes, order[..count])
+    and is_permutation(after.done, before.done + order[..count])
+    and after.committed == before.committed[min(count, before.committed.size)..]
+    and after.blocked == before.blocked
 }

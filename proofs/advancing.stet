@@ -1,0 +1,196 @@
+// Why a plan doesn't change as it's carried out.
+//
+// A better order of the rest, put after the nodes that were done, would have beaten the plan. So
+// the plan's own rest is still best, and the rule for ties leaves only one best order.
+
+import ../plan { Form }
+import ../progress { Progress }
+import ../progress_rules {
+  all_named, are_distinct_nodes, are_finish_times_from, are_ready_at_once, are_ready_in_turn,
+  has_done_on_time, is_best_rest, is_held, is_left, is_no_worse_from, is_or_waits_for, is_possible,
+  is_prerequisite, is_ready, is_valid_rest,
+}
+import ../rules { is_in_range, total_duration }
+import ../tree { Node }
+import ./best_rest { same_start_keeps_verdict }
+import ./bounds { distinct_nodes_fit }
+import ./orders { same_nodes_are_a_permutation }
+import ./reporting { in_form }
+import ./resuming { named_nodes_are_apart, ready_runs_join }
+import ./stability { only_one_order_wins }
+
+pub proof fn rest_is_still_best(
+  nodes: [Node],
+  form: Form,
+  before: Progress,
+  order: [Int],
+  count: Int,
+  after: Progress,
+) {
+  require is_in_range(nodes),
+    is_possible(nodes, form, before),
+    is_best_rest(nodes, form, before, order)
+  require has_done_on_time(nodes, before, order, count, after), nodes.size <= 1 << 48
+  claim is_possible(nodes, form, after) and is_best_rest(nodes, form, after, order[count..])
+
+  (start, rest) = (order[..count], order[count..])
+  rest_is_still_valid(nodes, form, before, order, count, after)
+  progress_is_still_possible(nodes, form, before, order, count, after)
+  prove order == start + rest
+  prove every other: List<Int> {
+    if is_valid_rest(nodes, form, after, other) {
+      is_no_worse_from(after.time, nodes, form, rest, other)
+    }
+  } by {
+    rival_was_valid(nodes, form, before, order, count, after, other)
+    valid_rests_have_same_nodes(nodes, form, after, rest, other)
+    pigeonhole_in_range(start + other, node => node, 0, nodes.size)
+    prove is_no_worse_from(before.time, nodes, form, order, start + other)
+    same_start_keeps_verdict(before.time, nodes, form, start, rest, other)
+    same_start_keeps_verdict(after.time, nodes, form, [], rest, other)
+  }
+}
+
+proof fn rest_is_still_valid(
+  nodes: [Node],
+  form: Form,
+  before: Progress,
+  order: [Int],
+  count: Int,
+  after: Progress,
+) {
+  require is_valid_rest(nodes, form, before, order),
+    has_done_on_time(nodes, before, order, count, after)
+  claim is_valid_rest(nodes, form, after, order[count..])
+
+  (start, rest) = (order[..count], order[count..])
+  prove every node in 0..nodes.size {
+    after.done.has(node) == (before.done.has(node) or start.has(node))
+  }
+
+  prove every place, node in rest { is_ready(nodes, form, after.done, rest[..place], node) } by {
+    prove order[..count + place] == start + rest[..place] and order[count + place] == node
+  }
+}
+
+proof fn progress_is_still_possible(
+  nodes: [Node],
+  form: Form,
+  before: Progress,
+  order: [Int],
+  count: Int,
+  after: Progress,
+) {
+  require is_in_range(nodes),
+    is_possible(nodes, form, before),
+    is_valid_rest(nodes, form, before, order)
+  require has_done_on_time(nodes, before, order, count, after),
+    is_valid_rest(nodes, form, after, order[count..])
+  claim is_possible(nodes, form, after)
+
+  start = order[..count]
+  distinct_nodes_fit(nodes, start)
+  named_nodes_are_apart(before, nodes.size)
+  prove every node in before.blocked {
+    is_or_waits_for(nodes, form, node, node) and not order.has(node)
+  }
+
+  distinct_runs_join(before.done, start, nodes.size)
+  prove are_distinct_nodes(after.done, nodes.size)
+  prove every node in 0..nodes.size {
+    after.done.has(node) == (before.done.has(node) or start.has(node))
+  }
+
+  distinct_runs_join(after.done, after.committed, nodes.size)
+  distinct_runs_join(after.done + after.committed, after.blocked, nodes.size)
+  prove are_ready_at_once(nodes, form, after.done, after.done)
+  prove every place, node in after.committed {
+    is_ready(nodes, form, after.done, after.committed[..place], node)
+  } by {
+    prove after.committed[..place] == order[count..][..place] and node == order[count..][place]
+  }
+}
+
+proof fn distinct_runs_join(a: [Int], b: [Int], count: Int) {
+  require are_distinct_nodes(a, count), are_distinct_nodes(b, count)
+  require every node in b { not a.has(node) }
+  claim are_distinct_nodes(a + b, count)
+}
+
+proof fn rival_was_valid(
+  nodes: [Node],
+  form: Form,
+  before: Progress,
+  order: [Int],
+  count: Int,
+  after: Progress,
+  rival: [Int],
+) {
+  require is_valid_rest(nodes, form, before, order),
+    has_done_on_time(nodes, before, order, count, after)
+  require is_valid_rest(nodes, form, after, rival)
+  claim is_valid_rest(nodes, form, before, order[..count] + rival)
+
+  start = order[..count]
+  prove every node in 0..nodes.size {
+    after.done.has(node) == (before.done.has(node) or start.has(node))
+  }
+
+  ready_runs_join(nodes, form, before.done, start, rival)
+}
+
+proof fn valid_rests_have_same_nodes(
+  nodes: [Node],
+  form: Form,
+  progress: Progress,
+  a: [Int],
+  b: [Int],
+) {
+  require is_valid_rest(nodes, form, progress, a), is_valid_rest(nodes, form, progress, b)
+  claim is_permutation(a, b)
+
+  same_nodes_are_a_permutation(a, nodes.size, node => is_left(nodes, form, progress, node))
+  same_nodes_are_a_permutation(b, nodes.size, node => is_left(nodes, form, progress, node))
+}
+
+pub proof fn only_one_rest_is_best(
+  nodes: [Node],
+  form: Form,
+  progress: Progress,
+  a: [Int],
+  b: [Int],
+) {
+  require is_best_rest(nodes, form, progress, a),
+    is_best_rest(nodes, form, progress, b),
+    nodes.size <= 1 << 48
+  claim a == b
+
+  valid_rests_have_same_nodes(nodes, form, progress, a, b)
+  pigeonhole_in_range(a, node => node, 0, nodes.size)
+  prove is_no_worse_from(progress.time, nodes, form, a, b)
+    and is_no_worse_from(progress.time, nodes, form, b, a)
+  only_one_order_wins(nodes, in_form(a, form), in_form(b, form), form)
+}
+
+pub proof fn rest_keeps_its_times(
+  nodes: [Node],
+  time: Int,
+  order: [Int],
+  count: Int,
+  planned: [Int?],
+  again: [Int?],
+) {
+  require 0 <= count <= order.size, are_finish_times_from(time, nodes, order, planned)
+  require are_finish_times_from(
+    time + total_duration(nodes, order[..count]),
+    nodes,
+    order[count..],
+    again,
+  )
+  claim every node in order[count..] { again[node] == planned[node] }
+
+  prove every place, node in order[count..] { again[node] == planned[node] } by {
+    prove order[..count + place + 1] == order[..count] + order[count..][..place + 1]
+      and order[count + place] == node
+  }
+}
