@@ -1,10 +1,13 @@
 // The claims that compare two calls. Nothing here is compiled.
 
 import ./horn
-import ./plan { Form }
+import ./plan { Form, Plan }
 import ./progress { Progress }
 import ./progress_rules { has_done_on_time }
 import ./proofs/advancing
+import ./proofs/ancestry
+import ./proofs/best_rest
+import ./proofs/bounds
 import ./proofs/resuming
 import ./tree { Node }
 
@@ -35,5 +38,28 @@ pub proof fn work_on_time_keeps_the_plan(
         nodes, before.time, plan.order, count, plan.finish_times, again.finish_times,
       )
     }
+  }
+}
+
+// With no progress, planning again gives the order, the times and the sum of the whole list's plan.
+pub proof fn no_progress_gives_the_whole_plan(nodes: [Node], form: Form, whole: Plan) {
+  require if form is :parents_first {
+    horn.parents_first(nodes) returns plan and plan == whole
+  } else {
+    horn.children_first(nodes) returns plan and plan == whole
+  }
+
+  claim horn.replan(nodes, form, Progress {}) returns again
+    and again.order == whole.order
+    and again.weighted_sum == whole.weighted_sum
+    and every node in whole.order { again.finish_times[node] == whole.finish_times[node] }
+
+  ancestry.valid_order_has_no_cycle(nodes, form, whole.order)
+  best_rest.whole_order_is_best_rest(nodes, form, whole.order)
+  resuming.rest_takes_the_time_left(nodes, form, Progress {}, whole.order)
+  bounds.distinct_nodes_fit(nodes, whole.order)
+  best_rest.late_start_delays_all(0, nodes, whole.order)
+  if horn.replan(nodes, form, Progress {}) returns again {
+    advancing.only_one_rest_is_best(nodes, form, Progress {}, again.order, whole.order)
   }
 }

@@ -10,7 +10,8 @@ import ../progress_rules {
   is_valid_rest, weighted_sum_from,
 }
 import ../rules {
-  first_differ_at, has_each_once, is_parent, total_duration, total_weight, weighted_sum, wins_tie,
+  first_differ_at, has_each_once, is_in_range, is_parent, total_duration, total_weight,
+  weighted_sum, wins_tie,
 }
 import ../tree { Node }
 import ./cutting { is_cut, renamed }
@@ -18,7 +19,7 @@ import ./exchange { weighted_sum_of_join }
 import ./optimality { place_of }
 import ./orders { distinct_nodes_are_each_once, each_once_is_an_arrangement }
 import ./reporting { in_form }
-import ./resuming { are_the_others }
+import ./resuming { are_the_others, resumed_order_is_valid }
 
 // What `parents_first` and `children_first` each claim of their order.
 pub spec fn is_best_order(nodes: [Node], form: Form, order: [Int]) -> Bool {
@@ -69,6 +70,18 @@ pub proof fn resumed_order_is_best(
       renamed(others, rival),
     )
   }
+}
+
+// With no progress, the cut list is the whole one.
+pub proof fn whole_order_is_best_rest(nodes: [Node], form: Form, order: [Int]) {
+  require is_in_range(nodes), is_best_order(nodes, form, order), nodes.size <= 1 << 48
+  claim is_best_rest(nodes, form, Progress {}, order)
+
+  all = range_list(0, nodes.size)
+  each_once_is_an_arrangement(order, nodes.size)
+  prove Progress {}.committed + renamed(all, order) == order
+  resumed_order_is_valid(nodes, form, Progress {}, order, all, nodes, order)
+  resumed_order_is_best(nodes, form, Progress {}, all, nodes, order)
 }
 
 // These kept nodes, by their numbers in the part.
@@ -185,7 +198,7 @@ pub proof fn same_start_keeps_verdict(
   }
 }
 
-proof fn late_start_delays_all(time: Int, nodes: [Node], order: [Int]) {
+pub proof fn late_start_delays_all(time: Int, nodes: [Node], order: [Int]) {
   claim weighted_sum_from(time, nodes, order)
     == weighted_sum(nodes, order) + time * total_weight(nodes, order)
 
