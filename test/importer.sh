@@ -13,13 +13,13 @@ stet new user tool empty > /dev/null
 cd user
 stet add "$package" local/horn
 
-# The program only passes if it can rely on both calls to end, not to panic, and to return nodes and
-# ranges that are in bounds.
+# The program only passes if it can rely on each call to end, not to panic, and to return nodes and
+# ranges that are in bounds, and a finishing time for each node in the order.
 cat > src/main.stet <<'END'
 must not panic
 must terminate
 
-import local/horn { Node }
+import local/horn { Node, Progress }
 
 fn main() {
   nodes = [Node { duration: 3, weight: 1 }, Node { parent: 0, duration: 1, weight: 2 }]
@@ -31,6 +31,18 @@ fn main() {
   up = horn.children_first(nodes)
   for node in up.order { Console.print("{node} at {up.finish_times[node]}") }
   for group in up.groups { Console.print("{up.order[group.start..group.end]}") }
+
+  more = nodes[..] + [Node { duration: 2, weight: 9 }, Node { duration: 5, weight: 1 }]
+  progress = Progress { time: 10, committed: [3], blocked: [2] }
+  for form in horn.Form.all {
+    rest = horn.replan(more, form, progress)
+    for node in rest.order {
+      Console.print("{node} at {rest.finish_times[node] else panic("it has a time")}")
+    }
+
+    for group in rest.groups { Console.print("{rest.order[group.start..group.end]}") }
+    for held in rest.held { Console.print("{held.node} is held, and weighs {more[held.node].weight}") }
+  }
 }
 END
 
@@ -44,4 +56,15 @@ diff - printed <<'END'
 0 at 4
 [1]
 [0]
+3 at 15
+0 at 18
+1 at 19
+[0, 1]
+2 is held, and weighs 9
+3 at 15
+1 at 16
+0 at 19
+[1]
+[0]
+2 is held, and weighs 9
 END
