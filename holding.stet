@@ -1,12 +1,9 @@
 // Finds the nodes that can't be done while some are blocked.
 
 import ./plan { Form }
-import ./progress_rules {
-  are_the_held, has_true_cause, is_earliest_blocker, is_held, is_or_waits_for, is_valid_order,
-}
+import ./progress_rules { are_the_held, is_held, is_valid_order }
 import ./proofs/ancestry
-import ./proofs/blocking { are_real_blockers, are_earliest_blockers, include_blocked, is_passed_on }
-import ./proofs/orders
+import ./proofs/blocking { are_earliest_blockers, are_real_blockers, include_blocked, is_passed_on }
 import ./rules { is_in_range }
 import ./tree { Node }
 
@@ -23,7 +20,6 @@ pub fn find_held(nodes: [Node], form: Form, order: [Int], blocked: [Int]) -> Lis
   var causes = earliest_blockers(nodes, form, order, blocked)
   spec earliest = causes
   for at, node in blocked {
-    invariant causes.size == nodes.size
     invariant every other, cause in causes {
       if blocked[..at].has(other) { cause == other } else { cause == earliest[other] }
     }
@@ -32,16 +28,9 @@ pub fn find_held(nodes: [Node], form: Form, order: [Int], blocked: [Int]) -> Lis
   }
 
   prove every node, found in causes { is_held(nodes, form, blocked, node) == (found is not none) }
-  prove every node, found in causes {
-    if found is some(cause) { has_true_cause(nodes, form, blocked, Held { node, cause }) }
-  }
 
   var held = List<Held>()
   for node, found in causes {
-    invariant every j, later in held {
-      every i in 0..j { held[i].node < later.node }
-    }
-
     invariant every listed in held {
       0 <= listed.node < node and causes[listed.node] == listed.cause
     }
@@ -69,8 +58,6 @@ fn earliest_blockers(nodes: [Node], form: Form, order: [Int], blocked: [Int]) ->
 
     earliest[node] = node
   }
-
-  proof orders.each_once_is_an_arrangement(order, nodes.size)
 
   // In a valid order, a node has heard from all of its prerequisites before it passes anything on.
   for place, child in order {

@@ -187,12 +187,11 @@ pub fn replan(nodes: [Node], form: Form, progress: Progress = Progress {}) -> Re
   // also gives a valid order, in which to follow what waits for what.
   whole = plan_in(nodes, form)
   progress.check(nodes, form)
-  proof resuming.named_nodes_are_apart(progress, nodes.size)
   held = holding.find_held(nodes, form, whole.order, progress.blocked)
   others = replanning.find_others(nodes.size, progress, held)
   part = replanning.cut(nodes, others)
 
-  // So this call can't fail, and name a node by its number in the part.
+  // The part has no fault of its own, so no refusal ever names a node by its number there.
   proof cutting.cut_of_forest_is_forest(nodes, others, part)
   rest = plan_in(part, form)
 

@@ -57,6 +57,7 @@ internal fn Progress.check(self, nodes: [Node], form: Form) fails ProgressProble
   for at, node in @committed {
     invariant are_ready_in_turn(nodes, form, @done, @committed[..at])
 
+    // The done nodes have the first places, and the committed ones have the next.
     prove is_ready(nodes, form, @done, @committed[..at], node) == (latest[node] < @done.size + at)
     if latest[node] >= @done.size + at { fail :committed_too_soon(node) }
   }
@@ -72,11 +73,13 @@ fn places_in(named: [Int], count: Size) -> List<Int> fails ProgressProblem {
 
   var places = List.filled(count, Int(named.size))
   for place, node in named {
-    invariant are_distinct_nodes(named[..place], count) and places.size == count
-    invariant every at in 0..place { places[named[at]] == at }
+    // So a node has an earlier place exactly if it has been named already.
     invariant every other, at in places {
       at == named.size or (0 <= at < place and named[at] == other)
     }
+
+    // And each node that's been named keeps its place.
+    invariant every at in 0..place { places[named[at]] == at }
 
     if not (0 <= node < count) { fail :unknown_node(node) }
     if places[node] < place { fail :named_twice(node) }
@@ -112,16 +115,9 @@ fn latest_prerequisites(nodes: [Node], form: Form, places: [Int]) -> List<Int> {
 
   var latest = List.filled(nodes.size, -1)
   for child, node in nodes {
-    invariant latest.size == nodes.size
     invariant every seen in 0..child {
       if nodes[seen].parent is some(above) {
         places[form.in_turn(above, seen).0] <= latest[form.in_turn(above, seen).1]
-      }
-    }
-
-    invariant every second, place in latest {
-      place == -1 or any first in 0..nodes.size {
-        is_prerequisite(nodes, form, first, second) and places[first] == place
       }
     }
 

@@ -44,7 +44,6 @@ pub fn find_others(count: Size, progress: Progress, held: [Held]) -> List<Int> {
   left_out = progress.done + progress.committed + held.map(found => found.node)
   var is_other = List.filled(count, true)
   for at, node in left_out {
-    invariant is_other.size == count
     invariant every other in 0..count { is_other[other] != left_out[..at].has(other) }
 
     is_other[node] = false

@@ -6,14 +6,12 @@
 import ../plan { Form }
 import ../progress { Progress }
 import ../progress_rules {
-  all_named, are_distinct_nodes, are_finish_times_from, are_ready_at_once, are_ready_in_turn,
-  has_done_on_time, is_best_rest, is_held, is_left, is_no_worse_from, is_or_waits_for, is_possible,
-  is_prerequisite, is_ready, is_valid_rest,
+  are_distinct_nodes, are_finish_times_from, are_ready_at_once, has_done_on_time, is_best_rest,
+  is_left, is_no_worse_from, is_or_waits_for, is_possible, is_valid_rest,
 }
 import ../rules { is_in_range, total_duration }
 import ../tree { Node }
 import ./best_rest { same_start_keeps_verdict }
-import ./bounds { distinct_nodes_fit }
 import ./orders { same_nodes_are_a_permutation }
 import ./reporting { in_form }
 import ./resuming { named_nodes_are_apart, ready_runs_join }
@@ -45,6 +43,8 @@ pub proof fn rest_is_still_best(
     rival_was_valid(nodes, form, before, order, count, after, other)
     valid_rests_have_same_nodes(nodes, form, after, rest, other)
     pigeonhole_in_range(start + other, node => node, 0, nodes.size)
+
+    // The plan beat this rival when it was made.
     prove is_no_worse_from(before.time, nodes, form, order, start + other)
     same_start_keeps_verdict(before.time, nodes, form, start, rest, other)
     same_start_keeps_verdict(after.time, nodes, form, [], rest, other)
@@ -62,15 +62,6 @@ proof fn rest_is_still_valid(
   require is_valid_rest(nodes, form, before, order),
     has_done_on_time(nodes, before, order, count, after)
   claim is_valid_rest(nodes, form, after, order[count..])
-
-  (start, rest) = (order[..count], order[count..])
-  prove every node in 0..nodes.size {
-    after.done.has(node) == (before.done.has(node) or start.has(node))
-  }
-
-  prove every place, node in rest { is_ready(nodes, form, after.done, rest[..place], node) } by {
-    prove order[..count + place] == start + rest[..place] and order[count + place] == node
-  }
 }
 
 proof fn progress_is_still_possible(
@@ -89,7 +80,6 @@ proof fn progress_is_still_possible(
   claim is_possible(nodes, form, after)
 
   start = order[..count]
-  distinct_nodes_fit(nodes, start)
   named_nodes_are_apart(before, nodes.size)
   prove every node in before.blocked {
     is_or_waits_for(nodes, form, node, node) and not order.has(node)
@@ -104,11 +94,6 @@ proof fn progress_is_still_possible(
   distinct_runs_join(after.done, after.committed, nodes.size)
   distinct_runs_join(after.done + after.committed, after.blocked, nodes.size)
   prove are_ready_at_once(nodes, form, after.done, after.done)
-  prove every place, node in after.committed {
-    is_ready(nodes, form, after.done, after.committed[..place], node)
-  } by {
-    prove after.committed[..place] == order[count..][..place] and node == order[count..][place]
-  }
 }
 
 proof fn distinct_runs_join(a: [Int], b: [Int], count: Int) {
@@ -188,9 +173,4 @@ pub proof fn rest_keeps_its_times(
     again,
   )
   claim every node in order[count..] { again[node] == planned[node] }
-
-  prove every place, node in order[count..] { again[node] == planned[node] } by {
-    prove order[..count + place + 1] == order[..count] + order[count..][..place + 1]
-      and order[count + place] == node
-  }
 }

@@ -52,7 +52,6 @@ proof fn rank_follows_climb(
   }
 
   if node != ancestor and nodes[node].parent is some(parent) {
-    prove is_prerequisite(nodes, form, parent, node) or is_prerequisite(nodes, form, node, parent)
     rank_follows_climb(nodes, form, rank, parent, ancestor, limit - 1)
   }
 }
@@ -71,10 +70,8 @@ pub proof fn waiting_is_passed_on(
   claim is_or_waits_for(nodes, form, second, other)
 
   downward = in_form(order, form)
-  read_downward_has_parents_first(nodes, form, order)
   each_once_is_an_arrangement(downward, nodes.size)
   if form is :parents_first {
-    prove climbs_to(nodes, second, other, nodes.size + 1)
     climb_is_short(nodes, downward, place_of(downward, second), other, nodes.size + 1, nodes.size)
   } else {
     climbs_one_more(nodes, other, first, second, nodes.size)
@@ -88,7 +85,6 @@ pub proof fn valid_order_has_no_cycle(nodes: [Node], form: Form, order: [Int]) {
   claim is_forest(nodes)
 
   downward = in_form(order, form)
-  read_downward_has_parents_first(nodes, form, order)
   each_once_is_an_arrangement(downward, nodes.size)
   prove every node in 0..nodes.size { not is_own_ancestor(nodes, node) } by {
     if is_own_ancestor(nodes, node) and nodes[node].parent is some(parent) {
@@ -101,14 +97,6 @@ pub proof fn valid_order_has_no_cycle(nodes: [Node], form: Form, order: [Int]) {
       )
     }
   }
-}
-
-proof fn read_downward_has_parents_first(nodes: [Node], form: Form, order: [Int]) {
-  require is_valid_order(nodes, form, order)
-  claim is_parents_first(nodes, in_form(order, form))
-
-  prove is_permutation(order.reversed(), order)
-  prove every place, node in order { order.reversed()[order.size - 1 - place] == node }
 }
 
 proof fn climbs_one_more(nodes: [Node], node: Int, ancestor: Int, parent: Int, limit: Int) {

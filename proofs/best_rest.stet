@@ -6,20 +6,16 @@
 import ../plan { Form }
 import ../progress { Progress }
 import ../progress_rules {
-  are_distinct_nodes, is_best_rest, is_no_worse_from, is_prerequisite, is_ready, is_valid_order,
-  is_valid_rest, weighted_sum_from,
+  is_best_rest, is_no_worse_from, is_prerequisite, is_valid_order, is_valid_rest, weighted_sum_from,
 }
-import ../rules {
-  first_differ_at, has_each_once, is_in_range, is_parent, total_duration, total_weight,
-  weighted_sum, wins_tie,
-}
+import ../rules { has_each_once, is_in_range, total_weight, weighted_sum, wins_tie }
 import ../tree { Node }
 import ./cutting { is_cut, renamed }
 import ./exchange { weighted_sum_of_join }
 import ./optimality { place_of }
 import ./orders { distinct_nodes_are_each_once, each_once_is_an_arrangement }
 import ./reporting { in_form }
-import ./resuming { are_the_others, resumed_order_is_valid }
+import ./resuming { are_the_others }
 
 // What `parents_first` and `children_first` each claim of their order.
 pub spec fn is_best_order(nodes: [Node], form: Form, order: [Int]) -> Bool {
@@ -59,7 +55,6 @@ pub proof fn resumed_order_is_best(
     rival = numbered(others, other[progress.committed.size..])
     rival_orders_the_part(nodes, form, progress, others, part, other)
     each_once_is_an_arrangement(rival, part.size)
-    prove is_no_worse_in(part, form, found, rival)
     renaming_keeps_verdict(nodes, form, others, part, found, rival)
     same_start_keeps_verdict(
       progress.time,
@@ -79,8 +74,6 @@ pub proof fn whole_order_is_best_rest(nodes: [Node], form: Form, order: [Int]) {
 
   all = range_list(0, nodes.size)
   each_once_is_an_arrangement(order, nodes.size)
-  prove Progress {}.committed + renamed(all, order) == order
-  resumed_order_is_valid(nodes, form, Progress {}, order, all, nodes, order)
   resumed_order_is_best(nodes, form, Progress {}, all, nodes, order)
 }
 
@@ -104,13 +97,7 @@ proof fn rival_orders_the_part(
   spec rival = numbered(others, rest)
   claim is_valid_order(part, form, rival) and order == progress.committed + renamed(others, rival)
 
-  prove order == progress.committed + rest
-  prove every node in rest { others.has(node) }
   prove every node in others { rest.has(node) }
-  prove renamed(others, rival) == rest
-  prove every number in 0..part.size { rival.has(number) } by {
-    prove rival[place_of(rest, others[number])] == number
-  }
 
   distinct_nodes_are_each_once(rival, part.size)
   prove every i, first in rival {
@@ -137,8 +124,6 @@ proof fn renaming_keeps_verdict(
   claim is_no_worse_in(nodes, form, renamed(kept, a), renamed(kept, b))
   claim is_permutation(renamed(kept, a), renamed(kept, b))
 
-  each_once_is_an_arrangement(a, part.size)
-  each_once_is_an_arrangement(b, part.size)
   cutting.cut_keeps_totals(nodes, kept, part, a)
   cutting.cut_keeps_totals(nodes, kept, part, b)
   if weighted_sum(part, a) == weighted_sum(part, b) {
@@ -161,14 +146,6 @@ proof fn renaming_keeps_tie(
   require every number in a { 0 <= number < part.size },
     every number in b { 0 <= number < part.size }
   claim wins_tie(nodes, renamed(kept, a), renamed(kept, b), form)
-
-  prove every place in 0..a.size {
-    if first_differ_at(renamed(kept, a), renamed(kept, b), place) { first_differ_at(a, b, place) }
-  } by {
-    prove every at in 0..place {
-      renamed(kept, a)[at] == renamed(kept, b)[at] and a[at] == b[at]
-    }
-  }
 }
 
 // Of two orders of the same nodes, the better one stays so after any start, at any time.
@@ -189,13 +166,10 @@ pub proof fn same_start_keeps_verdict(
   weighted_sum_of_join(nodes, start, a)
   weighted_sum_of_join(nodes, start, b)
   prove total_weight(nodes, a) == total_weight(nodes, b)
-  if form is :parents_first {
-    same_start_keeps_winner(nodes, form, start, a, b)
-  } else {
-    reversed_join(start, a)
-    reversed_join(start, b)
-    same_end_keeps_winner(nodes, form, a.reversed(), b.reversed(), start.reversed())
-  }
+
+  // Children-first ties are read from the end, where the shared start comes last.
+  reversed_join(start, a)
+  reversed_join(start, b)
 }
 
 pub proof fn late_start_delays_all(time: Int, nodes: [Node], order: [Int]) {
@@ -203,25 +177,4 @@ pub proof fn late_start_delays_all(time: Int, nodes: [Node], order: [Int]) {
     == weighted_sum(nodes, order) + time * total_weight(nodes, order)
 
   if order.size > 0 { late_start_delays_all(time, nodes, order[..order.size - 1]) }
-}
-
-proof fn same_start_keeps_winner(nodes: [Node], form: Form, start: [Int], a: [Int], b: [Int]) {
-  claim wins_tie(nodes, start + a, start + b, form) == wins_tie(nodes, a, b, form)
-
-  prove every place in 0..a.size {
-    first_differ_at(a, b, place) == first_differ_at(start + a, start + b, start.size + place)
-  }
-
-  prove every place in 0..start.size + a.size {
-    first_differ_at(start + a, start + b, place) == first_differ_at(a, b, place - start.size)
-  }
-}
-
-proof fn same_end_keeps_winner(nodes: [Node], form: Form, a: [Int], b: [Int], end: [Int]) {
-  require a.size == b.size
-  claim wins_tie(nodes, a + end, b + end, form) == wins_tie(nodes, a, b, form)
-
-  prove every place in 0..a.size + end.size {
-    first_differ_at(a + end, b + end, place) == first_differ_at(a, b, place)
-  }
 }

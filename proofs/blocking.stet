@@ -1,7 +1,7 @@
 // Why passing the earliest blocked node along each link, once, finds every held node's cause.
 
 import ../plan { Form }
-import ../progress_rules { is_earliest_blocker, is_held, is_or_waits_for, is_prerequisite }
+import ../progress_rules { is_earliest_blocker, is_held, is_or_waits_for }
 import ../rules { is_in_range }
 import ../tree { Node }
 import ./ancestry { rank_follows_waiting }

@@ -20,7 +20,23 @@ pub proof fn distinct_nodes_fit(nodes: [Node], run: [Int]) {
   claim 0 <= total_duration(nodes, run) < 1 << 63 and 0 <= total_weight(nodes, run) < 1 << 63
 
   totals_of_first(nodes, nodes.size)
+  all = range_list(0, nodes.size)
+  (inside, outside) = (all.filter(node => run.has(node)), all.filter(node => not run.has(node)))
+
+  // The run and the nodes outside it share out the totals, and neither has a negative share. An
+  // importer has to find this proof again, which is slow without each of these steps.
   same_nodes_are_a_permutation(run, nodes.size, node => run.has(node))
+  permutation_partition(all, node => run.has(node), node => not run.has(node))
+  totals_ignore_order(nodes, run, inside)
+  totals_ignore_order(nodes, inside + outside, all)
+  weighted_sum_is_at_most_product(nodes, run)
+  weighted_sum_is_at_most_product(nodes, outside)
+}
+
+proof fn totals_ignore_order(nodes: [Node], a: [Int], b: [Int]) {
+  require is_permutation(a, b)
+  claim total_duration(nodes, a) == total_duration(nodes, b)
+  claim total_weight(nodes, a) == total_weight(nodes, b)
 }
 
 proof fn totals_of_first(nodes: [Node], count: Int) {

@@ -2,14 +2,13 @@
 
 import ../explanation { gathered, has_true_groups, is_true_merge, merges_build_groups }
 import ../plan { Form, Merge, Plan }
-import ../progress_rules { are_distinct_nodes, is_forest }
+import ../progress_rules { is_forest }
 import ../rules {
   climbs_to, has_each_once, is_in_range, is_own_ancestor, is_parent, total_duration, total_weight,
   weighted_sum,
 }
 import ../tree { Node }
 import ./bounds { distinct_nodes_fit }
-import ./orders
 
 pub spec fn are_rising_nodes(kept: [Int], count: Int) -> Bool {
   (every node in kept { 0 <= node < count }) and every j, later in kept {
@@ -47,7 +46,6 @@ pub proof fn cut_of_forest_is_forest(nodes: [Node], kept: [Int], part: [Node]) {
   prove every number in 0..part.size { not is_own_ancestor(part, number) } by {
     if is_own_ancestor(part, number) and part[number].parent is some(parent) {
       cut_keeps_climb(nodes, kept, part, parent, number, part.size, nodes.size)
-      prove is_own_ancestor(nodes, kept[number])
     }
   }
 }
@@ -108,7 +106,6 @@ pub proof fn true_plan_is_in_bounds(part: [Node], plan: Plan, form: Form) {
   require has_true_groups(part, plan, form), merges_build_groups(part, plan, form)
   claim is_in_bounds(plan, part.size)
 
-  orders.each_once_is_an_arrangement(plan.order, part.size)
   merges_go_into_nodes(part, plan.merges, form, plan.merges.size)
 }
 

@@ -5,9 +5,9 @@ import ../explanation {
   merges_build_groups,
 }
 import ../plan { Form, Group, Merge, Plan }
-import ../progress_rules { as_plan, groups_cover_rest, is_explained_after }
+import ../progress_rules { as_plan, is_explained_after }
 import ../replanning { Replan }
-import ../rules { descends_from, is_parent }
+import ../rules { descends_from }
 import ../tree { Node }
 import ./cutting { cut_keeps_climb, cut_keeps_totals, is_cut, renamed }
 
@@ -87,7 +87,6 @@ pub proof fn restored_plan_is_explained(
     moved_merge_is_true(nodes, form, start.size, kept, part, plan.merges, whole.merges, at)
   }
 
-  prove groups_cover_rest(start.size, whole)
   prove is_ranked(as_plan(whole), form)
 }
 
@@ -135,9 +134,6 @@ proof fn moved_merge_is_true(
   joined = gathered(merges[..at], merges[at].into, form)
   moved_merges_gather_the_same(shift, kept, merges[..at], moved[..at], merges[at].into, form)
   cut_keeps_totals(nodes, kept, part, joined)
-  if joined.find_where(parent => is_parent(part, parent, merges[at].group.lead)) is some(place) {
-    prove is_parent(nodes, renamed(kept, joined)[place], moved[at].group.lead)
-  }
 }
 
 proof fn moved_merges_gather_the_same(

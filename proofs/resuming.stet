@@ -6,16 +6,13 @@ import ../plan { Form }
 import ../progress { Progress }
 import ../progress_rules {
   all_named, are_distinct_nodes, are_ready_in_turn, are_the_held, duration_left, is_held, is_left,
-  is_or_waits_for, is_possible, is_prerequisite, is_ready, is_valid_order, is_valid_rest,
+  is_or_waits_for, is_possible, is_prerequisite, is_valid_order, is_valid_rest,
 }
 import ../rules { has_each_once, is_in_range, total_duration }
 import ../tree { Node }
 import ./ancestry { rank_follows_waiting, waiting_is_passed_on }
 import ./cutting { are_rising_nodes, is_cut, renamed }
-import ./optimality { place_of }
-import ./orders {
-  distinct_nodes_are_each_once, each_once_is_an_arrangement, same_nodes_are_a_permutation,
-}
+import ./orders { distinct_nodes_are_each_once, same_nodes_are_a_permutation }
 
 pub spec fn are_the_others(nodes: [Node], form: Form, progress: Progress, others: [Int]) -> Bool {
   are_rising_nodes(others, nodes.size) and every node in 0..nodes.size {
@@ -42,13 +39,7 @@ proof fn started_nodes_are_not_held(nodes: [Node], form: Form, progress: Progres
     not is_held(nodes, form, progress.blocked, node)
   }
 
-  named_nodes_are_apart(progress, nodes.size)
   started = progress.done + progress.committed
-  prove every node in started {
-    every first in 0..nodes.size {
-      if is_prerequisite(nodes, form, first, node) { started.has(first) }
-    }
-  }
 
   prove every node in started {
     every other in progress.blocked { not is_or_waits_for(nodes, form, node, other) }
@@ -80,7 +71,6 @@ pub proof fn resumed_order_is_valid(
   rest = renamed(others, found)
   order = progress.committed + rest
   prove are_distinct_nodes(order, nodes.size)
-  prove every node in 0..nodes.size { order.has(node) == is_left(nodes, form, progress, node) }
   prove every place, node in rest {
     every first in 0..nodes.size {
       if is_prerequisite(nodes, form, first, node) {
@@ -93,8 +83,6 @@ pub proof fn resumed_order_is_valid(
       kept_prerequisite_is_earlier(nodes, form, others, part, found, first, place)
     }
   }
-
-  ready_runs_join(nodes, form, progress.done, progress.committed, rest)
 }
 
 pub proof fn ready_runs_join(nodes: [Node], form: Form, done: [Int], start: [Int], rest: [Int]) {
@@ -108,26 +96,12 @@ pub proof fn ready_runs_join(nodes: [Node], form: Form, done: [Int], start: [Int
   }
 
   claim are_ready_in_turn(nodes, form, done, start + rest)
-
-  prove every place, node in start + rest {
-    is_ready(nodes, form, done, (start + rest)[..place], node)
-  } by {
-    if place < start.size {
-      prove (start + rest)[..place] == start[..place]
-    } else {
-      prove (start + rest)[..place] == start + rest[..place - start.size]
-        and node == rest[place - start.size]
-    }
-  }
 }
 
 proof fn renamed_order_has_kept(count: Int, kept: [Int], found: [Int]) {
   require are_rising_nodes(kept, count), has_each_once(found, kept.size)
   claim are_distinct_nodes(renamed(kept, found), count)
   claim every node in 0..count { renamed(kept, found).has(node) == kept.has(node) }
-
-  prove renamed(kept, range_list(0, kept.size)) == kept
-  prove is_permutation(renamed(kept, found), kept)
 }
 
 proof fn prerequisite_is_not_held(
@@ -159,12 +133,6 @@ proof fn kept_prerequisite_is_earlier(
   require is_cut(nodes, kept, part), is_valid_order(part, form, found), 0 <= place < found.size
   require kept.has(first), is_prerequisite(nodes, form, first, renamed(kept, found)[place])
   claim renamed(kept, found)[..place].has(first)
-
-  each_once_is_an_arrangement(found, part.size)
-  number = place_of(kept, first)
-  at = place_of(found, number)
-  prove is_prerequisite(part, form, found[at], found[place])
-  prove at < place and renamed(kept, found)[..place][at] == first
 }
 
 pub proof fn rest_takes_the_time_left(nodes: [Node], form: Form, progress: Progress, order: [Int]) {
