@@ -45,8 +45,69 @@ fn main() {
 
 **Speed.** It takes O(n log n) time. A million nodes took 0.03 to 1.8 seconds, depending on the tree's shape and the order of the list.
 
+## Plan again
+Part-way through the work, give `horn.replan` the whole list, with its current durations and weights, and your progress. The form is `:parents_first` or `:children_first`.
+
+```stet
+import local/horn { Node, Progress }
+
+fn main() {
+  nodes = [
+    Node { duration: 20, weight: 4 },
+    Node { duration: 30, weight: 9 },
+    Node { parent: 1, duration: 12, weight: 2 },  // This is under way, with 12 left to go.
+    Node { duration: 25, weight: 0 },
+    Node { parent: 3, duration: 10, weight: 30 },
+    Node { parent: 4, duration: 15, weight: 1 },
+  ]
+
+  progress = Progress { time: 60, done: [1], committed: [2], blocked: [4] }
+  plan = horn.replan(nodes, :parents_first, progress)
+
+  // 2 at 72, then 0 at 92, then 3 at 117
+  for node in plan.order {
+    if plan.finish_times[node] is some(time) { Console.print("{node} at {time}") }
+  }
+
+  Console.print("{plan.weighted_sum}")  // 512
+
+  // 4 is held by 4, and 5 is held by 4
+  for held in plan.held { Console.print("{held.node} is held by {held.cause}") }
+}
+```
+
+Each part of the progress is optional, and a node may be named only once. So when a committed node is finished, move it to `done`.
+
+| The progress's | Is |
+|-|-|
+| `time` | When the rest starts. It's 0 by default. |
+| `done` | The nodes that are finished, in any order. |
+| `committed` | The nodes that go next, in exactly this order. Put a job that's under way first, with its duration cut to what's left. To score an order of your own, commit all of it. |
+| `blocked` | The nodes that can't be done for now. |
+
+A node's *prerequisites* are its parent, or its children when children come first. It *waits for* those, and for all that they wait for. The answer is a `Replan`, which knows each node by its position in your list.
+
+| A replan's | Is |
+|-|-|
+| `held` | Each `node` that's blocked or waits for a blocked one, in the list's order. Its `cause` is itself if it's blocked, or else the earliest in the list of the blocked nodes that it waits for. |
+| `order` | The committed nodes, and then all the others that are neither done nor held. Those come as they would in a plan of them alone, without their links to the nodes left out, so ties go as above. |
+| `finish_times` | When each node is finished, by node, counting on from `time` with no pauses. It's none for a done or held node. |
+| `weighted_sum` | The sum over the nodes in the order, at those times. |
+| `groups`, `merges` | Those of that plan of the others, with ranges in this `order`. A committed node is in no group. |
+
+**Refusals.** A fault in the list is a `Problem`, as above, even among done or held nodes. Otherwise a call fails with the first `ProgressProblem` that applies:
+1. `:negative_time`.
+2. `:unknown_node(number)` or `:named_twice(node)`, for the first such number in `done`, then `committed`, then `blocked`.
+3. `:done_too_soon(node)`, for the first done node with a prerequisite that isn't done.
+4. `:committed_too_soon(node)`, for the first committed node with a prerequisite that's neither done nor committed before it.
+5. `:finish_time_too_large`, if a finishing time would be above 2^63 - 1.
+
+**Speed.** It takes O(n log n) time, for any progress. It plans the whole list to check it, and then plans what's left, so it takes about one to two times as long as a plan of the whole list, however little is left.
+
 ## What's proved
-These hold for every input, in both forms. Nothing is left to a check at run time. The claims are in horn.stet, their terms in rules.stet and explanation.stet, and the reasons in proofs/.
+These hold for every input, in both forms. Nothing is left to a check at run time. The claims are in horn.stet and proved.stet, their terms in rules.stet, explanation.stet and progress_rules.stet, and the reasons in proofs/.
+
+Of `parents_first` and `children_first`:
 - Every node appears exactly once, after its parent, or before it in the children-first form.
 - No other valid order has a smaller weighted sum of finishing times.
 - Ties go as described above, in trees with free nodes too. That rule leaves only one possible order.
@@ -59,11 +120,22 @@ These hold for every input, in both forms. Nothing is left to a check at run tim
 - A call succeeds exactly when the numbers are in range and some order is valid. It never panics or runs forever, though it can run out of memory.
 - A refusal is true: the node that it names has that fault or is on a cycle, or the total is too large. Of several faults, it's the one that NOTES.md puts first. Of the nodes on cycles, any may be named.
 
+Of `replan`:
+- Every node is done, held or in the order, and just one of those, once. The order starts with the committed nodes, and nothing is in it unless its prerequisites are done or come before it.
+- The held nodes, their order and their causes are as described above.
+- No other valid order of those nodes that starts with the committed ones has a smaller weighted sum. Ties go by the same rule, which leaves only one possible order.
+- The finishing times and the weighted sum are right for the order, and no other node has a time.
+- If you do the first nodes of a plan on time, mark them done and ask again at that time with nothing else changed, the call succeeds, and the rest keeps its order and its finishing times.
+- With no progress, the order, the times and the sum are those of the two calls above.
+- The groups and merges meet the conditions above, except that they cover only the order after the committed nodes.
+- A call succeeds exactly when none of the refusals applies. A refusal is true, and is the first that applies. It never panics or runs forever, though it can run out of memory.
+
 ## What's only tested
 - That the groups and merges are, step for step, those of the method done on plain lists. The conditions above are proved, but not that only one list of merges meets them.
+- That a replan's groups and merges are, step for step, those of the others' own plan, and so those of the whole list's if there's no progress.
 - That free nodes don't disturb the order of nodes that have both a duration and a weight. It's tested by adding empty folders to trees.
 - That a program that says `must not panic` and `must terminate` can use the package. Its release proves those again, and test/importer.sh tries one.
-- The wording of each `Problem`.
-- The speed. test/large.stet runs a million nodes in seven shapes and as one cycle, prints the times, and fails if a call takes over 30 seconds.
+- The wording of each `Problem` and `ProgressProblem`.
+- The speed. test/large.stet runs a million nodes in seven shapes and as one cycle, and plans each shape again part-way through. It prints the times, and fails if a call takes over 30 seconds.
 
-The tests also compare the orders and their ties with a search of all valid ones, on small trees with and without free nodes, and try mixes of faults in lists of up to three nodes.
+The tests also compare the orders and their ties with a search of all valid ones, on small trees with and without free nodes, and try mixes of faults in lists of up to three nodes. They compare `replan` with such a search and a plain model of its rules, on random progress, both possible and not.
