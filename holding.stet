@@ -46,7 +46,7 @@ pub fn find_held(nodes: [Node], form: Form, order: [Int], blocked: [Int]) -> Lis
 }
 
 // For each node, the earliest blocked one among itself and all that it waits for.
-fn earliest_blockers(nodes: [Node], form: Form, order: [Int], blocked: [Int]) -> List<Int?> {
+pub fn earliest_blockers(nodes: [Node], form: Form, order: [Int], blocked: [Int]) -> List<Int?> {
   proved require is_in_range(nodes), is_valid_order(nodes, form, order)
   proved require every node in blocked { 0 <= node < nodes.size }
   claim are_earliest_blockers(nodes, form, blocked, result)

@@ -26,6 +26,7 @@ import ./rules {
   has_each_once, has_true_times, is_children_first, is_in_range, is_parents_first, is_true_problem,
   keeps_good_list, weighted_sum, wins_tie,
 }
+import ./skipping
 import ./tree
 
 pub type Node = tree.Node
@@ -143,10 +144,17 @@ pub fn children_first(nodes: [Node]) -> Plan fails Problem {
 }
 
 // Plans what's left, part-way through the work. `nodes` is the whole list, with its current
-// durations and weights. The committed nodes go first. The others that are neither done nor held
+// durations and weights. The committed nodes go first. The others that aren't done, held or skipped
 // follow, as `parents_first` or `children_first` would order them alone. It takes O(n log n) time.
-pub fn replan(nodes: [Node], form: Form, progress: Progress = Progress {}) -> Replan
-    fails Problem | ProgressProblem {
+//
+// With `skip_worthless`, a node of weight 0 is skipped, unless it's done, committed or held, or a
+// node in the order that has a weight waits for it.
+pub fn replan(
+  nodes: [Node],
+  form: Form,
+  progress: Progress = Progress {},
+  skip_worthless: Bool = false,
+) -> Replan fails Problem | ProgressProblem {
   // There's an answer exactly when the list and the progress are possible, and the times fit.
   claim succeeds
     == (is_forest(nodes)
@@ -183,12 +191,18 @@ pub fn replan(nodes: [Node], form: Form, progress: Progress = Progress {}) -> Re
 
   claim terminates
 
-  // Planning the whole list refuses a bad one, even for a fault among the done or held nodes. It
-  // also gives a valid order, in which to follow what waits for what.
+  // Planning the whole list refuses a bad one, even for a fault among the nodes left out. It also
+  // gives a valid order, in which to follow what waits for what.
   whole = plan_in(nodes, form)
   progress.check(nodes, form)
   held = holding.find_held(nodes, form, whole.order, progress.blocked)
-  others = replanning.find_others(nodes.size, progress, held)
+  open = replanning.find_open(nodes.size, progress, held)
+  (others, skipped) = if skip_worthless {
+    skipping.split(nodes, form, whole.order, open)
+  } else {
+    (open, [])
+  }
+
   part = replanning.cut(nodes, others)
 
   // The part has no fault of its own, so no refusal ever names a node by its number there.
@@ -203,7 +217,7 @@ pub fn replan(nodes: [Node], form: Form, progress: Progress = Progress {}) -> Re
   proof resuming.rest_takes_the_time_left(nodes, form, progress, order)
   proof resuming.no_node_is_lost(nodes, form, progress, held, order)
   proof best_rest.resumed_order_is_best(nodes, form, progress, others, part, rest.order)
-  answer = Replan.of(nodes, progress, held, others, rest)
+  answer = Replan.of(nodes, progress, held, skipped, others, rest)
   proof restoring.restored_plan_is_explained(
     nodes, form, progress.committed, others, part, rest, answer,
   )

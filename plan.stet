@@ -34,6 +34,13 @@ pub data Merge { group: Group, into: Int }
 
 pub type Form = parents_first | children_first
 
+internal fn Form.opposite(self) -> Form {
+  match self {
+    :parents_first => :children_first
+    :children_first => :parents_first
+  }
+}
+
 // A parent and its child, with the one that's the other's prerequisite first.
 internal fn Form.in_turn(self, parent: Int, child: Int) -> (Int, Int) {
   match self {

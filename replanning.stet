@@ -15,9 +15,9 @@ import ./tree { Node }
 
 // Each node is known by its position in the whole list.
 pub data Replan {
-  // The committed nodes, and then all the others that are neither done nor held.
+  // The committed nodes, and then all the others that aren't done, held or skipped.
   order: List<Int>,
-  // When each node is finished, by node. A done or held node has none.
+  // When each node is finished, by node. A done, held or skipped node has none.
   finish_times: List<Int?>,
   // Each weight times its finishing time, added up over the nodes in the order.
   weighted_sum: i128,
@@ -27,10 +27,12 @@ pub data Replan {
   merges: List<Merge>,
   // The nodes that are blocked or wait for one that is, in the list's order.
   held: List<Held>,
+  // The nodes that aren't worth doing, in the list's order. It's empty unless skipping is on.
+  skipped: List<Int> = [],
 }
 
 // The nodes that aren't done, committed or held, in the list's order.
-pub fn find_others(count: Size, progress: Progress, held: [Held]) -> List<Int> {
+pub fn find_open(count: Size, progress: Progress, held: [Held]) -> List<Int> {
   proved require every node in progress.done + progress.committed { 0 <= node < count }
   proved require every found in held { 0 <= found.node < count }
   claim are_rising_nodes(result, count)
@@ -42,14 +44,14 @@ pub fn find_others(count: Size, progress: Progress, held: [Held]) -> List<Int> {
   }
 
   left_out = progress.done + progress.committed + held.map(found => found.node)
-  var is_other = List.filled(count, true)
+  var is_open = List.filled(count, true)
   for at, node in left_out {
-    invariant every other in 0..count { is_other[other] != left_out[..at].has(other) }
+    invariant every other in 0..count { is_open[other] != left_out[..at].has(other) }
 
-    is_other[node] = false
+    is_open[node] = false
   }
 
-  List.filled_by(count, node => Int(node)).filter(node => is_other[node])
+  List.filled_by(count, node => Int(node)).filter(node => is_open[node])
 }
 
 // The kept nodes alone, numbered from 0. One whose parent is left out becomes a root.
@@ -78,6 +80,7 @@ internal fn Replan.of(
   nodes: [Node],
   progress: Progress,
   take held: List<Held>,
+  take skipped: List<Int>,
   others: [Int],
   plan: Plan,
 ) -> Replan fails ProgressProblem {
@@ -102,7 +105,7 @@ internal fn Replan.of(
     Merge { group: restore(merge.group, others, shift), into: others[merge.into] }
   })
 
-  Replan { order, finish_times, weighted_sum, groups, merges, held }
+  Replan { order, finish_times, weighted_sum, groups, merges, held, skipped }
 }
 
 // Gives a group its lead's own number, and moves its range past the committed nodes.

@@ -110,6 +110,7 @@ test "progress that can't have been made is refused" {
   expect replan_scene(Progress { time: -1, done: [6] }) fails :negative_time
   expect replan_scene(Progress { done: [6] }) fails :unknown_node(6)
   expect replan_scene(Progress { done: [4], blocked: [4] }) fails :named_twice(4)
+  expect replan_scene(Progress { done: [3], committed: [3] }) fails :named_twice(3)
   expect replan_scene(Progress { done: [4] }) fails :done_too_soon(4)
   expect horn.replan(scene, :children_first, Progress { done: [3] }) fails :done_too_soon(3)
   expect replan_scene(Progress { committed: [4, 3] }) fails :committed_too_soon(4)

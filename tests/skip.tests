@@ -1,0 +1,120 @@
+import horn { Form, Group, Held, Merge, Node, Progress, Replan }
+
+const most = Int.max_value()
+
+const scene: List<Node> = [
+  Node { duration: 20, weight: 4 },
+  Node { duration: 30, weight: 9 },
+  Node { parent: 1, duration: 40, weight: 0 },
+  Node { duration: 25, weight: 0 },
+  Node { parent: 3, duration: 10, weight: 0 },
+  Node { parent: 0, duration: 15, weight: 6 },
+  Node { duration: 0, weight: 0 },
+]
+
+fn skip_in(nodes: [Node], progress: Progress = Progress {}) -> Replan {
+  horn.replan(nodes, :parents_first, progress, skip_worthless: true)
+}
+
+test "skipped nodes have no place, no time and no group" {
+  expect horn.replan(scene, :parents_first, skip_worthless: true) == Replan {
+    order: [1, 0, 5],
+    finish_times: [50, 30, none, none, none, 65, none],
+    weighted_sum: 860,
+    groups: [
+      Group { lead: 1, start: 0, end: 1, duration: 30, weight: 9 },
+      Group { lead: 0, start: 1, end: 3, duration: 35, weight: 10 },
+    ],
+    merges: [
+      Merge { group: Group { lead: 5, start: 2, end: 3, duration: 15, weight: 6 }, into: 0 },
+    ],
+    held: [],
+    skipped: [2, 3, 4, 6],
+  }
+}
+
+test "skipping is off by default" {
+  plan = horn.replan(scene, :parents_first)
+  expect plan.order == [6, 1, 0, 5, 2, 3, 4] and plan.finish_times[4] == 140
+  expect plan.skipped == []
+  expect horn.replan(scene, :parents_first, skip_worthless: false) == plan
+}
+
+test "a committed or done node isn't skipped" {
+  plan = skip_in(scene, Progress { time: 30, done: [1], committed: [2] })
+  expect plan.order == [2, 0, 5] and plan.skipped == [3, 4, 6]
+  expect plan.finish_times == [90, none, 70, none, none, 105, none]
+  expect plan.weighted_sum == 990
+
+  later = skip_in(scene, Progress { time: 70, done: [2, 1] })
+  expect later.order == [0, 5] and later.skipped == [3, 4, 6]
+  expect later.finish_times == [90, none, none, none, none, 105, none]
+}
+
+test "a held node isn't skipped" {
+  plan = skip_in(scene, Progress { blocked: [3] })
+  expect plan.held == [Held { node: 3, cause: 3 }, Held { node: 4, cause: 3 }]
+  expect plan.order == [1, 0, 5] and plan.skipped == [2, 6]
+}
+
+test "a worthless assembly is skipped, and its parts are still made" {
+  nodes = [
+    Node { duration: 5, weight: 0 },
+    Node { parent: 0, duration: 2, weight: 1 },
+    Node { parent: 0, duration: 3, weight: 9 },
+  ]
+
+  plan = horn.replan(nodes, :children_first, skip_worthless: true)
+  expect plan.order == [2, 1] and plan.skipped == [0]
+  expect plan.finish_times == [none, 5, 3] and plan.weighted_sum == 32
+}
+
+test "there may be nothing left that's worth doing" {
+  expect skip_in(scene, Progress { time: 65, done: [1, 0, 5] })
+    is Replan { order: [], weighted_sum: 0, groups: [], merges: [], skipped: [2, 3, 4, 6], .. }
+  expect skip_in([]) is Replan { order: [], skipped: [], .. }
+}
+
+test "a fault in a skipped node still counts" {
+  var nodes = copy scene
+  nodes[2].duration = -1
+  expect skip_in(nodes) fails :negative_duration(2)
+  nodes[2].duration = most
+  expect skip_in(nodes) fails :total_duration_too_large
+  nodes[2] = Node { ..scene[2], parent: 2 }
+  expect skip_in(nodes) fails :own_ancestor(2)
+  expect skip_in(scene, Progress { done: [4] }) fails :done_too_soon(4)
+  expect skip_in(scene, Progress { committed: [4] }) fails :committed_too_soon(4)
+}
+
+test "skipped nodes don't count toward the end of the clock" {
+  plan = skip_in(scene, Progress { time: most - 65 })
+  expect plan.order == [1, 0, 5] and plan.finish_times[5] == most
+  expect plan.weighted_sum == 175244068700240739958
+  expect skip_in(scene, Progress { time: most - 64 }) fails :finish_time_too_large
+  expect horn.replan(scene, :parents_first, Progress {
+    time: most - 65,
+  }) fails :finish_time_too_large
+}
+
+// A chain that runs 3, 0, 4, 1, 2 from its root. Only its middle has a weight.
+const chain: List<Node> = [
+  Node { parent: 3, duration: 1, weight: 0 },
+  Node { parent: 4, duration: 1, weight: 0 },
+  Node { parent: 1, duration: 1, weight: 0 },
+  Node { duration: 1, weight: 0 },
+  Node { parent: 0, duration: 1, weight: 7 },
+]
+
+test "a node of weight 0 is kept if a valuable one waits for it" {
+  expect skip_in(chain) is Replan { order: [3, 0, 4], skipped: [1, 2], .. }
+  expect horn.replan(chain, :children_first, skip_worthless: true)
+    is Replan { order: [2, 1, 4], skipped: [0, 3], .. }
+}
+
+test "a node of weight 0 is skipped if only held ones wait for it" {
+  progress = Progress { blocked: [4] }
+  expect skip_in(chain, progress) is Replan { order: [], skipped: [0, 3], .. }
+  expect horn.replan(chain, :children_first, progress, skip_worthless: true)
+    is Replan { order: [], skipped: [1, 2], .. }
+}
