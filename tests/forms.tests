@@ -8,9 +8,9 @@ pub fn plan_for(nodes: [Node], form: Form) -> Plan {
   }
 }
 
-pub fn replan_for(nodes: [Node], form: Form, progress: Progress) -> Replan {
+pub fn replan_for(nodes: [Node], form: Form, progress: Progress, skip: Bool = false) -> Replan {
   match form {
-    :parents_first => horn.replan(nodes, :parents_first, progress)
-    :children_first => horn.replan(nodes, :children_first, progress)
+    :parents_first => horn.replan(nodes, :parents_first, progress, skip)
+    :children_first => horn.replan(nodes, :children_first, progress, skip)
   }
 }

@@ -4,21 +4,22 @@ import ./forms { plan_for, replan_for }
 import ./model { Form }
 import ./progress_model
 
-fn expect_what_a_search_finds(nodes: [Node], form: Form, progress: Progress) {
-  if progress_model.first_fault(nodes, form, progress) is some(expected) {
-    expect replan_for(nodes, form, progress) fails horn.ProgressProblem(problem)
+fn expect_what_a_search_finds(nodes: [Node], form: Form, progress: Progress, skip: Bool) {
+  if progress_model.first_fault(nodes, form, progress, skip) is some(expected) {
+    expect replan_for(nodes, form, progress, skip) fails horn.ProgressProblem(problem)
       and problem == expected
     return
   }
 
-  plan = replan_for(nodes, form, progress)
+  plan = replan_for(nodes, form, progress, skip)
   expect plan.held == progress_model.held(nodes, form, progress.blocked)
-  expect (progress.done + plan.held.map(held => held.node) + plan.order).sorted()
+  expect plan.skipped == progress_model.skipped(nodes, form, progress, skip)
+  expect (progress.done + plan.held.map(held => held.node) + plan.skipped + plan.order).sorted()
     == progress_model.all_nodes(nodes)
   expect plan.finish_times == progress_model.finish_times(nodes, progress.time, plan.order)
   expect plan.weighted_sum == progress_model.weighted_sum(nodes, progress.time, plan.order)
 
-  others = progress_model.others(nodes, form, progress)
+  others = progress_model.others(nodes, form, progress, skip)
   orders = progress_model.valid_orders(nodes, form, progress.done, progress.committed, others)
   sums = orders.map(order => progress_model.weighted_sum(nodes, progress.time, order))
   expect plan.weighted_sum == sums.min()
@@ -33,10 +34,12 @@ fn expect_what_a_search_finds(nodes: [Node], form: Form, progress: Progress) {
 test "random progress gets what a search of all orders finds" {
   form = each(Form.all)
   limit = each(2, 3, 100, Int.max_value() / 8)
+  skip = each(false, true)
   var rng = random.new(5)
   for _ in 0..300 {
     nodes = model.random_forest(edit rng, 7, limit)
-    expect_what_a_search_finds(nodes, form, progress_model.random_progress(edit rng, nodes, form))
+    progress = progress_model.random_progress(edit rng, nodes, form)
+    expect_what_a_search_finds(nodes, form, progress, skip)
   }
 }
 
@@ -46,6 +49,7 @@ fn random_numbers(edit rng: random.Rng) -> List<Int> {
 
 test "any numbers at all are planned, or refused for their first fault" {
   form = each(Form.all)
+  skip = each(false, true)
   var rng = random.new(6)
   for _ in 0..3000 {
     nodes = model.random_forest(edit rng, 6, 3)
@@ -53,7 +57,7 @@ test "any numbers at all are planned, or refused for their first fault" {
     done = random_numbers(edit rng)
     committed = random_numbers(edit rng)
     blocked = random_numbers(edit rng)
-    expect_what_a_search_finds(nodes, form, Progress { time, done, committed, blocked })
+    expect_what_a_search_finds(nodes, form, Progress { time, done, committed, blocked }, skip)
   }
 }
 
@@ -78,14 +82,16 @@ fn spelled_out(group: Group, order: [Int], names: [Int]) -> (Int, List<Int>, Int
 test "the order, groups and merges are those of the others, planned alone" {
   form = each(Form.all)
   limit = each(2, 4, 100)
+  skip = each(false, true)
   var rng = random.new(8)
   for _ in 0..100 {
     nodes = model.random_forest(edit rng, 30, limit)
     progress = progress_model.random_progress(edit rng, nodes, form)
-    plan = replan_for(nodes, form, progress)
+    plan = replan_for(nodes, form, progress, skip)
     expect plan.held == progress_model.held(nodes, form, progress.blocked)
 
-    (all, others) = (progress_model.all_nodes(nodes), progress_model.others(nodes, form, progress))
+    (all, others) =
+      (progress_model.all_nodes(nodes), progress_model.others(nodes, form, progress, skip))
     alone = plan_for(
       others.map(node => {
         Node { ..nodes[node], parent: others.find_where(other => other == nodes[node].parent) }
@@ -107,11 +113,12 @@ test "the order, groups and merges are those of the others, planned alone" {
 test "after any number of nodes are done on time, the rest keeps its order and its times" {
   form = each(Form.all)
   limit = each(2, 3, 100)
+  skip = each(false, true)
   var rng = random.new(9)
   for _ in 0..60 {
     nodes = model.random_forest(edit rng, 20, limit)
     var progress = progress_model.random_progress(edit rng, nodes, form)
-    plan = replan_for(nodes, form, progress)
+    plan = replan_for(nodes, form, progress, skip)
     var times = copy plan.finish_times
     for place, node in plan.order {
       progress.time = times[node] else panic("each node in the order has a time")
@@ -119,9 +126,29 @@ test "after any number of nodes are done on time, the rest keeps its order and i
       progress.committed.retain(other => other != node)
       times[node] = none
 
-      again = replan_for(nodes, form, progress)
+      again = replan_for(nodes, form, progress, skip)
       expect again.order == plan.order[place + 1..]
-      expect again.finish_times == times and again.held == plan.held
+      expect again.finish_times == times
+        and again.held == plan.held
+        and again.skipped == plan.skipped
     }
+  }
+}
+
+test "skipping loses nothing of value, and never makes the sum worse" {
+  form = each(Form.all)
+  limit = each(2, 3)
+  var rng = random.new(10)
+  for _ in 0..100 {
+    nodes = model.random_forest(edit rng, 30, limit)
+    progress = progress_model.random_progress(edit rng, nodes, form)
+    full = replan_for(nodes, form, progress)
+    plan = replan_for(nodes, form, progress, skip: true)
+    expect plan.skipped.all(node => nodes[node].weight == 0)
+    expect (plan.order + plan.skipped).sorted() == full.order.sorted()
+    expect plan.weighted_sum == full.weighted_sum
+
+    // The order can really be carried out, since it's accepted as committed work.
+    expect replan_for(nodes, form, Progress { ..progress, committed: plan.order }) succeeds
   }
 }

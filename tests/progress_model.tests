@@ -24,7 +24,7 @@ pub fn held(nodes: [Node], form: Form, blocked: [Int]) -> List<Held> {
 }
 
 // The nodes that aren't done, committed or held.
-pub fn others(nodes: [Node], form: Form, progress: Progress) -> List<Int> {
+fn open(nodes: [Node], form: Form, progress: Progress) -> List<Int> {
   left_out = progress.done
     + progress.committed
     + held(nodes, form, progress.blocked).map(found => found.node)
@@ -32,7 +32,27 @@ pub fn others(nodes: [Node], form: Form, progress: Progress) -> List<Int> {
   all_nodes(nodes).filter(node => not left_out.has(node))
 }
 
-pub fn first_fault(nodes: [Node], form: Form, progress: Progress) -> ProgressProblem? {
+// Skips one open node of weight 0 after another, so long as nothing that remains waits for it.
+pub fn skipped(nodes: [Node], form: Form, progress: Progress, skip: Bool) -> List<Int> {
+  if not skip { return [] }
+
+  var remaining = open(nodes, form, progress), dropped = List<Int>()
+  loop {
+    awaited = remaining.flat_map(node => waited_for(nodes, form, node))
+    at = remaining.find_where(node => nodes[node].weight == 0 and not awaited.has(node)) else break
+    dropped.push(remaining.remove(at))
+  }
+
+  dropped.sorted()
+}
+
+// The nodes that aren't done, committed, held or skipped.
+pub fn others(nodes: [Node], form: Form, progress: Progress, skip: Bool) -> List<Int> {
+  dropped = skipped(nodes, form, progress, skip)
+  open(nodes, form, progress).filter(node => not dropped.has(node))
+}
+
+pub fn first_fault(nodes: [Node], form: Form, progress: Progress, skip: Bool) -> ProgressProblem? {
   if progress.time < 0 { return :negative_time }
 
   named = progress.done + progress.committed + progress.blocked
@@ -50,7 +70,7 @@ pub fn first_fault(nodes: [Node], form: Form, progress: Progress) -> ProgressPro
     if not is_ready(nodes, form, earlier, node) { return :committed_too_soon(node) }
   }
 
-  left = progress.committed + others(nodes, form, progress)
+  left = progress.committed + others(nodes, form, progress, skip)
   end = progress.time + left.sum(node => i128(nodes[node].duration))
   if end > Int.max_value() { :finish_time_too_large } else { none }
 }
