@@ -2,7 +2,7 @@
 // slow or overflow the stack if the package scanned, copied or recursed. It prints the time that
 // each call takes, and fails if one is far slower than it should be.
 
-import horn { Node, Plan, Progress }
+import horn { Form, Node, Plan, Progress }
 import random
 
 const size = 1_000_000
@@ -44,6 +44,10 @@ fn plan_for(nodes: [Node], direction: Int) -> Plan {
   if direction == 1 { horn.parents_first(nodes) } else { horn.children_first(nodes) }
 }
 
+fn form_for(direction: Int) -> Form {
+  if direction == 1 { :parents_first } else { :children_first }
+}
+
 fn report_time(title: Str, start: MonotonicTime) {
   time = Clock.monotonic() - start
   Console.print("{title}: {time}")
@@ -63,8 +67,7 @@ fn plan_again(title: Str, nodes: [Node], plan: Plan, direction: Int) {
   }
 
   start = Clock.monotonic()
-  again =
-    horn.replan(nodes, if direction == 1 { :parents_first } else { :children_first }, progress)
+  again = horn.replan(nodes, form_for(direction), progress)
   report_time("{title}, again", start)
   if (done + again.order + again.held.map(held => held.node)).sorted() != plan.order.sorted() {
     panic("a node was lost or repeated")
@@ -73,6 +76,26 @@ fn plan_again(title: Str, nodes: [Node], plan: Plan, direction: Int) {
   if progress.committed.any(node => again.finish_times[node] != plan.finish_times[node]) {
     panic("a committed node's time has moved")
   }
+}
+
+// Only the middle third keeps its weight, so that in a chain each valuable node waits for many that
+// are worthless, and as many again are skipped.
+fn plan_with_skipping(title: Str, nodes: [Node], direction: Int) {
+  sparse = List.filled_by(size, at => if at * 3 / size == 1 {
+    nodes[at]
+  } else {
+    Node { ..nodes[at], weight: 0 }
+  })
+
+  start = Clock.monotonic()
+  plan = horn.replan(sparse, form_for(direction), skip_worthless: true)
+  report_time("{title}, skipping {plan.skipped.size}", start)
+  if (plan.order + plan.skipped).sorted() != List.filled_by(size, node => Int(node)) {
+    panic("a node was lost or repeated")
+  }
+
+  if plan.skipped.is_empty() { panic("nothing was skipped") }
+  if plan.skipped.any(node => sparse[node].weight > 0) { panic("a valuable node was skipped") }
 }
 
 fn main() {
@@ -86,6 +109,7 @@ fn main() {
       report_time(title, start)
       if not is_valid(nodes, plan, direction) { panic("the order isn't valid") }
       plan_again(title, nodes, plan, direction)
+      plan_with_skipping(title, nodes, direction)
     }
   }
 
