@@ -11,8 +11,9 @@ import ./merging
 import ./plan
 import ./progress
 import ./progress_rules {
-  are_the_held, duration_left, has_true_times_from, is_best_rest, is_explained_after, is_forest,
-  is_possible, is_true_progress_problem, is_valid_order, is_valid_rest,
+  are_the_held, are_the_skipped, duration_left, has_true_times_from, is_best_rest,
+  is_explained_after, is_forest, is_possible, is_true_progress_problem, is_valid_order,
+  is_valid_rest, leads_to_value,
 }
 import ./proofs/ancestry
 import ./proofs/best_rest { is_best_order }
@@ -21,6 +22,7 @@ import ./proofs/mirroring
 import ./proofs/restoring { is_explained }
 import ./proofs/resuming
 import ./proofs/stability
+import ./proofs/worth
 import ./replanning
 import ./rules {
   has_each_once, has_true_times, is_children_first, is_in_range, is_parents_first, is_true_problem,
@@ -159,27 +161,53 @@ pub fn replan(
   claim succeeds
     == (is_forest(nodes)
       and is_possible(nodes, form, progress)
-      and progress.time + duration_left(nodes, form, progress) < 1 << 63)
+      and progress.time + duration_left(nodes, form, progress, skip_worthless) < 1 << 63)
 
   // A refusal names a real fault, and the first of several.
   claim if fails Problem(problem) { is_true_problem(nodes, problem) }
   claim if fails ProgressProblem(problem) {
-    is_forest(nodes) and is_true_progress_problem(nodes, form, progress, problem)
+    is_forest(nodes) and is_true_progress_problem(nodes, form, progress, skip_worthless, problem)
   }
 
-  // Every node is done, held or in the order, and just one of those, once.
+  // Every node is done, held, skipped or in the order, and just one of those, once.
   claim if succeeds {
-    has_each_once(progress.done + result.held.map(held => held.node) + result.order, nodes.size)
+    has_each_once(
+      progress.done + result.held.map(held => held.node) + result.skipped + result.order,
+      nodes.size,
+    )
   }
 
   // The held nodes are those that are blocked or wait for one that is, each with its cause.
   claim if succeeds { are_the_held(nodes, form, progress.blocked, result.held) }
 
+  // The skipped nodes are those that aren't done, committed or held, and lead to nothing of value.
+  claim if succeeds {
+    are_the_skipped(nodes, form, progress, skip_worthless, result.skipped)
+  }
+
+  // Nothing is skipped unasked, and a node that has a weight never is.
+  claim if succeeds {
+    every node in result.skipped {
+      skip_worthless and 0 <= node < nodes.size and nodes[node].weight == 0
+    }
+  }
+
+  // With skipping on, only a committed node can be in the order for nothing.
+  claim if succeeds and skip_worthless {
+    every node in result.order {
+      progress.committed.has(node) or leads_to_value(nodes, form, result.order, node)
+    }
+  }
+
   // The committed nodes are first, and each node's prerequisites are done or come before it.
-  claim if succeeds { is_valid_rest(nodes, form, progress, result.order) }
+  claim if succeeds {
+    is_valid_rest(nodes, form, progress, skip_worthless, result.order)
+  }
 
   // Of all such orders, it costs the least, and wins any tie as it would in the two calls above.
-  claim if succeeds { is_best_rest(nodes, form, progress, result.order) }
+  claim if succeeds {
+    is_best_rest(nodes, form, progress, skip_worthless, result.order)
+  }
 
   // The times count on from the given one, and only the nodes in the order have them.
   claim if succeeds { has_true_times_from(progress.time, nodes, result) }
@@ -197,12 +225,16 @@ pub fn replan(
   progress.check(nodes, form)
   held = holding.find_held(nodes, form, whole.order, progress.blocked)
   open = replanning.find_open(nodes.size, progress, held)
+  spec all_open = open
   (others, skipped) = if skip_worthless {
     skipping.split(nodes, form, whole.order, open)
   } else {
     (open, [])
   }
 
+  proof worth.split_finds_the_skipped(
+    nodes, form, progress, skip_worthless, all_open, others, skipped,
+  )
   part = replanning.cut(nodes, others)
 
   // The part has no fault of its own, so no refusal ever names a node by its number there.
@@ -212,11 +244,14 @@ pub fn replan(
   spec order = progress.committed + renamed(others, rest.order)
   proof cutting.true_plan_is_in_bounds(part, rest, form)
   proof resuming.resumed_order_is_valid(
-    nodes, form, progress, whole.order, others, part, rest.order,
+    nodes, form, progress, skip_worthless, whole.order, others, part, rest.order,
   )
-  proof resuming.rest_takes_the_time_left(nodes, form, progress, order)
-  proof resuming.no_node_is_lost(nodes, form, progress, held, order)
-  proof best_rest.resumed_order_is_best(nodes, form, progress, others, part, rest.order)
+  proof resuming.rest_takes_the_time_left(nodes, form, progress, skip_worthless, order)
+  proof resuming.no_node_is_lost(nodes, form, progress, skip_worthless, held, skipped, order)
+  proof worth.order_leads_to_value(nodes, form, progress, skip_worthless, order)
+  proof best_rest.resumed_order_is_best(
+    nodes, form, progress, skip_worthless, others, part, rest.order,
+  )
   answer = Replan.of(nodes, progress, held, skipped, others, rest)
   proof restoring.restored_plan_is_explained(
     nodes, form, progress.committed, others, part, rest, answer,

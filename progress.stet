@@ -42,7 +42,9 @@ ProgressProblem is Shown {
 internal fn Progress.check(self, nodes: [Node], form: Form) fails ProgressProblem {
   proved require is_in_range(nodes)
   claim if succeeds { is_possible(nodes, form, self) }
-  claim if fails problem { is_true_progress_problem(nodes, form, self, problem) }
+  claim if fails problem {
+    every skip: Bool { is_true_progress_problem(nodes, form, self, skip, problem) }
+  }
 
   if @time < 0 { fail :negative_time }
   places = places_in(@done + @committed + @blocked, nodes.size)

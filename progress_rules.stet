@@ -111,6 +111,7 @@ pub spec fn is_true_progress_problem(
   nodes: [Node],
   form: Form,
   progress: Progress,
+  skip: Bool,
   problem: ProgressProblem,
 ) -> Bool {
   (done, committed) = (progress.done, progress.committed)
@@ -136,7 +137,7 @@ pub spec fn is_true_progress_problem(
     }
     :finish_time_too_large => {
       is_possible(nodes, form, progress)
-        and progress.time + duration_left(nodes, form, progress) >= 1 << 63
+        and progress.time + duration_left(nodes, form, progress, skip) >= 1 << 63
     }
   }
 }
@@ -151,30 +152,95 @@ pub spec fn is_first_bad_name(numbers: [Int], count: Int, problem: ProgressProbl
   }
 }
 
-pub spec fn is_left(nodes: [Node], form: Form, progress: Progress, node: Int) -> Bool {
-  not progress.done.has(node) and not is_held(nodes, form, progress.blocked, node)
+// It's up to the plan whether and when this node is done.
+pub spec fn is_open(nodes: [Node], form: Form, progress: Progress, node: Int) -> Bool {
+  not progress.done.has(node)
+    and not progress.committed.has(node)
+    and not is_held(nodes, form, progress.blocked, node)
 }
 
-pub spec fn duration_left(nodes: [Node], form: Form, progress: Progress) -> Int {
+// An open node that has a weight is this one, or waits for it.
+pub spec fn is_worth_doing(nodes: [Node], form: Form, progress: Progress, node: Int) -> Bool {
+  any other in 0..nodes.size {
+    nodes[other].weight > 0
+      and is_open(nodes, form, progress, other)
+      and is_or_waits_for(nodes, form, other, node)
+  }
+}
+
+pub spec fn is_skipped(
+  nodes: [Node],
+  form: Form,
+  progress: Progress,
+  skip: Bool,
+  node: Int,
+) -> Bool {
+  skip and is_open(nodes, form, progress, node) and not is_worth_doing(nodes, form, progress, node)
+}
+
+// These are just the skipped nodes, in the list's order.
+pub spec fn are_the_skipped(
+  nodes: [Node],
+  form: Form,
+  progress: Progress,
+  skip: Bool,
+  skipped: [Int],
+) -> Bool {
+  (every j, later in skipped {
+    0 <= later < nodes.size and every i in 0..j { skipped[i] < later }
+  })
+    and every node in 0..nodes.size {
+      skipped.has(node) == is_skipped(nodes, form, progress, skip, node)
+    }
+}
+
+// One of these nodes has a weight, and is this one or waits for it.
+pub spec fn leads_to_value(nodes: [Node], form: Form, run: [Int], node: Int) -> Bool {
+  any other in run {
+    weight_of(nodes, other) > 0 and is_or_waits_for(nodes, form, other, node)
+  }
+}
+
+pub spec fn is_left(nodes: [Node], form: Form, progress: Progress, skip: Bool, node: Int) -> Bool {
+  not progress.done.has(node)
+    and not is_held(nodes, form, progress.blocked, node)
+    and not is_skipped(nodes, form, progress, skip, node)
+}
+
+pub spec fn duration_left(nodes: [Node], form: Form, progress: Progress, skip: Bool) -> Int {
   total_duration(
     nodes,
-    range_list(0, nodes.size).filter(node => is_left(nodes, form, progress, node)),
+    range_list(0, nodes.size).filter(node => is_left(nodes, form, progress, skip, node)),
   )
 }
 
 // It has each node that's left once, starts with the committed ones, and has none too soon.
-pub spec fn is_valid_rest(nodes: [Node], form: Form, progress: Progress, order: [Int]) -> Bool {
+pub spec fn is_valid_rest(
+  nodes: [Node],
+  form: Form,
+  progress: Progress,
+  skip: Bool,
+  order: [Int],
+) -> Bool {
   are_distinct_nodes(order, nodes.size)
-    and (every node in 0..nodes.size { order.has(node) == is_left(nodes, form, progress, node) })
+    and (every node in 0..nodes.size {
+      order.has(node) == is_left(nodes, form, progress, skip, node)
+    })
     and progress.committed.size <= order.size
     and order[..progress.committed.size] == progress.committed
     and are_ready_in_turn(nodes, form, progress.done, order)
 }
 
 // It's valid, and it's no worse than any other order that is.
-pub spec fn is_best_rest(nodes: [Node], form: Form, progress: Progress, order: [Int]) -> Bool {
-  is_valid_rest(nodes, form, progress, order) and every other: List<Int> {
-    if is_valid_rest(nodes, form, progress, other) {
+pub spec fn is_best_rest(
+  nodes: [Node],
+  form: Form,
+  progress: Progress,
+  skip: Bool,
+  order: [Int],
+) -> Bool {
+  is_valid_rest(nodes, form, progress, skip, order) and every other: List<Int> {
+    if is_valid_rest(nodes, form, progress, skip, other) {
       is_no_worse_from(progress.time, nodes, form, order, other)
     }
   }
@@ -215,20 +281,20 @@ pub spec fn are_finish_times_from(time: Int, nodes: [Node], order: [Int], times:
 }
 
 // The groups and merges explain the order as a whole plan's do, but leave out its first nodes.
-pub spec fn is_explained_after(skipped: Int, nodes: [Node], form: Form, plan: Replan) -> Bool {
+pub spec fn is_explained_after(start: Int, nodes: [Node], form: Form, plan: Replan) -> Bool {
   has_true_groups(nodes, as_plan(plan), form)
-    and groups_cover_rest(skipped, plan)
+    and groups_cover_rest(start, plan)
     and is_ranked(as_plan(plan), form)
     and merges_build_groups(nodes, as_plan(plan), form)
 }
 
 // The groups follow each other from there to the order's end, and none starts any sooner.
-pub spec fn groups_cover_rest(skipped: Int, plan: Replan) -> Bool {
+pub spec fn groups_cover_rest(start: Int, plan: Replan) -> Bool {
   (every at, group in plan.groups {
-    group.start == if at == 0 { skipped } else { plan.groups[at - 1].end }
+    group.start == if at == 0 { start } else { plan.groups[at - 1].end }
   })
-    and (plan.groups.last()?.end else skipped) == plan.order.size
-    and every merge in plan.merges { merge.group.start >= skipped }
+    and (plan.groups.last()?.end else start) == plan.order.size
+    and every merge in plan.merges { merge.group.start >= start }
 }
 
 // The terms in explanation.stet take a Plan, but don't look at its times.

@@ -19,21 +19,22 @@ pub proof fn work_on_time_keeps_the_plan(
   before: Progress,
   after: Progress,
   count: Int,
+  skip: Bool,
 ) {
-  claim if horn.replan(nodes, form, before) returns plan
+  claim if horn.replan(nodes, form, before, skip) returns plan
       and has_done_on_time(nodes, before, plan.order, count, after) {
-    horn.replan(nodes, form, after) returns again
+    horn.replan(nodes, form, after, skip) returns again
       and again.order == plan.order[count..]
       and every node in again.order { again.finish_times[node] == plan.finish_times[node] }
   }
 
-  if horn.replan(nodes, form, before) returns plan
+  if horn.replan(nodes, form, before, skip) returns plan
       and has_done_on_time(nodes, before, plan.order, count, after) {
-    advancing.rest_is_still_best(nodes, form, before, plan.order, count, after)
-    resuming.rest_takes_the_time_left(nodes, form, before, plan.order)
-    resuming.rest_takes_the_time_left(nodes, form, after, plan.order[count..])
-    if horn.replan(nodes, form, after) returns again {
-      advancing.only_one_rest_is_best(nodes, form, after, again.order, plan.order[count..])
+    advancing.rest_is_still_best(nodes, form, before, skip, plan.order, count, after)
+    resuming.rest_takes_the_time_left(nodes, form, before, skip, plan.order)
+    resuming.rest_takes_the_time_left(nodes, form, after, skip, plan.order[count..])
+    if horn.replan(nodes, form, after, skip) returns again {
+      advancing.only_one_rest_is_best(nodes, form, after, skip, again.order, plan.order[count..])
       advancing.rest_keeps_its_times(
         nodes, before.time, plan.order, count, plan.finish_times, again.finish_times,
       )
@@ -41,7 +42,8 @@ pub proof fn work_on_time_keeps_the_plan(
   }
 }
 
-// With no progress, planning again gives the order, the times and the sum of the whole list's plan.
+// With no progress and skipping off, planning again gives the order, the times and the sum of the
+// whole list's plan.
 pub proof fn no_progress_gives_the_whole_plan(nodes: [Node], form: Form, whole: Plan) {
   require if form is :parents_first {
     horn.parents_first(nodes) returns plan and plan == whole
@@ -56,10 +58,10 @@ pub proof fn no_progress_gives_the_whole_plan(nodes: [Node], form: Form, whole: 
 
   ancestry.valid_order_has_no_cycle(nodes, form, whole.order)
   best_rest.whole_order_is_best_rest(nodes, form, whole.order)
-  resuming.rest_takes_the_time_left(nodes, form, Progress {}, whole.order)
+  resuming.rest_takes_the_time_left(nodes, form, Progress {}, false, whole.order)
   bounds.distinct_nodes_fit(nodes, whole.order)
   best_rest.late_start_delays_all(0, nodes, whole.order)
   if horn.replan(nodes, form, Progress {}) returns again {
-    advancing.only_one_rest_is_best(nodes, form, Progress {}, again.order, whole.order)
+    advancing.only_one_rest_is_best(nodes, form, Progress {}, false, again.order, whole.order)
   }
 }

@@ -91,7 +91,9 @@ internal fn Replan.of(
   claim succeeds == (progress.time + total_duration(nodes, resumed) < 1 << 63)
   claim if fails problem { problem is :finish_time_too_large }
   claim if succeeds {
-    is_restored(progress.committed, others, plan, result) and result.held == old held
+    is_restored(progress.committed, others, plan, result)
+      and result.held == old held
+      and result.skipped == old skipped
   }
 
   claim if succeeds { has_true_times_from(progress.time, nodes, result) }

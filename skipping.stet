@@ -1,14 +1,27 @@
-// Finds the work that's worth nothing: it has no weight, and nor has anything that it leads to.
+// Finds the work that's worth nothing: it has no weight, and nor has any open node that waits for
+// it.
 
 import ./holding
 import ./plan { Form }
+import ./progress_rules { is_valid_order, leads_to_value }
+import ./proofs/cutting { are_rising_nodes }
+import ./proofs/worth { is_split }
+import ./rules { is_in_range }
 import ./tree { Node }
 
 // Splits the open nodes, which aren't done, committed or held, into those that are worth doing and
 // those to skip. `order` is any valid order of all the nodes.
 pub fn split(nodes: [Node], form: Form, order: [Int], open: [Int]) -> (List<Int>, List<Int>) {
+  proved require is_in_range(nodes), is_valid_order(nodes, form, order)
+  proved require are_rising_nodes(open, nodes.size)
+  claim is_split(nodes, form, open, result.0, result.1)
+
   // A node needs just the ones that it would hold up, if the work ran backward.
   valuable = open.filter(node => nodes[node].weight > 0)
   needed_by = holding.earliest_blockers(nodes, form.opposite(), order.reversed(), valuable)
+  prove every node in open {
+    (needed_by[node] is not none) == leads_to_value(nodes, form, open, node)
+  }
+
   (open.filter(node => needed_by[node] is not none), open.filter(node => needed_by[node] is none))
 }

@@ -7,10 +7,11 @@ import ../plan { Form }
 import ../progress { Progress }
 import ../progress_rules {
   are_distinct_nodes, are_finish_times_from, are_ready_at_once, has_done_on_time, is_best_rest,
-  is_left, is_no_worse_from, is_or_waits_for, is_possible, is_valid_rest,
+  is_left, is_no_worse_from, is_open, is_or_waits_for, is_possible, is_skipped, is_valid_rest,
 }
 import ../rules { is_in_range, total_duration }
 import ../tree { Node }
+import ./ancestry { rank_follows_waiting }
 import ./best_rest { same_start_keeps_verdict }
 import ./orders { same_nodes_are_a_permutation }
 import ./reporting { in_form }
@@ -21,27 +22,28 @@ pub proof fn rest_is_still_best(
   nodes: [Node],
   form: Form,
   before: Progress,
+  skip: Bool,
   order: [Int],
   count: Int,
   after: Progress,
 ) {
   require is_in_range(nodes),
     is_possible(nodes, form, before),
-    is_best_rest(nodes, form, before, order)
+    is_best_rest(nodes, form, before, skip, order)
   require has_done_on_time(nodes, before, order, count, after), nodes.size <= 1 << 48
-  claim is_possible(nodes, form, after) and is_best_rest(nodes, form, after, order[count..])
+  claim is_possible(nodes, form, after) and is_best_rest(nodes, form, after, skip, order[count..])
 
   (start, rest) = (order[..count], order[count..])
-  rest_is_still_valid(nodes, form, before, order, count, after)
-  progress_is_still_possible(nodes, form, before, order, count, after)
+  rest_is_still_valid(nodes, form, before, skip, order, count, after)
+  progress_is_still_possible(nodes, form, before, skip, order, count, after)
   prove order == start + rest
   prove every other: List<Int> {
-    if is_valid_rest(nodes, form, after, other) {
+    if is_valid_rest(nodes, form, after, skip, other) {
       is_no_worse_from(after.time, nodes, form, rest, other)
     }
   } by {
-    rival_was_valid(nodes, form, before, order, count, after, other)
-    valid_rests_have_same_nodes(nodes, form, after, rest, other)
+    rival_was_valid(nodes, form, before, skip, order, count, after, other)
+    valid_rests_have_same_nodes(nodes, form, after, skip, rest, other)
     pigeonhole_in_range(start + other, node => node, 0, nodes.size)
 
     // The plan beat this rival when it was made.
@@ -51,32 +53,76 @@ pub proof fn rest_is_still_best(
   }
 }
 
-proof fn rest_is_still_valid(
+// A valuable node that's been done since waited only for nodes that are done too, so an open node
+// hasn't lost its reason to be in the order.
+proof fn same_nodes_are_skipped(
   nodes: [Node],
   form: Form,
   before: Progress,
+  skip: Bool,
   order: [Int],
   count: Int,
   after: Progress,
 ) {
-  require is_valid_rest(nodes, form, before, order),
+  require is_in_range(nodes), is_possible(nodes, form, before)
+  require is_valid_rest(nodes, form, before, skip, order),
     has_done_on_time(nodes, before, order, count, after)
-  claim is_valid_rest(nodes, form, after, order[count..])
+  claim every node in 0..nodes.size {
+    is_skipped(nodes, form, after, skip, node) == is_skipped(nodes, form, before, skip, node)
+  }
+
+  start = order[..count]
+  prove every node in 0..nodes.size {
+    after.done.has(node) == (before.done.has(node) or start.has(node))
+  }
+
+  prove every node in 0..nodes.size {
+    is_open(nodes, form, after, node)
+      == (is_open(nodes, form, before, node) and not start.has(node))
+  }
+
+  prove every node in 0..nodes.size {
+    every other in after.done {
+      if is_or_waits_for(nodes, form, other, node) { after.done.has(node) }
+    }
+  } by {
+    if is_or_waits_for(nodes, form, other, node) {
+      rank_follows_waiting(nodes, form, at => if after.done.has(at) { 0 } else { 1 }, other, node)
+    }
+  }
+}
+
+proof fn rest_is_still_valid(
+  nodes: [Node],
+  form: Form,
+  before: Progress,
+  skip: Bool,
+  order: [Int],
+  count: Int,
+  after: Progress,
+) {
+  require is_in_range(nodes), is_possible(nodes, form, before)
+  require is_valid_rest(nodes, form, before, skip, order),
+    has_done_on_time(nodes, before, order, count, after)
+  claim is_valid_rest(nodes, form, after, skip, order[count..])
+
+  same_nodes_are_skipped(nodes, form, before, skip, order, count, after)
 }
 
 proof fn progress_is_still_possible(
   nodes: [Node],
   form: Form,
   before: Progress,
+  skip: Bool,
   order: [Int],
   count: Int,
   after: Progress,
 ) {
   require is_in_range(nodes),
     is_possible(nodes, form, before),
-    is_valid_rest(nodes, form, before, order)
+    is_valid_rest(nodes, form, before, skip, order)
   require has_done_on_time(nodes, before, order, count, after),
-    is_valid_rest(nodes, form, after, order[count..])
+    is_valid_rest(nodes, form, after, skip, order[count..])
   claim is_possible(nodes, form, after)
 
   start = order[..count]
@@ -106,21 +152,24 @@ proof fn rival_was_valid(
   nodes: [Node],
   form: Form,
   before: Progress,
+  skip: Bool,
   order: [Int],
   count: Int,
   after: Progress,
   rival: [Int],
 ) {
-  require is_valid_rest(nodes, form, before, order),
+  require is_in_range(nodes), is_possible(nodes, form, before)
+  require is_valid_rest(nodes, form, before, skip, order),
     has_done_on_time(nodes, before, order, count, after)
-  require is_valid_rest(nodes, form, after, rival)
-  claim is_valid_rest(nodes, form, before, order[..count] + rival)
+  require is_valid_rest(nodes, form, after, skip, rival)
+  claim is_valid_rest(nodes, form, before, skip, order[..count] + rival)
 
   start = order[..count]
   prove every node in 0..nodes.size {
     after.done.has(node) == (before.done.has(node) or start.has(node))
   }
 
+  same_nodes_are_skipped(nodes, form, before, skip, order, count, after)
   ready_runs_join(nodes, form, before.done, start, rival)
 }
 
@@ -128,29 +177,32 @@ proof fn valid_rests_have_same_nodes(
   nodes: [Node],
   form: Form,
   progress: Progress,
+  skip: Bool,
   a: [Int],
   b: [Int],
 ) {
-  require is_valid_rest(nodes, form, progress, a), is_valid_rest(nodes, form, progress, b)
+  require is_valid_rest(nodes, form, progress, skip, a),
+    is_valid_rest(nodes, form, progress, skip, b)
   claim is_permutation(a, b)
 
-  same_nodes_are_a_permutation(a, nodes.size, node => is_left(nodes, form, progress, node))
-  same_nodes_are_a_permutation(b, nodes.size, node => is_left(nodes, form, progress, node))
+  same_nodes_are_a_permutation(a, nodes.size, node => is_left(nodes, form, progress, skip, node))
+  same_nodes_are_a_permutation(b, nodes.size, node => is_left(nodes, form, progress, skip, node))
 }
 
 pub proof fn only_one_rest_is_best(
   nodes: [Node],
   form: Form,
   progress: Progress,
+  skip: Bool,
   a: [Int],
   b: [Int],
 ) {
-  require is_best_rest(nodes, form, progress, a),
-    is_best_rest(nodes, form, progress, b),
+  require is_best_rest(nodes, form, progress, skip, a),
+    is_best_rest(nodes, form, progress, skip, b),
     nodes.size <= 1 << 48
   claim a == b
 
-  valid_rests_have_same_nodes(nodes, form, progress, a, b)
+  valid_rests_have_same_nodes(nodes, form, progress, skip, a, b)
   pigeonhole_in_range(a, node => node, 0, nodes.size)
   prove is_no_worse_from(progress.time, nodes, form, a, b)
     and is_no_worse_from(progress.time, nodes, form, b, a)

@@ -35,25 +35,26 @@ pub proof fn resumed_order_is_best(
   nodes: [Node],
   form: Form,
   progress: Progress,
+  skip: Bool,
   others: [Int],
   part: [Node],
   found: [Int],
 ) {
   spec order = progress.committed + renamed(others, found)
 
-  require are_the_others(nodes, form, progress, others), is_cut(nodes, others, part)
-  require is_best_order(part, form, found), is_valid_rest(nodes, form, progress, order)
+  require are_the_others(nodes, form, progress, skip, others), is_cut(nodes, others, part)
+  require is_best_order(part, form, found), is_valid_rest(nodes, form, progress, skip, order)
   require others.size <= 1 << 48
 
-  claim is_best_rest(nodes, form, progress, order)
+  claim is_best_rest(nodes, form, progress, skip, order)
 
   prove every other: List<Int> {
-    if is_valid_rest(nodes, form, progress, other) {
+    if is_valid_rest(nodes, form, progress, skip, other) {
       is_no_worse_from(progress.time, nodes, form, order, other)
     }
   } by {
     rival = numbered(others, other[progress.committed.size..])
-    rival_orders_the_part(nodes, form, progress, others, part, other)
+    rival_orders_the_part(nodes, form, progress, skip, others, part, other)
     each_once_is_an_arrangement(rival, part.size)
     renaming_keeps_verdict(nodes, form, others, part, found, rival)
     same_start_keeps_verdict(
@@ -70,11 +71,11 @@ pub proof fn resumed_order_is_best(
 // With no progress, the cut list is the whole one.
 pub proof fn whole_order_is_best_rest(nodes: [Node], form: Form, order: [Int]) {
   require is_in_range(nodes), is_best_order(nodes, form, order), nodes.size <= 1 << 48
-  claim is_best_rest(nodes, form, Progress {}, order)
+  claim is_best_rest(nodes, form, Progress {}, false, order)
 
   all = range_list(0, nodes.size)
   each_once_is_an_arrangement(order, nodes.size)
-  resumed_order_is_best(nodes, form, Progress {}, all, nodes, order)
+  resumed_order_is_best(nodes, form, Progress {}, false, all, nodes, order)
 }
 
 // These kept nodes, by their numbers in the part.
@@ -86,12 +87,13 @@ proof fn rival_orders_the_part(
   nodes: [Node],
   form: Form,
   progress: Progress,
+  skip: Bool,
   others: [Int],
   part: [Node],
   order: [Int],
 ) {
-  require are_the_others(nodes, form, progress, others), is_cut(nodes, others, part)
-  require is_valid_rest(nodes, form, progress, order)
+  require are_the_others(nodes, form, progress, skip, others), is_cut(nodes, others, part)
+  require is_valid_rest(nodes, form, progress, skip, order)
 
   spec rest = order[progress.committed.size..]
   spec rival = numbered(others, rest)
@@ -105,9 +107,9 @@ proof fn rival_orders_the_part(
       if is_prerequisite(part, form, first, second) { i < j }
     }
   } by {
-    skipped = progress.committed.size
-    prove is_prerequisite(nodes, form, order[skipped + i], order[skipped + j])
-    prove order[..skipped + j].has(order[skipped + i])
+    shift = progress.committed.size
+    prove is_prerequisite(nodes, form, order[shift + i], order[shift + j])
+    prove order[..shift + j].has(order[shift + i])
   }
 }
 

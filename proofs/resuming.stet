@@ -5,18 +5,26 @@ import ../holding { Held }
 import ../plan { Form }
 import ../progress { Progress }
 import ../progress_rules {
-  all_named, are_distinct_nodes, are_ready_in_turn, are_the_held, duration_left, is_held, is_left,
-  is_or_waits_for, is_possible, is_prerequisite, is_valid_order, is_valid_rest,
+  all_named, are_distinct_nodes, are_ready_in_turn, are_the_held, are_the_skipped, duration_left,
+  is_held, is_left, is_or_waits_for, is_possible, is_prerequisite, is_valid_order, is_valid_rest,
 }
 import ../rules { has_each_once, is_in_range, total_duration }
 import ../tree { Node }
 import ./ancestry { rank_follows_waiting, waiting_is_passed_on }
 import ./cutting { are_rising_nodes, is_cut, renamed }
 import ./orders { distinct_nodes_are_each_once, same_nodes_are_a_permutation }
+import ./worth { prerequisite_is_worth_doing }
 
-pub spec fn are_the_others(nodes: [Node], form: Form, progress: Progress, others: [Int]) -> Bool {
+pub spec fn are_the_others(
+  nodes: [Node],
+  form: Form,
+  progress: Progress,
+  skip: Bool,
+  others: [Int],
+) -> Bool {
   are_rising_nodes(others, nodes.size) and every node in 0..nodes.size {
-    others.has(node) == (is_left(nodes, form, progress, node) and not progress.committed.has(node))
+    others.has(node)
+      == (is_left(nodes, form, progress, skip, node) and not progress.committed.has(node))
   }
 }
 
@@ -55,15 +63,16 @@ pub proof fn resumed_order_is_valid(
   nodes: [Node],
   form: Form,
   progress: Progress,
+  skip: Bool,
   whole: [Int],
   others: [Int],
   part: [Node],
   found: [Int],
 ) {
   require is_in_range(nodes), is_valid_order(nodes, form, whole), is_possible(nodes, form, progress)
-  require are_the_others(nodes, form, progress, others), is_cut(nodes, others, part)
+  require are_the_others(nodes, form, progress, skip, others), is_cut(nodes, others, part)
   require is_valid_order(part, form, found)
-  claim is_valid_rest(nodes, form, progress, progress.committed + renamed(others, found))
+  claim is_valid_rest(nodes, form, progress, skip, progress.committed + renamed(others, found))
 
   named_nodes_are_apart(progress, nodes.size)
   started_nodes_are_not_held(nodes, form, progress)
@@ -79,6 +88,7 @@ pub proof fn resumed_order_is_valid(
     }
   } by {
     prerequisite_is_not_held(nodes, form, progress.blocked, whole, first, node)
+    prerequisite_is_worth_doing(nodes, form, progress, whole, first, node)
     if others.has(first) {
       kept_prerequisite_is_earlier(nodes, form, others, part, found, first, place)
     }
@@ -135,24 +145,37 @@ proof fn kept_prerequisite_is_earlier(
   claim renamed(kept, found)[..place].has(first)
 }
 
-pub proof fn rest_takes_the_time_left(nodes: [Node], form: Form, progress: Progress, order: [Int]) {
-  require is_valid_rest(nodes, form, progress, order)
-  claim total_duration(nodes, order) == duration_left(nodes, form, progress)
+pub proof fn rest_takes_the_time_left(
+  nodes: [Node],
+  form: Form,
+  progress: Progress,
+  skip: Bool,
+  order: [Int],
+) {
+  require is_valid_rest(nodes, form, progress, skip, order)
+  claim total_duration(nodes, order) == duration_left(nodes, form, progress, skip)
 
-  same_nodes_are_a_permutation(order, nodes.size, node => is_left(nodes, form, progress, node))
+  same_nodes_are_a_permutation(
+    order,
+    nodes.size,
+    node => is_left(nodes, form, progress, skip, node),
+  )
 }
 
 pub proof fn no_node_is_lost(
   nodes: [Node],
   form: Form,
   progress: Progress,
+  skip: Bool,
   held: [Held],
+  skipped: [Int],
   order: [Int],
 ) {
   require is_in_range(nodes), is_possible(nodes, form, progress)
   require are_the_held(nodes, form, progress.blocked, held),
-    is_valid_rest(nodes, form, progress, order)
-  claim has_each_once(progress.done + held.map(found => found.node) + order, nodes.size)
+    is_valid_rest(nodes, form, progress, skip, order)
+  require are_the_skipped(nodes, form, progress, skip, skipped)
+  claim has_each_once(progress.done + held.map(found => found.node) + skipped + order, nodes.size)
 
   named_nodes_are_apart(progress, nodes.size)
   started_nodes_are_not_held(nodes, form, progress)
@@ -162,5 +185,5 @@ pub proof fn no_node_is_lost(
     waiting.has(node) == is_held(nodes, form, progress.blocked, node)
   }
 
-  distinct_nodes_are_each_once(progress.done + waiting + order, nodes.size)
+  distinct_nodes_are_each_once(progress.done + waiting + skipped + order, nodes.size)
 }

@@ -1,0 +1,97 @@
+// Why the nodes that lead to nothing of value can be skipped, and no others are.
+
+import ../plan { Form }
+import ../progress { Progress }
+import ../progress_rules {
+  are_the_skipped, is_open, is_or_waits_for, is_prerequisite, is_valid_order, is_valid_rest,
+  is_worth_doing, leads_to_value,
+}
+import ../rules { is_in_range }
+import ../tree { Node }
+import ./ancestry { waiting_is_passed_on }
+import ./cutting { are_rising_nodes }
+import ./resuming { are_the_others }
+
+// The open nodes that lead to a valuable one are kept, and the rest are skipped.
+pub spec fn is_split(nodes: [Node], form: Form, open: [Int], kept: [Int], skipped: [Int]) -> Bool {
+  are_rising_nodes(kept, nodes.size)
+    and are_rising_nodes(skipped, nodes.size)
+    and every node in 0..nodes.size {
+      kept.has(node) == (open.has(node) and leads_to_value(nodes, form, open, node))
+        and skipped.has(node) == (open.has(node) and not kept.has(node))
+    }
+}
+
+pub proof fn split_finds_the_skipped(
+  nodes: [Node],
+  form: Form,
+  progress: Progress,
+  skip: Bool,
+  open: [Int],
+  others: [Int],
+  skipped: [Int],
+) {
+  require is_in_range(nodes), are_rising_nodes(open, nodes.size)
+  require every node in 0..nodes.size { open.has(node) == is_open(nodes, form, progress, node) }
+  require if skip {
+    is_split(nodes, form, open, others, skipped)
+  } else {
+    others == open and skipped.is_empty()
+  }
+
+  claim are_the_others(nodes, form, progress, skip, others)
+  claim are_the_skipped(nodes, form, progress, skip, skipped)
+  claim every node in skipped { skip and 0 <= node < nodes.size and nodes[node].weight == 0 }
+
+  prove every node in 0..nodes.size {
+    leads_to_value(nodes, form, open, node) == is_worth_doing(nodes, form, progress, node)
+  }
+
+  prove every node in skipped { is_or_waits_for(nodes, form, node, node) }
+}
+
+// What waits for a node waits for its prerequisite too. That's `waiting_is_passed_on`, backward.
+pub proof fn prerequisite_is_worth_doing(
+  nodes: [Node],
+  form: Form,
+  progress: Progress,
+  whole: [Int],
+  first: Int,
+  second: Int,
+) {
+  require is_in_range(nodes), is_valid_order(nodes, form, whole)
+  require is_prerequisite(nodes, form, first, second)
+  claim if is_worth_doing(nodes, form, progress, second) {
+    is_worth_doing(nodes, form, progress, first)
+  }
+
+  prove every other in 0..nodes.size {
+    if is_or_waits_for(nodes, form, other, second) { is_or_waits_for(nodes, form, other, first) }
+  } by {
+    if is_or_waits_for(nodes, form, other, second) {
+      waiting_is_passed_on(nodes, form.opposite(), whole.reversed(), second, first, other)
+    }
+  }
+}
+
+// The valuable node that a kept one leads to isn't skipped, so it's in the order too.
+pub proof fn order_leads_to_value(
+  nodes: [Node],
+  form: Form,
+  progress: Progress,
+  skip: Bool,
+  order: [Int],
+) {
+  require is_valid_rest(nodes, form, progress, skip, order)
+  claim if skip {
+    every node in order {
+      progress.committed.has(node) or leads_to_value(nodes, form, order, node)
+    }
+  }
+
+  prove every other in 0..nodes.size {
+    if nodes[other].weight > 0 and is_open(nodes, form, progress, other) { order.has(other) }
+  } by {
+    prove is_or_waits_for(nodes, form, other, other)
+  }
+}
