@@ -15,7 +15,7 @@ import ./ancestry { rank_follows_waiting }
 import ./best_rest { same_start_keeps_verdict }
 import ./orders { same_nodes_are_a_permutation }
 import ./reporting { in_form }
-import ./resuming { named_nodes_are_apart, ready_runs_join }
+import ./resuming { distinct_runs_join, named_nodes_are_apart, ready_runs_join }
 import ./stability { only_one_order_wins }
 
 pub proof fn rest_is_still_best(
@@ -140,12 +140,6 @@ proof fn progress_is_still_possible(
   distinct_runs_join(after.done, after.committed, nodes.size)
   distinct_runs_join(after.done + after.committed, after.blocked, nodes.size)
   prove are_ready_at_once(nodes, form, after.done, after.done)
-}
-
-proof fn distinct_runs_join(a: [Int], b: [Int], count: Int) {
-  require are_distinct_nodes(a, count), are_distinct_nodes(b, count)
-  require every node in b { not a.has(node) }
-  claim are_distinct_nodes(a + b, count)
 }
 
 proof fn rival_was_valid(

@@ -40,6 +40,12 @@ pub proof fn named_nodes_are_apart(progress: Progress, count: Int) {
   claim every node in progress.committed { not progress.blocked.has(node) }
 }
 
+pub proof fn distinct_runs_join(a: [Int], b: [Int], count: Int) {
+  require are_distinct_nodes(a, count), are_distinct_nodes(b, count)
+  require every node in b { not a.has(node) }
+  claim are_distinct_nodes(a + b, count)
+}
+
 // A done or committed node waits only for others of those, and none of them is blocked.
 proof fn started_nodes_are_not_held(nodes: [Node], form: Form, progress: Progress) {
   require is_in_range(nodes), is_possible(nodes, form, progress)
@@ -185,5 +191,9 @@ pub proof fn no_node_is_lost(
     waiting.has(node) == is_held(nodes, form, progress.blocked, node)
   }
 
+  // Joining one run at a time spares the prover a long search, which each importer would repeat.
+  distinct_runs_join(progress.done, waiting, nodes.size)
+  distinct_runs_join(progress.done + waiting, skipped, nodes.size)
+  distinct_runs_join(progress.done + waiting + skipped, order, nodes.size)
   distinct_nodes_are_each_once(progress.done + waiting + skipped + order, nodes.size)
 }

@@ -42,12 +42,6 @@ pub proof fn split_finds_the_skipped(
   claim are_the_others(nodes, form, progress, skip, others)
   claim are_the_skipped(nodes, form, progress, skip, skipped)
   claim every node in skipped { skip and 0 <= node < nodes.size and nodes[node].weight == 0 }
-
-  prove every node in 0..nodes.size {
-    leads_to_value(nodes, form, open, node) == is_worth_doing(nodes, form, progress, node)
-  }
-
-  prove every node in skipped { is_or_waits_for(nodes, form, node, node) }
 }
 
 // What waits for a node waits for its prerequisite too. That's `waiting_is_passed_on`, backward.
@@ -87,11 +81,5 @@ pub proof fn order_leads_to_value(
     every node in order {
       progress.committed.has(node) or leads_to_value(nodes, form, order, node)
     }
-  }
-
-  prove every other in 0..nodes.size {
-    if nodes[other].weight > 0 and is_open(nodes, form, progress, other) { order.has(other) }
-  } by {
-    prove is_or_waits_for(nodes, form, other, other)
   }
 }
