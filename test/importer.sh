@@ -43,6 +43,10 @@ fn main() {
     for group in rest.groups { Console.print("{rest.order[group.start..group.end]}") }
     for held in rest.held { Console.print("{held.node} is held, and weighs {more[held.node].weight}") }
   }
+
+  spare = nodes[..] + [Node { duration: 7, weight: 0 }]
+  lean = horn.replan(spare, :parents_first, skip_worthless: true)
+  for node in lean.skipped { Console.print("{node} is skipped, which saves {spare[node].duration}") }
 }
 END
 
@@ -67,4 +71,5 @@ diff - printed <<'END'
 [1]
 [0]
 2 is held, and weighs 9
+2 is skipped, which saves 7
 END
