@@ -134,7 +134,7 @@ Of `replan`:
 - That the groups and merges are, step for step, those of the method done on plain lists. The conditions above are proved, but not that only one list of merges meets them.
 - That a replan's groups and merges are, step for step, those of the others' own plan, and so those of the whole list's if there's no progress.
 - That free nodes don't disturb the order of nodes that have both a duration and a weight. It's tested by adding empty folders to trees.
-- That a program that says `must not panic` and `must terminate` can use the package. Its release proves those again, and test/importer.sh tries one.
+- That a program that says `must not panic` and `must terminate` can use the package. Its release proves those again, and slow/importer.sh tries one. That's run by hand, and not with the other tests.
 - The wording of each `Problem` and `ProgressProblem`.
 - The speed. test/large.stet runs a million nodes in seven shapes and as one cycle, and plans each shape again part-way through. It prints the times, and fails if a call takes over 30 seconds.
 
