@@ -90,19 +90,48 @@ A node's *prerequisites* are its parent, or its children when children come firs
 | A replan's | Is |
 |-|-|
 | `held` | Each `node` that's blocked or waits for a blocked one, in the list's order. Its `cause` is itself if it's blocked, or else the earliest in the list of the blocked nodes that it waits for. |
-| `order` | The committed nodes, and then all the others that are neither done nor held. Those come as they would in a plan of them alone, without their links to the nodes left out, so ties go as above. |
-| `finish_times` | When each node is finished, by node, counting on from `time` with no pauses. It's none for a done or held node. |
+| `skipped` | The nodes that were [skipped](#skip-the-work-thats-worth-nothing), in the list's order. It's empty unless you ask for that. |
+| `order` | The committed nodes, and then all the others that aren't done, held or skipped. Those come as they would in a plan of them alone, without their links to the nodes left out, so ties go as above. |
+| `finish_times` | When each node is finished, by node, counting on from `time` with no pauses. It's none for a done, held or skipped node. |
 | `weighted_sum` | The sum over the nodes in the order, at those times. |
 | `groups`, `merges` | Those of that plan of the others, with ranges in this `order`. A committed node is in no group. |
 
-**Refusals.** A fault in the list is a `Problem`, as above, even among done or held nodes. Otherwise a call fails with the first `ProgressProblem` that applies:
+**Refusals.** A fault in the list is a `Problem`, as above, even among done, held or skipped nodes. Otherwise a call fails with the first `ProgressProblem` that applies:
 1. `:negative_time`.
 2. `:unknown_node(number)` or `:named_twice(node)`, for the first such number in `done`, then `committed`, then `blocked`.
 3. `:done_too_soon(node)`, for the first done node with a prerequisite that isn't done.
 4. `:committed_too_soon(node)`, for the first committed node with a prerequisite that's neither done nor committed before it.
-5. `:finish_time_too_large`, if a finishing time would be above 2^63 - 1.
+5. `:finish_time_too_large`, if a finishing time would be above 2^63 - 1. Only the nodes in the order count.
 
 **Speed.** It takes O(n log n) time, for any progress. It plans the whole list to check it, and then plans what's left, so it's never faster than a plan of the whole list, however little is left. A million nodes took 0.1 to 4.3 seconds.
+
+## Skip the work that's worth nothing
+Pass `skip_worthless: true` to `horn.replan`, in either form and with or without progress, to leave out nodes of weight 0. It's off by default.
+
+```stet
+import local/horn { Node }
+
+fn main() {
+  nodes = [
+    Node { duration: 20, weight: 4 },
+    Node { parent: 0, duration: 40, weight: 0 },  // This is out of sight.
+    Node { duration: 25, weight: 0 },  // This is worth nothing itself, but the next waits for it.
+    Node { parent: 2, duration: 10, weight: 30 },
+  ]
+
+  plan = horn.replan(nodes, :parents_first, skip_worthless: true)
+  Console.print("{plan.order}")  // [2, 3, 0]
+  Console.print("{plan.skipped}")  // [1]
+}
+```
+
+A node of weight 0 is skipped, whatever its duration, unless:
+- It's done, committed or held. It stays so.
+- A node in the order that has a weight waits for it. Prerequisites still come first, so it's planned like any other. A held node isn't in the order, so it keeps nothing from being skipped.
+
+A skipped node isn't in the order or in any group, takes no time and has no finishing time. The others get the order, groups and merges that they'd have alone. Each call decides afresh, so don't mark a skipped node as done: it comes back if it gains a weight, or if a valuable node that waits for it is no longer held.
+
+It still takes O(n log n) time. A million nodes took 0.2 to 5.2 seconds, and mostly under 2.
 
 ## What's proved
 These hold for every input, in both forms. Nothing is left to a check at run time. The claims are in horn.stet and proved.stet, their terms in rules.stet, explanation.stet and progress_rules.stet, and the reasons in proofs/.
@@ -120,22 +149,25 @@ Of `parents_first` and `children_first`:
 - A call succeeds exactly when the numbers are in range and some order is valid. It never panics or runs forever, though it can run out of memory.
 - A refusal is true: the node that it names has that fault or is on a cycle, or the total is too large. Of several faults, it's the one that NOTES.md puts first. Of the nodes on cycles, any may be named.
 
-Of `replan`:
-- Every node is done, held or in the order, and just one of those, once. The order starts with the committed nodes, and nothing is in it unless its prerequisites are done or come before it.
+Of `replan`, with skipping on or off:
+- Every node is done, held, skipped or in the order, and just one of those, once. The order starts with the committed nodes, and nothing is in it unless its prerequisites are done or come before it.
 - The held nodes, their order and their causes are as described above.
-- No other valid order of those nodes that starts with the committed ones has a smaller weighted sum. Ties go by the same rule, which leaves only one possible order.
+- The skipped nodes and their order are as described above. A node with a weight above 0 is never skipped, and with skipping off none is.
+- With skipping on, each node in the order is committed, has a weight, or is waited for by one in the order that has.
+- No other valid order of the same nodes that starts with the committed ones has a smaller weighted sum. Ties go by the same rule, which leaves only one possible order.
 - The finishing times and the weighted sum are right for the order, and no other node has a time.
 - If you do the first nodes of a plan on time, mark them done and ask again at that time with nothing else changed, the call succeeds, and the rest keeps its order and its finishing times.
-- With no progress, the order, the times and the sum are those of the two calls above.
+- With no progress and skipping off, the order, the times and the sum are those of the two calls above.
 - The groups and merges meet the conditions above, except that they cover only the order after the committed nodes.
 - A call succeeds exactly when none of the refusals applies. A refusal is true, and is the first that applies. It never panics or runs forever, though it can run out of memory.
 
 ## What's only tested
 - That the groups and merges are, step for step, those of the method done on plain lists. The conditions above are proved, but not that only one list of merges meets them.
-- That a replan's groups and merges are, step for step, those of the others' own plan, and so those of the whole list's if there's no progress.
+- That a replan's groups and merges are, step for step, those of the others' own plan, and so those of the whole list's if there's no progress and skipping is off.
+- That the weighted sum is the same with skipping on as with it off.
 - That free nodes don't disturb the order of nodes that have both a duration and a weight. It's tested by adding empty folders to trees.
 - That a program that says `must not panic` and `must terminate` can use the package. Its release proves those again, and slow/importer.sh tries one. That's run by hand, and not with the other tests.
 - The wording of each `Problem` and `ProgressProblem`.
-- The speed. test/large.stet runs a million nodes in seven shapes and as one cycle, and plans each shape again part-way through. It prints the times, and fails if a call takes over 30 seconds.
+- The speed. test/large.stet runs a million nodes in seven shapes and as one cycle, and plans each shape again, part-way through and with skipping. It prints the times, and fails if a call takes over 30 seconds.
 
-The tests also compare the orders and their ties with a search of all valid ones, on small trees with and without free nodes, and try mixes of faults in lists of up to three nodes. They compare `replan` with such a search and a plain model of its rules, on random progress, both possible and not.
+The tests also compare the orders and their ties with a search of all valid ones, on small trees with and without free nodes, and try mixes of faults in lists of up to three nodes. They compare `replan` with such a search and a plain model of its rules, on random progress, both possible and not, with skipping on and off.
