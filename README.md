@@ -145,25 +145,26 @@ Of `parents_first` and `children_first`:
 - Each group that's reported is a run of the order, and has that run's duration and weight. Its `lead` is its first node, or its last when children come first, and the others descend from that.
 - The final groups cover the order, with no gap or overlap. Their ratios never rise, and equal ones are in the order of their leads.
 - The merges are made from the highest ratio down, with ties to the earlier lead. When children come first it's from the lowest up, with ties to the later.
-- Each merge's `into` is the lead of the group that held the parent at that point, and the merged group was due before that one, by the same rule. Starting from single nodes, the merges build exactly the groups that are reported.
+- Each merge's `into` is the lead of the group that held the parent at that point. By the rule above, that group's own turn hadn't come yet.
+- Starting from single nodes, the merges build exactly the groups that are reported.
 - A call succeeds exactly when the numbers are in range and some order is valid. It never panics or runs forever, though it can run out of memory.
-- A refusal is true: the node that it names has that fault or is on a cycle, or the total is too large. Of several faults, it's the one that NOTES.md puts first. Of the nodes on cycles, any may be named.
+- A refusal is true: the node that it names has that fault or is on a cycle, or the total is too large. Of several faults, it's the one that NOTES.md puts first. If there's a cycle, any node on one may be named.
 
-Of `replan`, with skipping on or off:
+Of `replan`, with skipping on or off unless a line says which:
 - Every node is done, held, skipped or in the order, and just one of those, once. The order starts with the committed nodes, and nothing is in it unless its prerequisites are done or come before it.
 - The held nodes, their order and their causes are as described above.
 - The skipped nodes and their order are as described above. A node with a weight above 0 is never skipped, and with skipping off none is.
-- With skipping on, each node in the order is committed, has a weight, or is waited for by one in the order that has.
+- With skipping on, a node of weight 0 is in the order only if it's committed, or a node in the order that has a weight waits for it.
 - No other valid order of the same nodes that starts with the committed ones has a smaller weighted sum. Ties go by the same rule, which leaves only one possible order.
 - The finishing times and the weighted sum are right for the order, and no other node has a time.
 - If you do the first nodes of a plan on time, mark them done and ask again at that time with nothing else changed, the call succeeds, and the rest keeps its order and its finishing times.
-- With no progress and skipping off, the order, the times and the sum are those of the two calls above.
-- The groups and merges meet the conditions above, except that they cover only the order after the committed nodes.
+- With no progress and skipping off, the order, the times and the sum are those of `parents_first` or `children_first`.
+- The groups cover just the order after the committed nodes. Otherwise they and the merges follow the rules for a whole plan, but it's only tested that no merge goes `into` a done, committed, held or skipped node.
 - A call succeeds exactly when none of the refusals applies. A refusal is true, and is the first that applies. It never panics or runs forever, though it can run out of memory.
 
 ## What's only tested
-- That the groups and merges are, step for step, those of the method done on plain lists. The conditions above are proved, but not that only one list of merges meets them.
-- That a replan's groups and merges are, step for step, those of the others' own plan, and so those of the whole list's if there's no progress and skipping is off.
+- That the groups and merges are, step for step, those of a slow, simple version of Horn's method. The rules above are proved, but not that only one list of merges meets them.
+- That a replan's groups and merges are, step for step, those that the nodes after the committed ones would get if they were planned alone. With no progress and skipping off, that's the whole list's plan.
 - That the weighted sum is the same with skipping on as with it off.
 - That free nodes don't disturb the order of nodes that have both a duration and a weight. It's tested by adding empty folders to trees.
 - That a program that says `must not panic` and `must terminate` can use the package. Its release proves those again, and slow/importer.sh tries one. That's run by hand, and not with the other tests.
