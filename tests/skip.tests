@@ -112,9 +112,80 @@ test "a node of weight 0 is kept if a valuable one waits for it" {
     is Replan { order: [2, 1, 4], skipped: [0, 3], .. }
 }
 
-test "a node of weight 0 is skipped if only held ones wait for it" {
+test "a node of weight 0 is kept if the valuable one that waits for it is held" {
   progress = Progress { blocked: [4] }
-  expect skip_in(chain, progress) is Replan { order: [], skipped: [0, 3], .. }
+  expect skip_in(chain, progress) is Replan { order: [3, 0], skipped: [], .. }
   expect horn.replan(chain, :children_first, progress, skip_worthless: true)
-    is Replan { order: [], skipped: [1, 2], .. }
+    is Replan { order: [2, 1], skipped: [], .. }
+}
+
+// A product, its three parts, and a spare that nothing needs.
+const assembly: List<Node> = [
+  Node { duration: 10, weight: 30 },
+  Node { parent: 0, duration: 40, weight: 0 },
+  Node { parent: 0, duration: 25, weight: 0 },
+  Node { parent: 0, duration: 5, weight: 0 },
+  Node { duration: 7, weight: 0 },
+]
+
+fn assemble(progress: Progress) -> Replan {
+  horn.replan(assembly, :children_first, progress, skip_worthless: true)
+}
+
+test "the other parts are made while one is late" {
+  plan = assemble(Progress { blocked: [3] })
+  expect plan is Replan { order: [1, 2], weighted_sum: 0, skipped: [4], .. }
+  expect plan.finish_times == [none, 40, 65, none, none]
+  expect plan.held == [Held { node: 0, cause: 3 }, Held { node: 3, cause: 3 }]
+
+  later = assemble(Progress { time: 65, done: [1, 2] })
+  expect later is Replan { order: [3, 0], weighted_sum: 2400, skipped: [4], .. }
+  expect later.finish_times == [80, none, none, 70, none]
+}
+
+test "a node that's kept for a held one isn't brought forward" {
+  nodes = [
+    Node { duration: 25, weight: 0 },
+    Node { parent: 0, duration: 10, weight: 30 },
+    Node { duration: 100, weight: 1 },
+  ]
+
+  plan = skip_in(nodes, Progress { blocked: [1] })
+  expect plan is Replan { order: [2, 0], weighted_sum: 100, skipped: [], .. }
+  expect plan.finish_times == [125, none, 100]
+  expect horn.replan(nodes, :parents_first, Progress { blocked: [1] }) == plan
+
+  early = skip_in(nodes, Progress { committed: [0], blocked: [1] })
+  expect early.order == [0, 2] and early.finish_times == [25, none, 125]
+}
+
+test "a held node of weight 0 keeps nothing by itself, but a valuable one behind it does" {
+  var nodes = [
+    Node { duration: 25, weight: 0 },
+    Node { parent: 0, duration: 5, weight: 0 },
+    Node { parent: 1, duration: 10, weight: 30 },
+    Node { parent: 0, duration: 8, weight: 0 },
+  ]
+
+  plan = skip_in(nodes, Progress { blocked: [1] })
+  expect plan.order == [0] and plan.skipped == [3]
+  expect plan.finish_times == [25, none, none, none]
+  expect plan.held == [Held { node: 1, cause: 1 }, Held { node: 2, cause: 1 }]
+
+  nodes[2].weight = 0
+  given_up = skip_in(nodes, Progress { blocked: [1] })
+  expect given_up.order == [] and given_up.skipped == [0, 3] and given_up.held == plan.held
+}
+
+test "a node that's kept for a held one counts toward the end of the clock" {
+  plan = assemble(Progress { time: most - 65, blocked: [3] })
+  expect plan.order == [1, 2] and plan.finish_times[2] == most
+  expect assemble(Progress { time: most - 64, blocked: [3] }) fails :finish_time_too_large
+}
+
+test "a skipped node's duration counts toward the list's total" {
+  (useful, endless) = (Node { duration: 1, weight: 1 }, Node { duration: most, weight: 0 })
+  expect skip_in([useful, endless]) fails :total_duration_too_large
+  expect skip_in([useful, Node { ..endless, duration: most - 1 }])
+    is Replan { order: [0], skipped: [1], .. }
 }
