@@ -12,8 +12,8 @@ import ./plan
 import ./progress
 import ./progress_rules {
   are_the_held, are_the_skipped, duration_left, has_true_times_from, is_best_rest,
-  is_explained_after, is_forest, is_possible, is_true_progress_problem, is_valid_order,
-  is_valid_rest, leads_to_value,
+  is_explained_after, is_forest, is_or_waits_for, is_possible, is_true_progress_problem,
+  is_valid_order, is_valid_rest, leads_to_value,
 }
 import ./proofs/ancestry
 import ./proofs/best_rest { is_best_order }
@@ -189,6 +189,15 @@ pub fn replan(
   claim if succeeds {
     every node in result.skipped {
       skip_worthless and 0 <= node < nodes.size and nodes[node].weight == 0
+    }
+  }
+
+  // Nor is a node that one with a weight waits for, whatever has become of that one.
+  claim if succeeds {
+    every node in result.skipped {
+      every other in 0..nodes.size {
+        if is_or_waits_for(nodes, form, other, node) { nodes[other].weight == 0 }
+      }
     }
   }
 

@@ -42,6 +42,22 @@ pub proof fn work_on_time_keeps_the_plan(
   }
 }
 
+// If I block more nodes and change nothing else, no node is skipped that wasn't already.
+pub proof fn blocking_gets_nothing_skipped(
+  nodes: [Node],
+  form: Form,
+  before: Progress,
+  after: Progress,
+  skip: Bool,
+) {
+  require after.done == before.done, after.committed == before.committed
+  require every node in before.blocked { after.blocked.has(node) }
+  claim if horn.replan(nodes, form, before, skip) returns plan
+      and horn.replan(nodes, form, after, skip) returns again {
+    every node in again.skipped { plan.skipped.has(node) }
+  }
+}
+
 // With no progress and skipping off, planning again gives the order, the times and the sum of the
 // whole list's plan.
 pub proof fn no_progress_gives_the_whole_plan(nodes: [Node], form: Form, whole: Plan) {

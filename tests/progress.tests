@@ -152,3 +152,21 @@ test "skipping loses nothing of value, and never makes the sum worse" {
     expect replan_for(nodes, form, Progress { ..progress, committed: plan.order }) succeeds
   }
 }
+
+// Half of the weights are 0, so that many nodes are only there for the sake of others.
+test "blocking a node takes nothing out of the order but what it holds" {
+  form = each(Form.all)
+  var rng = random.new(11)
+  for _ in 0..100 {
+    nodes = model.random_forest(edit rng, 12, 2)
+    progress = progress_model.random_progress(edit rng, nodes, form)
+    plan = replan_for(nodes, form, progress, skip: true)
+    for late in plan.order[progress.committed.size..] + plan.skipped {
+      blocked = progress.blocked + [late]
+      again = replan_for(nodes, form, Progress { ..progress, blocked }, skip: true)
+      held = again.held.map(found => found.node)
+      expect again.skipped == plan.skipped.filter(node => not held.has(node))
+      expect again.order.sorted() == plan.order.filter(node => not held.has(node)).sorted()
+    }
+  }
+}
