@@ -1,8 +1,7 @@
 # Notes
 
 ## Open questions about the spec
-- **Should a node of weight 0 be skipped when a node in the order waits for it?** The ticket says that skipping is for nodes of weight 0, and none of its cases has one that guards something valuable. Skipping it would put a node in the order without its prerequisite, which rule 2 forbids. So such a node is kept. With (none, 25, 0) and its child (0, 10, 30), parents first, the order is [0, 1] and nothing is skipped.
-- **And when only a held node waits for it?** Then no rule is at stake, so it's skipped as the ticket says. If 1 is blocked in that list, 0 is skipped, and it's back in the order once 1 is no longer blocked. The other choice is to do it anyway, so that the held work can start sooner.
+None.
 
 ## Rules that must always hold
 1. In a plan of the whole list, every node appears exactly once, after its parent, or before it in the children-first form.
@@ -14,8 +13,9 @@
 7. The groups are the ones that the method formed, and their totals are those of their nodes. The final ones cover the order after any committed nodes, with ratios that never rise. A group's nodes descend from its lead, and a merge's `into` leads the group that held the parent.
 8. Every real tree gets an order, and so does any possible progress through it whose finishing times fit in an Int. Anything else, including a negative weight, is refused with a reason that's true, and never crashes or hangs the caller.
 9. A program that says `must not panic` or `must terminate` can add the package and still be released.
-10. A node with a weight above 0 is never skipped.
+10. A node is never skipped if it has a weight above 0, or if a node that has one waits for it.
 11. With skipping off, nothing is skipped, and the option has no effect on any answer.
+12. Blocking a node never gets another one skipped.
 
 ## Other rules
 - An empty list gives an empty plan.
@@ -29,6 +29,6 @@
   6. A finishing time above 2^63 - 1. Only the nodes in the order count toward it.
 - A held node's cause is itself if it's blocked. Otherwise it's the earliest in the list of all the blocked nodes that it waits for, even one that's behind another blocked node.
 - A committed node that's finished moves to `done`. One that's left in both is refused as named twice.
-- With skipping on, a node of weight 0 is skipped, whatever its duration, unless it's done, committed or held, or a node in the order that has a weight waits for it.
+- With skipping on, a node of weight 0 is skipped, whatever its duration, unless it's done, committed or held, or a node that has a weight waits for it, whether that node is in the order or held.
 - With no progress and skipping off, planning again gives the order, times, sum, groups and merges of a plan of the whole list.
 - Two neighboring groups may have the same ratio. A child's group that ties with its parent's is merged into it only if the tie goes to the child.

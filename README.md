@@ -96,6 +96,8 @@ A node's *prerequisites* are its parent, or its children when children come firs
 | `weighted_sum` | The sum over the nodes in the order, at those times. |
 | `groups`, `merges` | Those of that plan of the others, with ranges in this `order`. A committed node is in no group. |
 
+**Limit.** A held node's weight doesn't bring its prerequisites forward, with skipping on or off, since nothing says how long the block will last. If you expect a short one, commit them.
+
 **Refusals.** A fault in the list is a `Problem`, as above, even among done, held or skipped nodes. Otherwise a call fails with the first `ProgressProblem` that applies:
 1. `:negative_time`.
 2. `:unknown_node(number)` or `:named_twice(node)`, for the first such number in `done`, then `committed`, then `blocked`.
@@ -127,9 +129,13 @@ fn main() {
 
 A node of weight 0 is skipped, whatever its duration, unless:
 - It's done, committed or held. It stays so.
-- A node in the order that has a weight waits for it. Prerequisites still come first, so it's planned like any other. A held node isn't in the order, so it keeps nothing from being skipped.
+- A node that has a weight waits for it, whether that node is in the order or held. It's planned like any other, at its own weight of 0, and counts toward `:finish_time_too_large`.
 
-A skipped node isn't in the order or in any group, takes no time and has no finishing time. The others get the order, groups and merges that they'd have alone. Each call decides afresh, so don't mark a skipped node as done: it comes back if it gains a weight, or if a valuable node that waits for it is no longer held.
+So while one part of a product is late, its other parts are still made. A held node of weight 0 keeps nothing by itself. To give up on held work, set its weight to 0.
+
+A skipped node isn't in the order or in any group, takes no time and has no finishing time. The others get the order, groups and merges that they'd have alone. Each call decides afresh, so don't mark a skipped node as done: it comes back if it gains a weight, or if a node that waits for it does.
+
+**Limit.** A skipped node's duration still counts toward the list's total, which can't be above 2^63 - 1. So a huge duration isn't a way to say "never".
 
 It still takes O(n log n) time. A million nodes took 0.2 to 5.2 seconds, and mostly under 2.
 
@@ -153,8 +159,9 @@ Of `parents_first` and `children_first`:
 Of `replan`, with skipping on or off unless a line says which:
 - Every node is done, held, skipped or in the order, and just one of those, once. The order starts with the committed nodes, and nothing is in it unless its prerequisites are done or come before it.
 - The held nodes, their order and their causes are as described above.
-- The skipped nodes and their order are as described above. A node with a weight above 0 is never skipped, and with skipping off none is.
-- With skipping on, a node of weight 0 is in the order only if it's committed, or a node in the order that has a weight waits for it.
+- The skipped nodes and their order are as described above. A node is never skipped if it has a weight, or if a node that has one waits for it. With skipping off, none is.
+- If you block more nodes and change nothing else, no node is skipped that wasn't already.
+- With skipping on, a node of weight 0 is in the order only if it's committed, or a node that has a weight waits for it, and that node is in the order or held.
 - No other valid order of the same nodes that starts with the committed ones has a smaller weighted sum. Ties go by the same rule, which leaves only one possible order.
 - The finishing times and the weighted sum are right for the order, and no other node has a time.
 - If you do the first nodes of a plan on time, mark them done and ask again at that time with nothing else changed, the call succeeds, and the rest keeps its order and its finishing times.

@@ -150,7 +150,7 @@ pub fn children_first(nodes: [Node]) -> Plan fails Problem {
 // follow, as `parents_first` or `children_first` would order them alone. It takes O(n log n) time.
 //
 // With `skip_worthless`, a node of weight 0 is skipped, unless it's done, committed or held, or a
-// node in the order that has a weight waits for it.
+// node that has a weight waits for it, whether that one is in the order or held.
 pub fn replan(
   nodes: [Node],
   form: Form,
@@ -201,10 +201,12 @@ pub fn replan(
     }
   }
 
-  // With skipping on, only a committed node can be in the order for nothing.
+  // With skipping on, only a committed node can be in the order for nothing. Any other serves a
+  // valuable node that's in the order or held.
   claim if succeeds and skip_worthless {
     every node in result.order {
-      progress.committed.has(node) or leads_to_value(nodes, form, result.order, node)
+      progress.committed.has(node)
+        or leads_to_value(nodes, form, result.order + result.held.map(held => held.node), node)
     }
   }
 
@@ -257,7 +259,7 @@ pub fn replan(
   )
   proof resuming.rest_takes_the_time_left(nodes, form, progress, skip_worthless, order)
   proof resuming.no_node_is_lost(nodes, form, progress, skip_worthless, held, skipped, order)
-  proof worth.order_leads_to_value(nodes, form, progress, skip_worthless, order)
+  proof worth.order_leads_to_value(nodes, form, progress, skip_worthless, held, order)
   proof best_rest.resumed_order_is_best(
     nodes, form, progress, skip_worthless, others, part, rest.order,
   )

@@ -159,12 +159,10 @@ pub spec fn is_open(nodes: [Node], form: Form, progress: Progress, node: Int) ->
     and not is_held(nodes, form, progress.blocked, node)
 }
 
-// An open node that has a weight is this one, or waits for it.
-pub spec fn is_worth_doing(nodes: [Node], form: Form, progress: Progress, node: Int) -> Bool {
+// A node that has a weight is this one, or waits for it.
+pub spec fn is_worth_doing(nodes: [Node], form: Form, node: Int) -> Bool {
   any other in 0..nodes.size {
-    nodes[other].weight > 0
-      and is_open(nodes, form, progress, other)
-      and is_or_waits_for(nodes, form, other, node)
+    nodes[other].weight > 0 and is_or_waits_for(nodes, form, other, node)
   }
 }
 
@@ -175,7 +173,7 @@ pub spec fn is_skipped(
   skip: Bool,
   node: Int,
 ) -> Bool {
-  skip and is_open(nodes, form, progress, node) and not is_worth_doing(nodes, form, progress, node)
+  skip and is_open(nodes, form, progress, node) and not is_worth_doing(nodes, form, node)
 }
 
 // These are just the skipped nodes, in the list's order.

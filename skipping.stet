@@ -1,9 +1,8 @@
-// Finds the work that's worth nothing: it has no weight, and nor has any open node that waits for
-// it.
+// Finds the work that's worth nothing: it has no weight, and nor has any node that waits for it.
 
 import ./holding
 import ./plan { Form }
-import ./progress_rules { is_valid_order, leads_to_value }
+import ./progress_rules { is_valid_order, is_worth_doing }
 import ./proofs/cutting { are_rising_nodes }
 import ./proofs/worth { is_split }
 import ./rules { is_in_range }
@@ -16,11 +15,13 @@ pub fn split(nodes: [Node], form: Form, order: [Int], open: [Int]) -> (List<Int>
   proved require are_rising_nodes(open, nodes.size)
   claim is_split(nodes, form, open, result.0, result.1)
 
+  // A held node counts too, since its prerequisites can be done while it waits.
+  valuable = List.filled_by(nodes.size, node => Int(node)).filter(node => nodes[node].weight > 0)
+
   // A node needs just the ones that it would hold up, if the work ran backward.
-  valuable = open.filter(node => nodes[node].weight > 0)
   needed_by = holding.earliest_blockers(nodes, form.opposite(), order.reversed(), valuable)
   prove every node in open {
-    (needed_by[node] is not none) == leads_to_value(nodes, form, open, node)
+    (needed_by[node] is not none) == is_worth_doing(nodes, form, node)
   }
 
   (open.filter(node => needed_by[node] is not none), open.filter(node => needed_by[node] is none))

@@ -7,11 +7,10 @@ import ../plan { Form }
 import ../progress { Progress }
 import ../progress_rules {
   are_distinct_nodes, are_finish_times_from, are_ready_at_once, has_done_on_time, is_best_rest,
-  is_left, is_no_worse_from, is_open, is_or_waits_for, is_possible, is_skipped, is_valid_rest,
+  is_left, is_no_worse_from, is_or_waits_for, is_possible, is_valid_rest,
 }
 import ../rules { is_in_range, total_duration }
 import ../tree { Node }
-import ./ancestry { rank_follows_waiting }
 import ./best_rest { same_start_keeps_verdict }
 import ./orders { same_nodes_are_a_permutation }
 import ./reporting { in_form }
@@ -53,45 +52,6 @@ pub proof fn rest_is_still_best(
   }
 }
 
-// A valuable node that's been done since waited only for nodes that are done too, so an open node
-// hasn't lost its reason to be in the order.
-proof fn same_nodes_are_skipped(
-  nodes: [Node],
-  form: Form,
-  before: Progress,
-  skip: Bool,
-  order: [Int],
-  count: Int,
-  after: Progress,
-) {
-  require is_in_range(nodes), is_possible(nodes, form, before)
-  require is_valid_rest(nodes, form, before, skip, order),
-    has_done_on_time(nodes, before, order, count, after)
-  claim every node in 0..nodes.size {
-    is_skipped(nodes, form, after, skip, node) == is_skipped(nodes, form, before, skip, node)
-  }
-
-  start = order[..count]
-  prove every node in 0..nodes.size {
-    after.done.has(node) == (before.done.has(node) or start.has(node))
-  }
-
-  prove every node in 0..nodes.size {
-    is_open(nodes, form, after, node)
-      == (is_open(nodes, form, before, node) and not start.has(node))
-  }
-
-  prove every node in 0..nodes.size {
-    every other in after.done {
-      if is_or_waits_for(nodes, form, other, node) { after.done.has(node) }
-    }
-  } by {
-    if is_or_waits_for(nodes, form, other, node) {
-      rank_follows_waiting(nodes, form, at => if after.done.has(at) { 0 } else { 1 }, other, node)
-    }
-  }
-}
-
 proof fn rest_is_still_valid(
   nodes: [Node],
   form: Form,
@@ -105,8 +65,6 @@ proof fn rest_is_still_valid(
   require is_valid_rest(nodes, form, before, skip, order),
     has_done_on_time(nodes, before, order, count, after)
   claim is_valid_rest(nodes, form, after, skip, order[count..])
-
-  same_nodes_are_skipped(nodes, form, before, skip, order, count, after)
 }
 
 proof fn progress_is_still_possible(
@@ -163,7 +121,6 @@ proof fn rival_was_valid(
     after.done.has(node) == (before.done.has(node) or start.has(node))
   }
 
-  same_nodes_are_skipped(nodes, form, before, skip, order, count, after)
   ready_runs_join(nodes, form, before.done, start, rival)
 }
 

@@ -94,7 +94,7 @@ pub proof fn resumed_order_is_valid(
     }
   } by {
     prerequisite_is_not_held(nodes, form, progress.blocked, whole, first, node)
-    prerequisite_is_worth_doing(nodes, form, progress, whole, first, node)
+    prerequisite_is_worth_doing(nodes, form, whole, first, node)
     if others.has(first) {
       kept_prerequisite_is_earlier(nodes, form, others, part, found, first, place)
     }

@@ -1,14 +1,15 @@
 // Why the nodes that lead to nothing of value can be skipped, and no others are.
 
+import ../holding { Held }
 import ../plan { Form }
 import ../progress { Progress }
 import ../progress_rules {
-  are_the_skipped, is_open, is_or_waits_for, is_prerequisite, is_valid_order, is_valid_rest,
-  is_worth_doing, leads_to_value,
+  are_the_held, are_the_skipped, is_open, is_or_waits_for, is_possible, is_prerequisite,
+  is_valid_order, is_valid_rest, is_worth_doing, leads_to_value,
 }
 import ../rules { is_in_range }
 import ../tree { Node }
-import ./ancestry { waiting_is_passed_on }
+import ./ancestry { rank_follows_waiting, waiting_is_passed_on }
 import ./cutting { are_rising_nodes }
 import ./resuming { are_the_others }
 
@@ -17,7 +18,7 @@ pub spec fn is_split(nodes: [Node], form: Form, open: [Int], kept: [Int], skippe
   are_rising_nodes(kept, nodes.size)
     and are_rising_nodes(skipped, nodes.size)
     and every node in 0..nodes.size {
-      kept.has(node) == (open.has(node) and leads_to_value(nodes, form, open, node))
+      kept.has(node) == (open.has(node) and is_worth_doing(nodes, form, node))
         and skipped.has(node) == (open.has(node) and not kept.has(node))
     }
 }
@@ -48,16 +49,13 @@ pub proof fn split_finds_the_skipped(
 pub proof fn prerequisite_is_worth_doing(
   nodes: [Node],
   form: Form,
-  progress: Progress,
   whole: [Int],
   first: Int,
   second: Int,
 ) {
   require is_in_range(nodes), is_valid_order(nodes, form, whole)
   require is_prerequisite(nodes, form, first, second)
-  claim if is_worth_doing(nodes, form, progress, second) {
-    is_worth_doing(nodes, form, progress, first)
-  }
+  claim if is_worth_doing(nodes, form, second) { is_worth_doing(nodes, form, first) }
 
   prove every other in 0..nodes.size {
     if is_or_waits_for(nodes, form, other, second) { is_or_waits_for(nodes, form, other, first) }
@@ -68,18 +66,45 @@ pub proof fn prerequisite_is_worth_doing(
   }
 }
 
-// The valuable node that a kept one leads to isn't skipped, so it's in the order too.
+// The valuable node that a kept one leads to isn't skipped. Nor is it done, since a done node waits
+// only for others that are. So it's in the order too, or it's held.
 pub proof fn order_leads_to_value(
   nodes: [Node],
   form: Form,
   progress: Progress,
   skip: Bool,
+  held: [Held],
   order: [Int],
 ) {
+  require is_in_range(nodes), is_possible(nodes, form, progress)
+  require are_the_held(nodes, form, progress.blocked, held)
   require is_valid_rest(nodes, form, progress, skip, order)
   claim if skip {
     every node in order {
-      progress.committed.has(node) or leads_to_value(nodes, form, order, node)
+      progress.committed.has(node)
+        or leads_to_value(nodes, form, order + held.map(found => found.node), node)
     }
+  }
+
+  prove every node in order {
+    every other in progress.done { not is_or_waits_for(nodes, form, other, node) }
+  } by {
+    if is_or_waits_for(nodes, form, other, node) {
+      rank_follows_waiting(
+        nodes,
+        form,
+        at => if progress.done.has(at) { 0 } else { 1 },
+        other,
+        node,
+      )
+    }
+  }
+
+  // Naming the valuable nodes spares the prover a long search, which each importer would repeat.
+  unfinished = order + held.map(found => found.node)
+  prove every other in 0..nodes.size {
+    nodes[other].weight == 0 or progress.done.has(other) or unfinished.has(other)
+  } by {
+    prove is_or_waits_for(nodes, form, other, other)
   }
 }

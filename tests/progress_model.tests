@@ -32,18 +32,17 @@ fn open(nodes: [Node], form: Form, progress: Progress) -> List<Int> {
   all_nodes(nodes).filter(node => not left_out.has(node))
 }
 
-// Skips one open node of weight 0 after another, so long as nothing that remains waits for it.
+// The open nodes of weight 0, but for those that an open or held node with a weight waits for.
 pub fn skipped(nodes: [Node], form: Form, progress: Progress, skip: Bool) -> List<Int> {
   if not skip { return [] }
 
-  var remaining = open(nodes, form, progress), dropped = List<Int>()
-  loop {
-    awaited = remaining.flat_map(node => waited_for(nodes, form, node))
-    at = remaining.find_where(node => nodes[node].weight == 0 and not awaited.has(node)) else break
-    dropped.push(remaining.remove(at))
-  }
+  undecided = open(nodes, form, progress)
+  unfinished = undecided + held(nodes, form, progress.blocked).map(found => found.node)
+  awaited = unfinished
+    .filter(node => nodes[node].weight > 0)
+    .flat_map(node => waited_for(nodes, form, node))
 
-  dropped.sorted()
+  undecided.filter(node => nodes[node].weight == 0 and not awaited.has(node))
 }
 
 // The nodes that aren't done, committed, held or skipped.
