@@ -2,7 +2,7 @@
 # Adds the package to a new project, as README.md says to, and releases a program that relies on
 # its proofs. An importer proves them again in its own way, so it can fail where this project passes.
 # A cached proof can hide that, so after a change to merge_all or its lemmas, run this once with
-# STET_CACHE set to an empty folder. It then takes over a minute, which is why it isn't in test/.
+# STET_CACHE set to an empty folder. It then takes over a minute, which is why test/ has a smaller one.
 set -eu
 
 package=$PWD
@@ -20,6 +20,36 @@ must not panic
 must terminate
 
 import local/horn { Node, Progress }
+
+data BadNode {}
+
+fn parse(text: Str) -> Node {
+  [parent, duration, weight] = text.split(',').list() else fail BadNode {}
+  Node {
+    parent: parent.to_int(),
+    duration: duration.to_int() else fail BadNode {},
+    weight: weight.to_int() else fail BadNode {},
+  }
+}
+
+// Looks up every node that an answer names, in a list that could be of any size.
+fn look_up_all(nodes: [Node]) {
+  down = horn.parents_first(nodes)
+  Console.print("down: {down.order.map(node => nodes[node].duration)}")
+  for group in down.groups { Console.print("lead: {nodes[group.lead].duration}") }
+  for merge in down.merges {
+    (lead, target) = (nodes[merge.group.lead], nodes[merge.into])
+    Console.print("merge: {lead.duration} into {target.duration}, at {down.finish_times[merge.into]}")
+  }
+
+  up = horn.children_first(nodes)
+  Console.print("up: {up.order.map(node => nodes[node].duration)}")
+  for group in up.groups { Console.print("lead: {nodes[group.lead].duration}") }
+  for merge in up.merges {
+    (lead, target) = (nodes[merge.group.lead], nodes[merge.into])
+    Console.print("merge: {lead.duration} into {target.duration}, at {up.finish_times[merge.into]}")
+  }
+}
 
 fn main() {
   nodes = [Node { duration: 3, weight: 1 }, Node { parent: 0, duration: 1, weight: 2 }]
@@ -47,11 +77,14 @@ fn main() {
   spare = nodes[..] + [Node { duration: 7, weight: 0 }]
   lean = horn.replan(spare, :parents_first, skip_worthless: true)
   for node in lean.skipped { Console.print("{node} is skipped, which saves {spare[node].duration}") }
+
+  given = Env.args().map(arg => parse(arg))
+  look_up_all(given)
 }
 END
 
 stet release
-out/main > printed
+out/main none,5,2 0,3,0 1,1,20 none,2,90 none,4,50 none,6,60 none,7,0 > printed
 diff - printed <<'END'
 0 at 3
 1 at 4
@@ -72,4 +105,20 @@ diff - printed <<'END'
 [0]
 2 is held, and weighs 9
 2 is skipped, which saves 7
+down: [2, 4, 6, 5, 3, 1, 7]
+lead: 2
+lead: 4
+lead: 6
+lead: 5
+lead: 7
+merge: 1 into 3, at 20
+merge: 3 into 5, at 17
+up: [2, 1, 4, 6, 3, 5, 7]
+lead: 2
+lead: 1
+lead: 4
+lead: 6
+lead: 5
+lead: 7
+merge: 3 into 5, at 21
 END
