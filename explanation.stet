@@ -31,6 +31,12 @@ pub spec fn end_of_first(groups: [Group], count: Int) -> Int {
   if count == 0 { 0 } else { groups[count - 1].end }
 }
 
+// Every node that the groups and merges name passes this test: each lead, and each merge's target.
+pub spec fn names_only(plan: Plan, is_allowed: fn(Int) -> Bool) -> Bool {
+  (every group in plan.groups { is_allowed(group.lead) })
+    and every merge in plan.merges { is_allowed(merge.group.lead) and is_allowed(merge.into) }
+}
+
 // Starting from single nodes, each merge can be made in its turn, and together they build exactly
 // the groups that the plan mentions.
 pub spec fn merges_build_groups(nodes: [Node], plan: Plan, form: Form) -> Bool {

@@ -5,7 +5,9 @@ pub module
 
 must not panic
 
-import ./explanation { groups_cover_order, has_true_groups, is_ranked, merges_build_groups }
+import ./explanation {
+  groups_cover_order, has_true_groups, is_ranked, merges_build_groups, names_only,
+}
 import ./holding
 import ./merging
 import ./plan
@@ -63,6 +65,9 @@ pub fn parents_first(nodes: [Node]) -> Plan fails Problem {
   // Each merge joins a group to its parent's, and together they build exactly those groups.
   claim if succeeds { merges_build_groups(nodes, result, :parents_first) }
 
+  // Each node that a group or a merge names can be looked up in the list.
+  claim if succeeds { names_only(result, node => 0 <= node < nodes.size) }
+
   // If any order is valid, there's an answer that costs no more, and wins a tie.
   claim every other: List<Int> {
     if is_in_range(nodes) and is_parents_first(nodes, other) {
@@ -111,6 +116,9 @@ pub fn children_first(nodes: [Node]) -> Plan fails Problem {
 
   // Each merge joins a group to its parent's, and together they build exactly those groups.
   claim if succeeds { merges_build_groups(nodes, result, :children_first) }
+
+  // Each node that a group or a merge names can be looked up in the list.
+  claim if succeeds { names_only(result, node => 0 <= node < nodes.size) }
 
   // If any order is valid, there's an answer that costs no more, and wins a tie from the end.
   claim every other: List<Int> {
