@@ -12,7 +12,7 @@ None.
 6. If the first nodes of a plan are done on time and marked done, and nothing else changes, planning again keeps the rest's order and finishing times.
 7. The groups are the ones that the method formed, and their totals are those of their nodes. The final ones cover the order after any committed nodes, with ratios that never rise. A group's nodes descend from its lead, and a merge's `into` leads the group that held the parent.
 8. Every real tree gets an order, and so does any possible progress through it whose finishing times fit in an Int. Anything else, including a negative weight, is refused with a reason that's true, and never crashes or hangs the caller.
-9. A program that says `must not panic` or `must terminate` can add the package and still be released.
+9. A program that says `must not panic` or `must terminate` can add the package and still be released, even if it looks up the nodes that an answer names with no check of its own.
 10. A node is never skipped if it has a weight above 0, or if a node that has one waits for it.
 11. With skipping off, nothing is skipped, and the option has no effect on any answer.
 12. Blocking a node never gets another one skipped.

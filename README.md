@@ -152,6 +152,7 @@ Of `parents_first` and `children_first`:
 - The final groups cover the order, with no gap or overlap. Their ratios never rise, and equal ones are in the order of their leads.
 - The merges are made from the highest ratio down, with ties to the earlier lead. When children come first it's from the lowest up, with ties to the later.
 - Each merge's `into` is the lead of the group that held the parent at that point. By the rule above, that group's own turn hadn't come yet.
+- Each `lead` and each `into` is a node of the list, so a program that must not panic can look it up with no check.
 - Starting from single nodes, the merges build exactly the groups that are reported.
 - A call succeeds exactly when the numbers are in range and some order is valid. It never panics or runs forever, though it can run out of memory.
 - A refusal is true: the node that it names has that fault or is on a cycle, or the total is too large. Of several faults, it's the one that NOTES.md puts first. If there's a cycle, any node on one may be named.
@@ -174,7 +175,7 @@ Of `replan`, with skipping on or off unless a line says which:
 - That a replan's groups and merges are, step for step, those that the nodes after the committed ones would get if they were planned alone. With no progress and skipping off, that's the whole list's plan.
 - That the weighted sum is the same with skipping on as with it off.
 - That free nodes don't disturb the order of nodes that have both a duration and a weight. It's tested by adding empty folders to trees.
-- That a program that says `must not panic` and `must terminate` can use the package. Its release proves those again, and slow/importer.sh tries one. That's run by hand, and not with the other tests.
+- That a program that says `must not panic` and `must terminate` can use the package. Its release proves those again. test/importer.sh releases a small one that must not panic, and looks up each merge's target in a list of any size. slow/importer.sh, which is run by hand, also must terminate, and looks up every node that an answer names.
 - The wording of each `Problem` and `ProgressProblem`.
 - The speed. test/large.stet runs a million nodes in seven shapes and as one cycle, and plans each shape again, part-way through and with skipping. It prints the times, and fails if a call takes over 30 seconds.
 

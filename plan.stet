@@ -1,8 +1,11 @@
 // The result: an order, what follows from it, and the groups that explain it.
 
-import ./explanation { groups_cover_order, has_true_groups, is_ranked, merges_build_groups }
+import ./explanation {
+  groups_cover_order, has_true_groups, is_ranked, merges_build_groups, names_only,
+}
 import ./merging { Merged, Step }
 import ./proofs/bounds
+import ./proofs/cutting
 import ./proofs/history { steps_explain }
 import ./proofs/orders
 import ./proofs/ranking { ties_for }
@@ -64,6 +67,7 @@ internal fn Plan.of(
   claim has_true_times(nodes, result) and has_true_groups(nodes, result, form)
   claim groups_cover_order(result) and is_ranked(result, form)
   claim merges_build_groups(nodes, result, form)
+  claim names_only(result, node => 0 <= node < nodes.size)
 
   Merged { order: found, steps } = take merged
   order = if form is :parents_first { found } else { found.reversed() }
@@ -71,6 +75,7 @@ internal fn Plan.of(
   (groups, merges) = explain(order, steps, form)
   plan = Plan { order, finish_times, weighted_sum, groups, merges }
   proof history.plan_is_explained(nodes, solved, old merged.order, steps, plan, form)
+  proof cutting.true_plan_is_in_bounds(nodes, plan, form)
   plan
 }
 
