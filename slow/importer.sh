@@ -33,7 +33,7 @@ fn parse(text: Str) -> Node {
 }
 
 // Looks up every node that an answer names, in a list that could be of any size.
-fn look_up_all(nodes: [Node]) {
+fn look_up_all(nodes: [Node], progress: Progress, skip: Bool) {
   down = horn.parents_first(nodes)
   Console.print("down: {down.order.map(node => nodes[node].duration)}")
   for group in down.groups { Console.print("lead: {nodes[group.lead].duration}") }
@@ -48,6 +48,28 @@ fn look_up_all(nodes: [Node]) {
   for merge in up.merges {
     (lead, target) = (nodes[merge.group.lead], nodes[merge.into])
     Console.print("merge: {lead.duration} into {target.duration}, at {up.finish_times[merge.into]}")
+  }
+
+  for form in horn.Form.all {
+    rest = horn.replan(nodes, form, progress, skip)
+    Console.print("again: {rest.order.map(node => nodes[node].duration)}")
+    for node in rest.skipped { Console.print("skipped: {nodes[node].duration}") }
+    for held in rest.held {
+      Console.print("held: {nodes[held.node].duration} by {nodes[held.cause].duration}")
+    }
+
+    for group in rest.groups {
+      Console.print("lead at {rest.finish_times[group.lead] else panic("a lead has a time")}")
+    }
+
+    for merge in rest.merges {
+      lead = rest.finish_times[merge.group.lead] else panic("a lead has a time")
+      target = rest.finish_times[merge.into] else panic("a target has a time")
+      Console.print("merge at {lead} into {nodes[merge.into].duration}, at {target}")
+
+      if progress.committed.has(merge.into) { panic("a target isn't committed") }
+      if not rest.order[progress.committed.size..].has(merge.into) { panic("it's in the order") }
+    }
   }
 }
 
@@ -79,7 +101,7 @@ fn main() {
   for node in lean.skipped { Console.print("{node} is skipped, which saves {spare[node].duration}") }
 
   given = Env.args().map(arg => parse(arg))
-  look_up_all(given)
+  look_up_all(given, Progress { time: 5, done: [3], committed: [4], blocked: [5] }, skip: true)
 }
 END
 
@@ -121,4 +143,16 @@ lead: 6
 lead: 5
 lead: 7
 merge: 3 into 5, at 21
+again: [4, 5, 3, 1]
+skipped: 7
+held: 6 by 6
+lead at 14
+merge at 18 into 3, at 17
+merge at 17 into 5, at 14
+again: [4, 1, 3, 5]
+skipped: 7
+held: 6 by 6
+lead at 10
+lead at 18
+merge at 13 into 5, at 18
 END

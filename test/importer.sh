@@ -16,7 +16,7 @@ stet add "$package" local/horn
 cat > src/main.stet <<'END'
 must not panic
 
-import local/horn { Node }
+import local/horn { Node, Progress }
 
 data BadNode {}
 
@@ -38,6 +38,13 @@ fn main() {
   for merge in horn.children_first(nodes).merges {
     Console.print("children first, into {merge.into}, which takes {nodes[merge.into].duration}")
   }
+
+  rest = horn.replan(nodes, :parents_first, Progress { time: 5, done: [0] })
+  Console.print("again, {rest.order}")
+  for merge in rest.merges {
+    time = rest.finish_times[merge.into] else panic("a target has a time")
+    Console.print("{merge.group.lead} into {merge.into}, which is finished at {time}")
+  }
 }
 END
 
@@ -47,4 +54,6 @@ diff - printed <<'END'
 parents first, into 1, which takes 3
 parents first, into 0, which takes 5
 children first, into 0, which takes 5
+again, [1, 2]
+2 into 1, which is finished at 8
 END

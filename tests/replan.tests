@@ -60,6 +60,21 @@ test "committed nodes go first, and are in no group" {
     == [Merge { group: Group { lead: 4, start: 3, end: 4, duration: 10, weight: 30 }, into: 3 }]
 }
 
+test "a merge goes into a node that's in the order, and not into one that's done" {
+  nodes = [
+    Node { duration: 5, weight: 2 },
+    Node { parent: 0, duration: 3, weight: 0 },
+    Node { parent: 1, duration: 1, weight: 20 },
+  ]
+
+  expect horn.parents_first(nodes).merges.map(merge => merge.into) == [1, 0]
+
+  plan = horn.replan(nodes, :parents_first, Progress { time: 5, done: [0] })
+  expect plan.order == [1, 2] and times_in_order(plan) == [8, 9]
+  expect plan.merges
+    == [Merge { group: Group { lead: 2, start: 1, end: 2, duration: 1, weight: 20 }, into: 1 }]
+}
+
 test "committing a whole order scores it" {
   expect replan_scene(Progress { committed: [0, 1, 2, 3, 4, 5] })
     is Replan { order: [0, 1, 2, 3, 4, 5], weighted_sum: 4600, groups: [], merges: [], .. }
