@@ -13,7 +13,7 @@ import ./merging
 import ./plan
 import ./progress
 import ./progress_rules {
-  are_the_held, are_the_skipped, duration_left, has_true_times_from, is_best_rest,
+  are_the_held, are_the_skipped, as_plan, duration_left, has_true_times_from, is_best_rest,
   is_explained_after, is_forest, is_or_waits_for, is_possible, is_true_progress_problem,
   is_valid_order, is_valid_rest, leads_to_value,
 }
@@ -234,6 +234,22 @@ pub fn replan(
   // The groups and merges explain the order after the committed nodes, as in the two calls above.
   claim if succeeds {
     is_explained_after(progress.committed.size, nodes, form, result)
+  }
+
+  // They name only nodes that are in the order and aren't committed, and so have a finishing time.
+  claim if succeeds {
+    names_only(
+      as_plan(result),
+      node => result.order[progress.committed.size..].has(node)
+        and not progress.committed.has(node),
+    )
+  }
+
+  claim if succeeds {
+    names_only(
+      as_plan(result),
+      node => 0 <= node < nodes.size and result.finish_times[node] is not none,
+    )
   }
 
   claim terminates
