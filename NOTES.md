@@ -16,6 +16,7 @@ None.
 10. A node is never skipped if it has a weight above 0, or if a node that has one waits for it.
 11. With skipping off, nothing is skipped, and the option has no effect on any answer.
 12. Blocking a node never gets another one skipped.
+13. A merge only ever goes into a node that's in the order and isn't committed.
 
 ## Other rules
 - An empty list gives an empty plan.

@@ -94,7 +94,7 @@ A node's *prerequisites* are its parent, or its children when children come firs
 | `order` | The committed nodes, and then all the others that aren't done, held or skipped. Those come as they would in a plan of them alone, without their links to the nodes left out, so ties go as above. |
 | `finish_times` | When each node is finished, by node, counting on from `time` with no pauses. It's none for a done, held or skipped node. |
 | `weighted_sum` | The sum over the nodes in the order, at those times. |
-| `groups`, `merges` | Those of that plan of the others, with ranges in this `order`. A committed node is in no group. |
+| `groups`, `merges` | Those of that plan of the others, with ranges in this `order`. A committed node is in no group, so each `lead` and `into` is in the order after the committed nodes, and has a finishing time. |
 
 **Limit.** A held node's weight doesn't bring its prerequisites forward, with skipping on or off, since nothing says how long the block will last. If you expect a short one, commit them.
 
@@ -167,7 +167,8 @@ Of `replan`, with skipping on or off unless a line says which:
 - The finishing times and the weighted sum are right for the order, and no other node has a time.
 - If you do the first nodes of a plan on time, mark them done and ask again at that time with nothing else changed, the call succeeds, and the rest keeps its order and its finishing times.
 - With no progress and skipping off, the order, the times and the sum are those of `parents_first` or `children_first`.
-- The groups cover just the order after the committed nodes. Otherwise they and the merges follow the rules for a whole plan, but it's only tested that no merge goes `into` a done, committed, held or skipped node.
+- The groups cover just the order after the committed nodes. Otherwise they and the merges follow the rules for a whole plan.
+- A merge only goes `into` a node that's in the order, after the committed ones, and so has a finishing time. The same holds for each group's `lead`.
 - A call succeeds exactly when none of the refusals applies. A refusal is true, and is the first that applies. It never panics or runs forever, though it can run out of memory.
 
 ## What's only tested
@@ -175,7 +176,7 @@ Of `replan`, with skipping on or off unless a line says which:
 - That a replan's groups and merges are, step for step, those that the nodes after the committed ones would get if they were planned alone. With no progress and skipping off, that's the whole list's plan.
 - That the weighted sum is the same with skipping on as with it off.
 - That free nodes don't disturb the order of nodes that have both a duration and a weight. It's tested by adding empty folders to trees.
-- That a program that says `must not panic` and `must terminate` can use the package. Its release proves those again. test/importer.sh releases a small one that must not panic, and looks up each merge's target in a list of any size. slow/importer.sh, which is run by hand, also must terminate, and looks up every node that an answer names.
+- That a program that says `must not panic` and `must terminate` can use the package. Its release proves those again. test/importer.sh releases a small one that must not panic, and that looks up each merge's target, and its time after planning again, for a list of any size. slow/importer.sh, which is run by hand, also must terminate, and looks up every node that an answer names.
 - The wording of each `Problem` and `ProgressProblem`.
 - The speed. test/large.stet runs a million nodes in seven shapes and as one cycle, and plans each shape again, part-way through and with skipping. It prints the times, and fails if a call takes over 30 seconds.
 

@@ -291,6 +291,7 @@ pub fn replan(
   proof restoring.restored_plan_is_explained(
     nodes, form, progress.committed, others, part, rest, answer,
   )
+  proof restoring.restored_plan_names_the_rest(progress.committed, others, rest, answer)
   answer
 }
 

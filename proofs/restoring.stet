@@ -2,14 +2,15 @@
 
 import ../explanation {
   gathered, groups_cover_order, has_true_groups, is_built, is_ranked, is_true_group, is_true_merge,
-  merges_build_groups,
+  merges_build_groups, names_only,
 }
 import ../plan { Form, Group, Merge, Plan }
 import ../progress_rules { as_plan, is_explained_after }
 import ../replanning { Replan }
-import ../rules { descends_from }
+import ../rules { descends_from, has_each_once }
 import ../tree { Node }
 import ./cutting { cut_keeps_climb, cut_keeps_totals, is_cut, renamed }
+import ./orders { each_once_is_an_arrangement }
 
 // What `parents_first` and `children_first` each claim of their groups and merges.
 pub spec fn is_explained(nodes: [Node], form: Form, plan: Plan) -> Bool {
@@ -88,6 +89,18 @@ pub proof fn restored_plan_is_explained(
   }
 
   prove is_ranked(as_plan(whole), form)
+}
+
+// The groups and merges name only kept nodes, and each of those is in the order after the start.
+pub proof fn restored_plan_names_the_rest(start: [Int], kept: [Int], plan: Plan, whole: Replan) {
+  require has_each_once(plan.order, kept.size), is_restored(start, kept, plan, whole)
+  claim names_only(as_plan(whole), node => kept.has(node) and whole.order[start.size..].has(node))
+
+  each_once_is_an_arrangement(plan.order, kept.size)
+  prove whole.order[start.size..] == renamed(kept, plan.order)
+  prove every number, node in kept { renamed(kept, plan.order).has(node) } by {
+    prove plan.order.has(number)
+  }
 }
 
 proof fn moved_group_is_true(

@@ -2,7 +2,7 @@
 # Adds the package to a new project, as README.md says to, and releases a program that relies on
 # its proofs. An importer proves them again in its own way, so it can fail where this project passes.
 # A cached proof can hide that, so after a change to merge_all or its lemmas, run this once with
-# STET_CACHE set to an empty folder. It then takes over a minute, which is why test/ has a smaller one.
+# STET_CACHE set to an empty folder. It then takes about a minute, so test/ has a smaller one.
 set -eu
 
 package=$PWD
