@@ -137,7 +137,7 @@ A skipped node isn't in the order or in any group, takes no time and has no fini
 
 **Limit.** A skipped node's duration still counts toward the list's total, which can't be above 2^63 - 1. So a huge duration isn't a way to say "never".
 
-It still takes O(n log n) time. A million nodes took 0.2 to 5.2 seconds, and mostly under 2.
+It still takes O(n log n) time. A million nodes took 0.1 to 5.2 seconds, and mostly under 2.
 
 ## What's proved
 These hold for every input, in both forms. Nothing is left to a check at run time. The claims are in horn.stet and proved.stet, their terms in rules.stet, explanation.stet and progress_rules.stet, and the reasons in proofs/.
@@ -178,6 +178,6 @@ Of `replan`, with skipping on or off unless a line says which:
 - That free nodes don't disturb the order of nodes that have both a duration and a weight. It's tested by adding empty folders to trees.
 - That a program that says `must not panic` and `must terminate` can use the package. Its release proves those again. test/importer.sh releases a small one that must not panic, and that looks up each merge's target, and its time after planning again, for a list of any size. slow/importer.sh, which is run by hand, also must terminate, and looks up every node that an answer names.
 - The wording of each `Problem` and `ProgressProblem`.
-- The speed. test/large.stet runs a million nodes in seven shapes and as one cycle, and plans each shape again, part-way through and with skipping. It prints the times, and fails if a call takes over 30 seconds.
+- The speed. test/large.stet runs a million nodes in seven shapes and as one cycle, and plans each shape again, part-way through and with skipping, both before and after its valuable nodes are blocked. It prints the times, and fails if a call takes over 30 seconds.
 
 The tests also compare the orders and their ties with a search of all valid ones, on small trees with and without free nodes, and try mixes of faults in lists of up to three nodes. They compare `replan` with such a search and a plain model of its rules, on random progress, both possible and not, with skipping on and off.

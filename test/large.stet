@@ -96,6 +96,14 @@ fn plan_with_skipping(title: Str, nodes: [Node], direction: Int) {
 
   if plan.skipped.is_empty() { panic("nothing was skipped") }
   if plan.skipped.any(node => sparse[node].weight > 0) { panic("a valuable node was skipped") }
+
+  // With all that's valuable blocked, whatever is left in the order is there for a held node.
+  progress = Progress { blocked: plan.order.filter(node => sparse[node].weight > 0) }
+  restart = Clock.monotonic()
+  stalled = horn.replan(sparse, form_for(direction), progress, skip_worthless: true)
+  report_time("{title}, keeping {stalled.order.size} for held nodes", restart)
+  skipped = Set.of(plan.skipped)
+  if stalled.skipped.any(node => not skipped.has(node)) { panic("blocking got a node skipped") }
 }
 
 fn main() {
