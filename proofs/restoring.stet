@@ -10,7 +10,6 @@ import ../replanning { Replan }
 import ../rules { descends_from, has_each_once }
 import ../tree { Node }
 import ./cutting { cut_keeps_climb, cut_keeps_totals, is_cut, renamed }
-import ./orders { each_once_is_an_arrangement }
 
 // What `parents_first` and `children_first` each claim of their groups and merges.
 pub spec fn is_explained(nodes: [Node], form: Form, plan: Plan) -> Bool {
@@ -96,8 +95,6 @@ pub proof fn restored_plan_names_the_rest(start: [Int], kept: [Int], plan: Plan,
   require has_each_once(plan.order, kept.size), is_restored(start, kept, plan, whole)
   claim names_only(as_plan(whole), node => kept.has(node) and whole.order[start.size..].has(node))
 
-  each_once_is_an_arrangement(plan.order, kept.size)
-  prove whole.order[start.size..] == renamed(kept, plan.order)
   prove every number, node in kept { renamed(kept, plan.order).has(node) } by {
     prove plan.order.has(number)
   }
