@@ -152,7 +152,7 @@ Of `parents_first` and `children_first`:
 - The final groups cover the order, with no gap or overlap. Their ratios never rise, and equal ones are in the order of their leads.
 - The merges are made from the highest ratio down, with ties to the earlier lead. When children come first it's from the lowest up, with ties to the later.
 - Each merge's `into` is the lead of the group that held the parent at that point. By the rule above, that group's own turn hadn't come yet.
-- Each `lead` and each `into` is a node of the list, so a program that must not panic can look it up with no check.
+- Each `lead` and each `into` is a node of the list.
 - Starting from single nodes, the merges build exactly the groups that are reported.
 - A call succeeds exactly when the numbers are in range and some order is valid. It never panics or runs forever, though it can run out of memory.
 - A refusal is true: the node that it names has that fault or is on a cycle, or the total is too large. Of several faults, it's the one that NOTES.md puts first. If there's a cycle, any node on one may be named.
