@@ -89,7 +89,7 @@ A node's *prerequisites* are its parent, or its children when children come firs
 
 | A replan's | Is |
 |-|-|
-| `held` | Each `node` that's blocked or waits for a blocked one, in the list's order. Its `cause` is itself if it's blocked, or else the earliest in the list of the blocked nodes that it waits for. |
+| `held` | Each `node` that's blocked or waits for a blocked one, in the list's order. Its `cause` is itself if it's blocked, or else the earliest in the list of the blocked nodes that it waits for, even one that's behind another blocked node. |
 | `skipped` | The nodes that were [skipped](#skip-the-work-thats-worth-nothing), in the list's order. It's empty unless you ask for that. |
 | `order` | The committed nodes, and then all the others that aren't done, held or skipped. Those come as they would in a plan of them alone, without their links to the nodes left out, so ties go as above. |
 | `finish_times` | When each node is finished, by node, counting on from `time` with no pauses. It's none for a done, held or skipped node. |
