@@ -36,6 +36,61 @@ test "a parent pulls a duller child into a group when children come first" {
   ]
 }
 
+// A parent and its child with the same ratio, listed each way round.
+const parent_listed_first: List<Node> = [
+  Node { duration: 2, weight: 4 },
+  Node { parent: 0, duration: 1, weight: 2 },
+]
+
+const child_listed_first: List<Node> = [
+  Node { parent: 1, duration: 1, weight: 2 },
+  Node { duration: 2, weight: 4 },
+]
+
+test "a child that ties with its parent is merged only if it's listed first" {
+  apart = horn.parents_first(parent_listed_first)
+  expect apart is Plan { order: [0, 1], weighted_sum: 14, merges: [], .. }
+  expect apart.groups.map(group => apart.order[group.start..group.end]) == [[0], [1]]
+
+  merged = horn.parents_first(child_listed_first)
+  expect merged is Plan { order: [1, 0], weighted_sum: 14, .. }
+  expect merged.groups == [Group { lead: 1, start: 0, end: 2, duration: 3, weight: 6 }]
+  expect merged.merges
+    == [Merge { group: Group { lead: 0, start: 1, end: 2, duration: 1, weight: 2 }, into: 1 }]
+}
+
+test "when children come first, a child that ties is merged only if it's listed last" {
+  merged = horn.children_first(parent_listed_first)
+  expect merged is Plan { order: [1, 0], weighted_sum: 14, .. }
+  expect merged.groups == [Group { lead: 0, start: 0, end: 2, duration: 3, weight: 6 }]
+  expect merged.merges
+    == [Merge { group: Group { lead: 1, start: 0, end: 1, duration: 1, weight: 2 }, into: 0 }]
+
+  apart = horn.children_first(child_listed_first)
+  expect apart is Plan { order: [0, 1], weighted_sum: 14, merges: [], .. }
+  expect apart.groups.map(group => apart.order[group.start..group.end]) == [[0], [1]]
+}
+
+test "a group that grew is merged again" {
+  plan = horn.children_first([
+    Node { duration: 1, weight: 30 },
+    Node { parent: 0, duration: 2, weight: 1 },
+    Node { parent: 1, duration: 6, weight: 0 },
+    Node { duration: 4, weight: 5 },
+  ])
+
+  expect plan.order == [2, 1, 0, 3] and plan.weighted_sum == 343
+  expect plan.order.map(node => plan.finish_times[node]) == [6, 8, 9, 13]
+  expect plan.merges == [
+    Merge { group: Group { lead: 2, start: 0, end: 1, duration: 6, weight: 0 }, into: 1 },
+    Merge { group: Group { lead: 1, start: 0, end: 2, duration: 8, weight: 1 }, into: 0 },
+  ]
+  expect plan.groups == [
+    Group { lead: 0, start: 0, end: 3, duration: 9, weight: 31 },
+    Group { lead: 3, start: 3, end: 4, duration: 4, weight: 5 },
+  ]
+}
+
 // A group as the method by hand has it, with its nodes in their final order.
 data Run { lead: Int, members: List<Int>, duration: Int, weight: Int }
 

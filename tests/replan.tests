@@ -160,3 +160,20 @@ test "done and held nodes don't count toward the end of the clock" {
   expect replan_scene(Progress { time: most, done: [0, 1, 2, 3, 4, 5] })
     is Replan { order: [], weighted_sum: 0, .. }
 }
+
+test "work that takes no time can start at the end of the clock" {
+  form = each(Form.all)
+  progress = Progress { time: most }
+  plan = horn.replan([Node { duration: 0, weight: most }], form, progress)
+  expect plan.order == [0] and times_in_order(plan) == [most]
+  expect plan.weighted_sum == 85070591730234615847396907784232501249
+
+  longer = [Node { duration: 1, weight: most }]
+  expect horn.replan(longer, form, progress) fails :finish_time_too_large
+}
+
+test "an empty list can be planned again at any time, but has no node to block" {
+  form = each(Form.all)
+  expect horn.replan([], form, Progress { time: most }) is Replan { order: [], weighted_sum: 0, .. }
+  expect horn.replan([], form, Progress { time: most, blocked: [0] }) fails :unknown_node(0)
+}

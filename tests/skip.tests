@@ -189,3 +189,49 @@ test "a skipped node's duration counts toward the list's total" {
   expect skip_in([useful, Node { ..endless, duration: most - 1 }])
     is Replan { order: [0], skipped: [1], .. }
 }
+
+test "done, committed, held, skipped and planned nodes can all be in one answer" {
+  nodes = [
+    Node { duration: 4, weight: 20 },
+    Node { parent: 0, duration: 6, weight: 0 },
+    Node { parent: 0, duration: 2, weight: 1 },
+    Node { duration: 3, weight: 9 },
+    Node { parent: 3, duration: 5, weight: 0 },
+    Node { parent: 3, duration: 1, weight: 0 },
+    Node { duration: 8, weight: 0 },
+    Node { parent: 6, duration: 2, weight: 2 },
+    Node { parent: 1, duration: 3, weight: 0 },
+  ]
+
+  progress = Progress { time: 10, done: [8], committed: [7], blocked: [5] }
+  expect horn.replan(nodes, :children_first, progress, skip_worthless: true) == Replan {
+    order: [7, 2, 1, 0, 4],
+    finish_times: [24, 20, 14, none, 29, none, none, 12, none],
+    weighted_sum: 518,
+    groups: [
+      Group { lead: 0, start: 1, end: 4, duration: 12, weight: 21 },
+      Group { lead: 4, start: 4, end: 5, duration: 5, weight: 0 },
+    ],
+    merges: [
+      Merge { group: Group { lead: 1, start: 2, end: 3, duration: 6, weight: 0 }, into: 0 },
+      Merge { group: Group { lead: 2, start: 1, end: 2, duration: 2, weight: 1 }, into: 0 },
+    ],
+    held: [Held { node: 3, cause: 5 }, Held { node: 5, cause: 5 }],
+    skipped: [6],
+  }
+}
+
+test "skipped work comes back when it gains a weight, with the work that it needs" {
+  var nodes = [
+    Node { duration: 20, weight: 4 },
+    Node { duration: 25, weight: 0 },
+    Node { parent: 1, duration: 10, weight: 0 },
+  ]
+
+  expect skip_in(nodes) is Replan { order: [0], skipped: [1, 2], .. }
+
+  nodes[2].weight = 30
+  plan = skip_in(nodes, Progress { time: 20, done: [0] })
+  expect plan is Replan { order: [1, 2], weighted_sum: 1650, skipped: [], .. }
+  expect plan.finish_times == [none, 45, 55]
+}
