@@ -11,13 +11,13 @@ import ./tree { Node }
 // blocked nodes that it waits for.
 pub data Held { node: Int, cause: Int }
 
-// Returns them in the list's order. `order` is any valid order of all the nodes.
-pub fn find_held(nodes: [Node], form: Form, order: [Int], blocked: [Int]) -> List<Held> {
-  proved require is_in_range(nodes), is_valid_order(nodes, form, order)
+// Returns them in the list's order. `whole_order` is any valid order of all the nodes.
+pub fn find_held(nodes: [Node], form: Form, whole_order: [Int], blocked: [Int]) -> List<Held> {
+  proved require is_in_range(nodes), is_valid_order(nodes, form, whole_order)
   proved require every node in blocked { 0 <= node < nodes.size }
   claim are_the_held(nodes, form, blocked, result)
 
-  var causes = earliest_blockers(nodes, form, order, blocked)
+  var causes = earliest_blockers(nodes, form, whole_order, blocked)
   spec earliest = causes
   for at, node in blocked {
     invariant every other, cause in causes {

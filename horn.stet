@@ -261,37 +261,37 @@ pub fn replan(
   held = holding.find_held(nodes, form, whole.order, progress.blocked)
   open = replanning.find_open(nodes.size, progress, held)
   spec all_open = open
-  (others, skipped) = if skip_worthless {
+  (kept, skipped) = if skip_worthless {
     skipping.split(nodes, form, whole.order, open)
   } else {
     (open, [])
   }
 
   proof worth.split_finds_the_skipped(
-    nodes, form, progress, skip_worthless, all_open, others, skipped,
+    nodes, form, progress, skip_worthless, all_open, kept, skipped,
   )
-  part = replanning.cut(nodes, others)
+  part = replanning.cut(nodes, kept)
 
   // The part has no fault of its own, so no refusal ever names a node by its number there.
-  proof cutting.cut_of_forest_is_forest(nodes, others, part)
-  rest = plan_in(part, form)
+  proof cutting.cut_of_forest_is_forest(nodes, kept, part)
+  part_plan = plan_in(part, form)
 
-  spec order = progress.committed + renamed(others, rest.order)
-  proof cutting.true_plan_is_in_bounds(part, rest, form)
+  spec order = progress.committed + renamed(kept, part_plan.order)
+  proof cutting.true_plan_is_in_bounds(part, part_plan, form)
   proof resuming.resumed_order_is_valid(
-    nodes, form, progress, skip_worthless, whole.order, others, part, rest.order,
+    nodes, form, progress, skip_worthless, whole.order, kept, part, part_plan.order,
   )
   proof resuming.rest_takes_the_time_left(nodes, form, progress, skip_worthless, order)
   proof resuming.no_node_is_lost(nodes, form, progress, skip_worthless, held, skipped, order)
   proof worth.order_leads_to_value(nodes, form, progress, skip_worthless, held, order)
   proof best_rest.resumed_order_is_best(
-    nodes, form, progress, skip_worthless, others, part, rest.order,
+    nodes, form, progress, skip_worthless, kept, part, part_plan.order,
   )
-  answer = Replan.of(nodes, progress, held, skipped, others, rest)
+  answer = Replan.of(nodes, progress, held, skipped, kept, part_plan)
   proof restoring.restored_plan_is_explained(
-    nodes, form, progress.committed, others, part, rest, answer,
+    nodes, form, progress.committed, kept, part, part_plan, answer,
   )
-  proof restoring.restored_plan_names_the_rest(progress.committed, others, rest, answer)
+  proof restoring.restored_plan_names_the_rest(progress.committed, kept, part_plan, answer)
   answer
 }
 

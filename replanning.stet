@@ -1,5 +1,6 @@
-// The plan of what's left. The nodes that can still be ordered are cut out as a list of their own,
-// and that list's plan is put back in the caller's numbers, after the committed nodes.
+// The plan of what's left. The *kept* nodes are those that aren't done, committed, held or skipped.
+// They're cut out as a list of their own, the *part*, and its plan is put back in the caller's
+// numbers, after the committed nodes.
 
 import ./holding { Held }
 import ./plan { Group, Merge, Plan }
@@ -75,46 +76,46 @@ pub fn cut(nodes: [Node], kept: [Int]) -> List<Node> {
   })
 }
 
-// `plan` is the plan of `cut(nodes, others)`.
+// `part_plan` is the plan of `cut(nodes, kept)`.
 internal fn Replan.of(
   nodes: [Node],
   progress: Progress,
   take held: List<Held>,
   take skipped: List<Int>,
-  others: [Int],
-  plan: Plan,
+  kept: [Int],
+  part_plan: Plan,
 ) -> Replan fails ProgressProblem {
-  spec resumed = progress.committed + renamed(others, plan.order)
+  spec resumed = progress.committed + renamed(kept, part_plan.order)
 
-  proved require is_in_range(nodes), progress.time >= 0, is_in_bounds(plan, others.size)
+  proved require is_in_range(nodes), progress.time >= 0, is_in_bounds(part_plan, kept.size)
   proved require are_distinct_nodes(resumed, nodes.size)
   claim succeeds == (progress.time + total_duration(nodes, resumed) < 1 << 63)
   claim if fails problem { problem is :finish_time_too_large }
   claim if succeeds {
-    is_restored(progress.committed, others, plan, result)
+    is_restored(progress.committed, kept, part_plan, result)
       and result.held == old held
       and result.skipped == old skipped
   }
 
   claim if succeeds { has_true_times_from(progress.time, nodes, result) }
 
-  order = progress.committed + plan.order.map(number => others[number])
+  order = progress.committed + part_plan.order.map(number => kept[number])
   prove order == resumed
   (finish_times, weighted_sum) = time_from(progress.time, nodes, order)
   shift = progress.committed.size
-  groups = plan.groups.map(group => restore(group, others, shift))
-  merges = plan.merges.map(merge => {
-    Merge { group: restore(merge.group, others, shift), into: others[merge.into] }
+  groups = part_plan.groups.map(group => restore(group, kept, shift))
+  merges = part_plan.merges.map(merge => {
+    Merge { group: restore(merge.group, kept, shift), into: kept[merge.into] }
   })
 
   Replan { order, finish_times, weighted_sum, groups, merges, held, skipped }
 }
 
 // Gives a group its lead's own number, and moves its range past the committed nodes.
-fn restore(group: Group, others: [Int], shift: Size) -> Group {
-  proved require 0 <= group.lead < others.size, 0 <= group.start < group.end <= others.size
+fn restore(group: Group, kept: [Int], shift: Size) -> Group {
+  proved require 0 <= group.lead < kept.size, 0 <= group.start < group.end <= kept.size
 
-  Group { ..group, lead: others[group.lead], start: group.start + shift, end: group.end + shift }
+  Group { ..group, lead: kept[group.lead], start: group.start + shift, end: group.end + shift }
 }
 
 // Does the nodes in this order one at a time, with no pauses.

@@ -9,9 +9,9 @@ import ./rules { is_in_range }
 import ./tree { Node }
 
 // Splits the open nodes, which aren't done, committed or held, into those that are worth doing and
-// those to skip. `order` is any valid order of all the nodes.
-pub fn split(nodes: [Node], form: Form, order: [Int], open: [Int]) -> (List<Int>, List<Int>) {
-  proved require is_in_range(nodes), is_valid_order(nodes, form, order)
+// those to skip. `whole_order` is any valid order of all the nodes.
+pub fn split(nodes: [Node], form: Form, whole_order: [Int], open: [Int]) -> (List<Int>, List<Int>) {
+  proved require is_in_range(nodes), is_valid_order(nodes, form, whole_order)
   proved require are_rising_nodes(open, nodes.size)
   claim is_split(nodes, form, open, result.0, result.1)
 
@@ -19,7 +19,7 @@ pub fn split(nodes: [Node], form: Form, order: [Int], open: [Int]) -> (List<Int>
   valuable = List.filled_by(nodes.size, node => Int(node)).filter(node => nodes[node].weight > 0)
 
   // A node needs just the ones that it would hold up, if the work ran backward.
-  needed_by = holding.earliest_blockers(nodes, form.opposite(), order.reversed(), valuable)
+  needed_by = holding.earliest_blockers(nodes, form.opposite(), whole_order.reversed(), valuable)
   prove every node in open {
     (needed_by[node] is not none) == is_worth_doing(nodes, form, node)
   }

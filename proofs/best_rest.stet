@@ -1,7 +1,7 @@
 // Why no valid order of what's left is better.
 //
 // Every rival has the same committed start, and the same nodes after it. So rivals differ in cost
-// and in ties just as their orders of the others do, and those are valid orders of the cut list.
+// and in ties just as their orders of the kept nodes do, and those are valid orders of the part.
 
 import ../plan { Form }
 import ../progress { Progress }
@@ -15,7 +15,7 @@ import ./exchange { weighted_sum_of_join }
 import ./optimality { place_of }
 import ./orders { distinct_nodes_are_each_once, each_once_is_an_arrangement }
 import ./reporting { in_form }
-import ./resuming { are_the_others }
+import ./resuming { are_the_kept }
 
 // What `parents_first` and `children_first` each claim of their order.
 pub spec fn is_best_order(nodes: [Node], form: Form, order: [Int]) -> Bool {
@@ -36,15 +36,15 @@ pub proof fn resumed_order_is_best(
   form: Form,
   progress: Progress,
   skip: Bool,
-  others: [Int],
+  kept: [Int],
   part: [Node],
-  found: [Int],
+  part_order: [Int],
 ) {
-  spec order = progress.committed + renamed(others, found)
+  spec order = progress.committed + renamed(kept, part_order)
 
-  require are_the_others(nodes, form, progress, skip, others), is_cut(nodes, others, part)
-  require is_best_order(part, form, found), is_valid_rest(nodes, form, progress, skip, order)
-  require others.size <= 1 << 48
+  require are_the_kept(nodes, form, progress, skip, kept), is_cut(nodes, kept, part)
+  require is_best_order(part, form, part_order), is_valid_rest(nodes, form, progress, skip, order)
+  require kept.size <= 1 << 48
 
   claim is_best_rest(nodes, form, progress, skip, order)
 
@@ -53,22 +53,22 @@ pub proof fn resumed_order_is_best(
       is_no_worse_from(progress.time, nodes, form, order, other)
     }
   } by {
-    rival = numbered(others, other[progress.committed.size..])
-    rival_orders_the_part(nodes, form, progress, skip, others, part, other)
+    rival = numbered(kept, other[progress.committed.size..])
+    rival_orders_the_part(nodes, form, progress, skip, kept, part, other)
     each_once_is_an_arrangement(rival, part.size)
-    renaming_keeps_verdict(nodes, form, others, part, found, rival)
+    renaming_keeps_verdict(nodes, form, kept, part, part_order, rival)
     same_start_keeps_verdict(
       progress.time,
       nodes,
       form,
       progress.committed,
-      renamed(others, found),
-      renamed(others, rival),
+      renamed(kept, part_order),
+      renamed(kept, rival),
     )
   }
 }
 
-// With no progress, the cut list is the whole one.
+// With no progress, the part is the whole list.
 pub proof fn whole_order_is_best_rest(nodes: [Node], form: Form, order: [Int]) {
   require is_in_range(nodes), is_best_order(nodes, form, order), nodes.size <= 1 << 48
   claim is_best_rest(nodes, form, Progress {}, false, order)
@@ -88,18 +88,18 @@ proof fn rival_orders_the_part(
   form: Form,
   progress: Progress,
   skip: Bool,
-  others: [Int],
+  kept: [Int],
   part: [Node],
   order: [Int],
 ) {
-  require are_the_others(nodes, form, progress, skip, others), is_cut(nodes, others, part)
+  require are_the_kept(nodes, form, progress, skip, kept), is_cut(nodes, kept, part)
   require is_valid_rest(nodes, form, progress, skip, order)
 
   spec rest = order[progress.committed.size..]
-  spec rival = numbered(others, rest)
-  claim is_valid_order(part, form, rival) and order == progress.committed + renamed(others, rival)
+  spec rival = numbered(kept, rest)
+  claim is_valid_order(part, form, rival) and order == progress.committed + renamed(kept, rival)
 
-  prove every node in others { rest.has(node) }
+  prove every node in kept { rest.has(node) }
 
   distinct_nodes_are_each_once(rival, part.size)
   prove every i, first in rival {

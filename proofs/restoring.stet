@@ -1,4 +1,4 @@
-// Why the groups and merges that explain the cut list's order explain the rest of the work too.
+// Why the groups and merges that explain the part's order explain the rest of the work too.
 
 import ../explanation {
   gathered, groups_cover_order, has_true_groups, is_built, is_ranked, is_true_group, is_true_merge,
@@ -19,12 +19,14 @@ pub spec fn is_explained(nodes: [Node], form: Form, plan: Plan) -> Bool {
     and merges_build_groups(nodes, plan, form)
 }
 
-// `whole` is the plan of the kept nodes, in the caller's numbers, and after the nodes in `start`.
-pub spec fn is_restored(start: [Int], kept: [Int], plan: Plan, whole: Replan) -> Bool {
-  whole.order == start + renamed(kept, plan.order)
-    and whole.groups.size == plan.groups.size
-    and (every at, group in plan.groups { is_moved(start.size, kept, group, whole.groups[at]) })
-    and are_moved(start.size, kept, plan.merges, whole.merges)
+// `answer` is the part's plan, in the caller's numbers, and after the committed nodes.
+pub spec fn is_restored(committed: [Int], kept: [Int], part_plan: Plan, answer: Replan) -> Bool {
+  answer.order == committed + renamed(kept, part_plan.order)
+    and answer.groups.size == part_plan.groups.size
+    and (every at, group in part_plan.groups {
+      is_moved(committed.size, kept, group, answer.groups[at])
+    })
+    and are_moved(committed.size, kept, part_plan.merges, answer.merges)
 }
 
 spec fn is_moved(shift: Int, kept: [Int], group: Group, moved: Group) -> Bool {
@@ -47,80 +49,102 @@ spec fn are_moved(shift: Int, kept: [Int], merges: [Merge], moved: [Merge]) -> B
 pub proof fn restored_plan_is_explained(
   nodes: [Node],
   form: Form,
-  start: [Int],
+  committed: [Int],
   kept: [Int],
   part: [Node],
-  plan: Plan,
-  whole: Replan,
+  part_plan: Plan,
+  answer: Replan,
 ) {
   require is_cut(nodes, kept, part),
-    is_explained(part, form, plan),
-    is_restored(start, kept, plan, whole)
-  claim is_explained_after(start.size, nodes, form, whole)
+    is_explained(part, form, part_plan),
+    is_restored(committed, kept, part_plan, answer)
+  claim is_explained_after(committed.size, nodes, form, answer)
 
-  prove every at, group in whole.groups {
-    is_true_group(nodes, whole.order, group, form) and is_built(as_plan(whole), group, form)
-  } by {
-    moved_group_is_true(nodes, form, start, kept, part, plan, whole, plan.groups[at], group)
-  }
-
-  prove every at, merge in whole.merges {
-    is_true_group(nodes, whole.order, merge.group, form)
-      and is_built(as_plan(whole), merge.group, form)
+  prove every at, group in answer.groups {
+    is_true_group(nodes, answer.order, group, form) and is_built(as_plan(answer), group, form)
   } by {
     moved_group_is_true(
       nodes,
       form,
-      start,
+      committed,
       kept,
       part,
-      plan,
-      whole,
-      plan.merges[at].group,
+      part_plan,
+      answer,
+      part_plan.groups[at],
+      group,
+    )
+  }
+
+  prove every at, merge in answer.merges {
+    is_true_group(nodes, answer.order, merge.group, form)
+      and is_built(as_plan(answer), merge.group, form)
+  } by {
+    moved_group_is_true(
+      nodes,
+      form,
+      committed,
+      kept,
+      part,
+      part_plan,
+      answer,
+      part_plan.merges[at].group,
       merge.group,
     )
   }
 
-  prove every at, merge in whole.merges {
-    is_true_merge(nodes, whole.merges[..at], merge, form)
+  prove every at, merge in answer.merges {
+    is_true_merge(nodes, answer.merges[..at], merge, form)
   } by {
-    moved_merge_is_true(nodes, form, start.size, kept, part, plan.merges, whole.merges, at)
+    moved_merge_is_true(
+      nodes, form, committed.size, kept, part, part_plan.merges, answer.merges, at,
+    )
   }
 
-  prove is_ranked(as_plan(whole), form)
+  prove is_ranked(as_plan(answer), form)
 }
 
-// The groups and merges name only kept nodes, and each of those is in the order after the start.
-pub proof fn restored_plan_names_the_rest(start: [Int], kept: [Int], plan: Plan, whole: Replan) {
-  require has_each_once(plan.order, kept.size), is_restored(start, kept, plan, whole)
-  claim names_only(as_plan(whole), node => kept.has(node) and whole.order[start.size..].has(node))
+// The groups and merges name only kept nodes, which are all in the order after the committed ones.
+pub proof fn restored_plan_names_the_rest(
+  committed: [Int],
+  kept: [Int],
+  part_plan: Plan,
+  answer: Replan,
+) {
+  require has_each_once(part_plan.order, kept.size), is_restored(committed, kept, part_plan, answer)
+  claim names_only(
+    as_plan(answer),
+    node => kept.has(node) and answer.order[committed.size..].has(node),
+  )
 
-  prove every number, node in kept { renamed(kept, plan.order).has(node) } by {
-    prove plan.order.has(number)
+  prove every number, node in kept { renamed(kept, part_plan.order).has(node) } by {
+    prove part_plan.order.has(number)
   }
 }
 
 proof fn moved_group_is_true(
   nodes: [Node],
   form: Form,
-  start: [Int],
+  committed: [Int],
   kept: [Int],
   part: [Node],
-  plan: Plan,
-  whole: Replan,
+  part_plan: Plan,
+  answer: Replan,
   group: Group,
   moved: Group,
 ) {
   require is_cut(nodes, kept, part),
-    is_restored(start, kept, plan, whole),
-    is_moved(start.size, kept, group, moved)
-  require is_true_group(part, plan.order, group, form), is_built(plan, group, form)
-  claim is_true_group(nodes, whole.order, moved, form) and is_built(as_plan(whole), moved, form)
+    is_restored(committed, kept, part_plan, answer),
+    is_moved(committed.size, kept, group, moved)
+  require is_true_group(part, part_plan.order, group, form), is_built(part_plan, group, form)
+  claim is_true_group(nodes, answer.order, moved, form) and is_built(as_plan(answer), moved, form)
 
-  run = plan.order[group.start..group.end]
-  prove whole.order[moved.start..moved.end] == renamed(kept, run)
+  run = part_plan.order[group.start..group.end]
+  prove answer.order[moved.start..moved.end] == renamed(kept, run)
   cut_keeps_totals(nodes, kept, part, run)
-  moved_merges_gather_the_same(start.size, kept, plan.merges, whole.merges, group.lead, form)
+  moved_merges_gather_the_same(
+    committed.size, kept, part_plan.merges, answer.merges, group.lead, form,
+  )
   pigeonhole_in_range(kept, node => node, 0, nodes.size)
   prove every at, node in renamed(kept, run) { descends_from(nodes, node, moved.lead) } by {
     cut_keeps_climb(nodes, kept, part, run[at], group.lead, part.size, nodes.size)

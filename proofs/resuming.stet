@@ -1,4 +1,4 @@
-// Why the committed nodes, followed by a valid order of the others, are a valid order of what's
+// Why the committed nodes, followed by a valid order of the kept ones, are a valid order of what's
 // left.
 
 import ../holding { Held }
@@ -15,15 +15,16 @@ import ./cutting { are_rising_nodes, is_cut, renamed }
 import ./orders { distinct_nodes_are_each_once, same_nodes_are_a_permutation }
 import ./worth { prerequisite_is_worth_doing }
 
-pub spec fn are_the_others(
+// The kept nodes are those that aren't done, committed, held or skipped, in the list's order.
+pub spec fn are_the_kept(
   nodes: [Node],
   form: Form,
   progress: Progress,
   skip: Bool,
-  others: [Int],
+  kept: [Int],
 ) -> Bool {
-  are_rising_nodes(others, nodes.size) and every node in 0..nodes.size {
-    others.has(node)
+  are_rising_nodes(kept, nodes.size) and every node in 0..nodes.size {
+    kept.has(node)
       == (is_left(nodes, form, progress, skip, node) and not progress.committed.has(node))
   }
 }
@@ -64,26 +65,28 @@ proof fn started_nodes_are_not_held(nodes: [Node], form: Form, progress: Progres
   }
 }
 
-// `whole` is a valid order of all the nodes, and `found` is one of the others.
+// `whole_order` is a valid order of all the nodes, and `part_order` is one of the part.
 pub proof fn resumed_order_is_valid(
   nodes: [Node],
   form: Form,
   progress: Progress,
   skip: Bool,
-  whole: [Int],
-  others: [Int],
+  whole_order: [Int],
+  kept: [Int],
   part: [Node],
-  found: [Int],
+  part_order: [Int],
 ) {
-  require is_in_range(nodes), is_valid_order(nodes, form, whole), is_possible(nodes, form, progress)
-  require are_the_others(nodes, form, progress, skip, others), is_cut(nodes, others, part)
-  require is_valid_order(part, form, found)
-  claim is_valid_rest(nodes, form, progress, skip, progress.committed + renamed(others, found))
+  require is_in_range(nodes),
+    is_valid_order(nodes, form, whole_order),
+    is_possible(nodes, form, progress)
+  require are_the_kept(nodes, form, progress, skip, kept), is_cut(nodes, kept, part)
+  require is_valid_order(part, form, part_order)
+  claim is_valid_rest(nodes, form, progress, skip, progress.committed + renamed(kept, part_order))
 
   named_nodes_are_apart(progress, nodes.size)
   started_nodes_are_not_held(nodes, form, progress)
-  renamed_order_has_kept(nodes.size, others, found)
-  rest = renamed(others, found)
+  renamed_order_has_kept(nodes.size, kept, part_order)
+  rest = renamed(kept, part_order)
   order = progress.committed + rest
   prove are_distinct_nodes(order, nodes.size)
   prove every place, node in rest {
@@ -93,10 +96,10 @@ pub proof fn resumed_order_is_valid(
       }
     }
   } by {
-    prerequisite_is_not_held(nodes, form, progress.blocked, whole, first, node)
-    prerequisite_is_worth_doing(nodes, form, whole, first, node)
-    if others.has(first) {
-      kept_prerequisite_is_earlier(nodes, form, others, part, found, first, place)
+    prerequisite_is_not_held(nodes, form, progress.blocked, whole_order, first, node)
+    prerequisite_is_worth_doing(nodes, form, whole_order, first, node)
+    if kept.has(first) {
+      kept_prerequisite_is_earlier(nodes, form, kept, part, part_order, first, place)
     }
   }
 }
@@ -114,26 +117,26 @@ pub proof fn ready_runs_join(nodes: [Node], form: Form, done: [Int], start: [Int
   claim are_ready_in_turn(nodes, form, done, start + rest)
 }
 
-proof fn renamed_order_has_kept(count: Int, kept: [Int], found: [Int]) {
-  require are_rising_nodes(kept, count), has_each_once(found, kept.size)
-  claim are_distinct_nodes(renamed(kept, found), count)
-  claim every node in 0..count { renamed(kept, found).has(node) == kept.has(node) }
+proof fn renamed_order_has_kept(count: Int, kept: [Int], part_order: [Int]) {
+  require are_rising_nodes(kept, count), has_each_once(part_order, kept.size)
+  claim are_distinct_nodes(renamed(kept, part_order), count)
+  claim every node in 0..count { renamed(kept, part_order).has(node) == kept.has(node) }
 }
 
 proof fn prerequisite_is_not_held(
   nodes: [Node],
   form: Form,
   blocked: [Int],
-  whole: [Int],
+  whole_order: [Int],
   first: Int,
   second: Int,
 ) {
-  require is_in_range(nodes), is_valid_order(nodes, form, whole)
+  require is_in_range(nodes), is_valid_order(nodes, form, whole_order)
   require is_prerequisite(nodes, form, first, second), not is_held(nodes, form, blocked, second)
   claim not is_held(nodes, form, blocked, first)
 
   if blocked.first_where(other => is_or_waits_for(nodes, form, first, other)) is some(other) {
-    waiting_is_passed_on(nodes, form, whole, first, second, other)
+    waiting_is_passed_on(nodes, form, whole_order, first, second, other)
   }
 }
 
@@ -142,13 +145,15 @@ proof fn kept_prerequisite_is_earlier(
   form: Form,
   kept: [Int],
   part: [Node],
-  found: [Int],
+  part_order: [Int],
   first: Int,
   place: Int,
 ) {
-  require is_cut(nodes, kept, part), is_valid_order(part, form, found), 0 <= place < found.size
-  require kept.has(first), is_prerequisite(nodes, form, first, renamed(kept, found)[place])
-  claim renamed(kept, found)[..place].has(first)
+  require is_cut(nodes, kept, part),
+    is_valid_order(part, form, part_order),
+    0 <= place < part_order.size
+  require kept.has(first), is_prerequisite(nodes, form, first, renamed(kept, part_order)[place])
+  claim renamed(kept, part_order)[..place].has(first)
 }
 
 pub proof fn rest_takes_the_time_left(

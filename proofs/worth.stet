@@ -11,7 +11,7 @@ import ../rules { is_in_range }
 import ../tree { Node }
 import ./ancestry { rank_follows_waiting, waiting_is_passed_on }
 import ./cutting { are_rising_nodes }
-import ./resuming { are_the_others }
+import ./resuming { are_the_kept }
 
 // The open nodes that lead to a valuable one are kept, and the rest are skipped.
 pub spec fn is_split(nodes: [Node], form: Form, open: [Int], kept: [Int], skipped: [Int]) -> Bool {
@@ -29,18 +29,18 @@ pub proof fn split_finds_the_skipped(
   progress: Progress,
   skip: Bool,
   open: [Int],
-  others: [Int],
+  kept: [Int],
   skipped: [Int],
 ) {
   require is_in_range(nodes), are_rising_nodes(open, nodes.size)
   require every node in 0..nodes.size { open.has(node) == is_open(nodes, form, progress, node) }
   require if skip {
-    is_split(nodes, form, open, others, skipped)
+    is_split(nodes, form, open, kept, skipped)
   } else {
-    others == open and skipped.is_empty()
+    kept == open and skipped.is_empty()
   }
 
-  claim are_the_others(nodes, form, progress, skip, others)
+  claim are_the_kept(nodes, form, progress, skip, kept)
   claim are_the_skipped(nodes, form, progress, skip, skipped)
   claim every node in skipped { skip and 0 <= node < nodes.size and nodes[node].weight == 0 }
 }
@@ -49,11 +49,11 @@ pub proof fn split_finds_the_skipped(
 pub proof fn prerequisite_is_worth_doing(
   nodes: [Node],
   form: Form,
-  whole: [Int],
+  whole_order: [Int],
   first: Int,
   second: Int,
 ) {
-  require is_in_range(nodes), is_valid_order(nodes, form, whole)
+  require is_in_range(nodes), is_valid_order(nodes, form, whole_order)
   require is_prerequisite(nodes, form, first, second)
   claim if is_worth_doing(nodes, form, second) { is_worth_doing(nodes, form, first) }
 
@@ -61,7 +61,7 @@ pub proof fn prerequisite_is_worth_doing(
     if is_or_waits_for(nodes, form, other, second) { is_or_waits_for(nodes, form, other, first) }
   } by {
     if is_or_waits_for(nodes, form, other, second) {
-      waiting_is_passed_on(nodes, form.opposite(), whole.reversed(), second, first, other)
+      waiting_is_passed_on(nodes, form.opposite(), whole_order.reversed(), second, first, other)
     }
   }
 }
