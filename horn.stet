@@ -19,12 +19,10 @@ import ./progress_rules {
 }
 import ./proofs/ancestry
 import ./proofs/best_rest { is_best_order }
-import ./proofs/cutting { renamed }
 import ./proofs/mirroring
+import ./proofs/remaining
 import ./proofs/restoring { is_explained }
-import ./proofs/resuming
 import ./proofs/stability
-import ./proofs/worth
 import ./replanning
 import ./rules {
   has_each_once, has_true_times, is_children_first, is_in_range, is_parents_first, is_true_problem,
@@ -259,40 +257,13 @@ pub fn replan(
   whole = plan_in(nodes, form)
   progress.check(nodes, form)
   held = holding.find_held(nodes, form, whole.order, progress.blocked)
-  open = replanning.find_open(nodes.size, progress, held)
-  spec all_open = open
-  (kept, skipped) = if skip_worthless {
-    skipping.split(nodes, form, whole.order, open)
-  } else {
-    (open, [])
-  }
-
-  proof worth.split_finds_the_skipped(
-    nodes, form, progress, skip_worthless, all_open, kept, skipped,
-  )
+  (kept, skipped) = skipping.split(nodes, form, whole.order, progress, held, skip_worthless)
   part = replanning.cut(nodes, kept)
-
-  // The part has no fault of its own, so no refusal ever names a node by its number there.
-  proof cutting.cut_of_forest_is_forest(nodes, kept, part)
   part_plan = plan_in(part, form)
-
-  spec order = progress.committed + renamed(kept, part_plan.order)
-  proof cutting.true_plan_is_in_bounds(part, part_plan, form)
-  proof resuming.resumed_order_is_valid(
-    nodes, form, progress, skip_worthless, whole.order, kept, part, part_plan.order,
+  proof remaining.resumed_order_meets_the_rules(
+    nodes, form, progress, skip_worthless, whole.order, held, skipped, kept, part, part_plan.order,
   )
-  proof resuming.rest_takes_the_time_left(nodes, form, progress, skip_worthless, order)
-  proof resuming.no_node_is_lost(nodes, form, progress, skip_worthless, held, skipped, order)
-  proof worth.order_leads_to_value(nodes, form, progress, skip_worthless, held, order)
-  proof best_rest.resumed_order_is_best(
-    nodes, form, progress, skip_worthless, kept, part, part_plan.order,
-  )
-  answer = Replan.of(nodes, progress, held, skipped, kept, part_plan)
-  proof restoring.restored_plan_is_explained(
-    nodes, form, progress.committed, kept, part, part_plan, answer,
-  )
-  proof restoring.restored_plan_names_the_rest(progress.committed, kept, part_plan, answer)
-  answer
+  Replan.of(nodes, form, progress, held, skipped, kept, proof_only(part), part_plan)
 }
 
 fn plan_in(nodes: [Node], form: Form) -> Plan fails Problem {

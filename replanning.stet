@@ -2,16 +2,18 @@
 // They're cut out as a list of their own, the *part*, and its plan is put back in the caller's
 // numbers, after the committed nodes.
 
+import ./explanation { names_only }
 import ./holding { Held }
-import ./plan { Group, Merge, Plan }
+import ./plan { Form, Group, Merge, Plan }
 import ./progress { Progress, ProgressProblem }
 import ./progress_rules {
-  are_distinct_nodes, are_finish_times_from, has_true_times_from, weighted_sum_from,
+  are_distinct_nodes, are_finish_times_from, as_plan, has_true_times_from, is_explained_after,
+  is_forest, weighted_sum_from,
 }
 import ./proofs/bounds
-import ./proofs/cutting { are_rising_nodes, is_cut, is_in_bounds, renamed }
-import ./proofs/restoring { is_restored }
-import ./rules { is_in_range, total_duration, total_weight }
+import ./proofs/cutting { are_rising_nodes, is_cut, renamed }
+import ./proofs/restoring { is_explained }
+import ./rules { has_each_once, is_in_range, total_duration, total_weight }
 import ./tree { Node }
 
 // Each node is known by its position in the whole list.
@@ -32,33 +34,13 @@ pub data Replan {
   skipped: List<Int> = [],
 }
 
-// The nodes that aren't done, committed or held, in the list's order.
-pub fn find_open(count: Size, progress: Progress, held: [Held]) -> List<Int> {
-  proved require every node in progress.done + progress.committed { 0 <= node < count }
-  proved require every found in held { 0 <= found.node < count }
-  claim are_rising_nodes(result, count)
-  claim every node in 0..count {
-    result.has(node)
-      != (progress.done.has(node)
-        or progress.committed.has(node)
-        or held.any(found => found.node == node))
-  }
-
-  left_out = progress.done + progress.committed + held.map(found => found.node)
-  var is_open = List.filled(count, true)
-  for at, node in left_out {
-    invariant every other in 0..count { is_open[other] != left_out[..at].has(other) }
-
-    is_open[node] = false
-  }
-
-  List.filled_by(count, node => Int(node)).filter(node => is_open[node])
-}
-
 // The kept nodes alone, numbered from 0. One whose parent is left out becomes a root.
 pub fn cut(nodes: [Node], kept: [Int]) -> List<Node> {
-  proved require is_in_range(nodes), are_rising_nodes(kept, nodes.size)
+  proved require is_forest(nodes), are_rising_nodes(kept, nodes.size)
   claim is_cut(nodes, kept, result)
+
+  // The part has no fault of its own, so no refusal ever names a node by its number there.
+  claim is_forest(result)
 
   var numbers = List<Int?>.filled(nodes.size, none)
   for number, node in kept {
@@ -70,35 +52,50 @@ pub fn cut(nodes: [Node], kept: [Int]) -> List<Node> {
     numbers[node] = number
   }
 
-  kept.map(node => {
+  part = kept.map(node => {
     parent = if nodes[node].parent is some(named) { numbers[named] } else { none }
     Node { ..nodes[node], parent }
   })
+
+  proof cutting.cut_of_forest_is_forest(nodes, kept, part)
+  part
 }
 
-// `part_plan` is the plan of `cut(nodes, kept)`.
+// Puts the part's plan back in the caller's numbers, after the committed nodes, and times it.
 internal fn Replan.of(
   nodes: [Node],
+  form: Form,
   progress: Progress,
   take held: List<Held>,
   take skipped: List<Int>,
   kept: [Int],
+  part: ProofOnly<List<Node>>,
   part_plan: Plan,
 ) -> Replan fails ProgressProblem {
   spec resumed = progress.committed + renamed(kept, part_plan.order)
 
-  proved require is_in_range(nodes), progress.time >= 0, is_in_bounds(part_plan, kept.size)
-  proved require are_distinct_nodes(resumed, nodes.size)
+  proved require is_in_range(nodes), progress.time >= 0, are_distinct_nodes(resumed, nodes.size)
+  proved require is_in_range(part), is_cut(nodes, kept, part)
+  proved require has_each_once(part_plan.order, kept.size), is_explained(part, form, part_plan)
   claim succeeds == (progress.time + total_duration(nodes, resumed) < 1 << 63)
   claim if fails problem { problem is :finish_time_too_large }
   claim if succeeds {
-    is_restored(progress.committed, kept, part_plan, result)
-      and result.held == old held
-      and result.skipped == old skipped
+    result.order == resumed and result.held == old held and result.skipped == old skipped
   }
 
   claim if succeeds { has_true_times_from(progress.time, nodes, result) }
+  claim if succeeds {
+    is_explained_after(progress.committed.size, nodes, form, result)
+  }
 
+  claim if succeeds {
+    names_only(
+      as_plan(result),
+      node => kept.has(node) and result.order[progress.committed.size..].has(node),
+    )
+  }
+
+  proof cutting.true_plan_is_in_bounds(part, part_plan, form)
   order = progress.committed + part_plan.order.map(number => kept[number])
   prove order == resumed
   (finish_times, weighted_sum) = time_from(progress.time, nodes, order)
@@ -108,7 +105,12 @@ internal fn Replan.of(
     Merge { group: restore(merge.group, kept, shift), into: kept[merge.into] }
   })
 
-  Replan { order, finish_times, weighted_sum, groups, merges, held, skipped }
+  answer = Replan { order, finish_times, weighted_sum, groups, merges, held, skipped }
+  proof restoring.restored_plan_is_explained(
+    nodes, form, progress.committed, kept, part, part_plan, answer,
+  )
+  proof restoring.restored_plan_names_the_rest(progress.committed, kept, part_plan, answer)
+  answer
 }
 
 // Gives a group its lead's own number, and moves its range past the committed nodes.

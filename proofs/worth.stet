@@ -4,44 +4,21 @@ import ../holding { Held }
 import ../plan { Form }
 import ../progress { Progress }
 import ../progress_rules {
-  are_the_held, are_the_skipped, is_open, is_or_waits_for, is_possible, is_prerequisite,
-  is_valid_order, is_valid_rest, is_worth_doing, leads_to_value,
+  are_the_held, are_the_skipped, is_or_waits_for, is_possible, is_prerequisite, is_valid_order,
+  is_valid_rest, is_worth_doing, leads_to_value,
 }
 import ../rules { is_in_range }
 import ../tree { Node }
 import ./ancestry { rank_follows_waiting, waiting_is_passed_on }
-import ./cutting { are_rising_nodes }
-import ./resuming { are_the_kept }
 
-// The open nodes that lead to a valuable one are kept, and the rest are skipped.
-pub spec fn is_split(nodes: [Node], form: Form, open: [Int], kept: [Int], skipped: [Int]) -> Bool {
-  are_rising_nodes(kept, nodes.size)
-    and are_rising_nodes(skipped, nodes.size)
-    and every node in 0..nodes.size {
-      kept.has(node) == (open.has(node) and is_worth_doing(nodes, form, node))
-        and skipped.has(node) == (open.has(node) and not kept.has(node))
-    }
-}
-
-pub proof fn split_finds_the_skipped(
+pub proof fn skipped_have_no_weight(
   nodes: [Node],
   form: Form,
   progress: Progress,
   skip: Bool,
-  open: [Int],
-  kept: [Int],
   skipped: [Int],
 ) {
-  require is_in_range(nodes), are_rising_nodes(open, nodes.size)
-  require every node in 0..nodes.size { open.has(node) == is_open(nodes, form, progress, node) }
-  require if skip {
-    is_split(nodes, form, open, kept, skipped)
-  } else {
-    kept == open and skipped.is_empty()
-  }
-
-  claim are_the_kept(nodes, form, progress, skip, kept)
-  claim are_the_skipped(nodes, form, progress, skip, skipped)
+  require is_in_range(nodes), are_the_skipped(nodes, form, progress, skip, skipped)
   claim every node in skipped { skip and 0 <= node < nodes.size and nodes[node].weight == 0 }
 }
 
