@@ -13,7 +13,7 @@ import ./merging
 import ./plan
 import ./progress
 import ./progress_rules {
-  are_the_held, are_the_skipped, as_plan, duration_left, has_true_times_from, is_best_rest,
+  are_the_held, are_the_skipped, as_plan, beats_every_rest, duration_left, has_true_times_from,
   is_explained_after, is_forest, is_or_waits_for, is_possible, is_true_progress_problem,
   is_valid_order, is_valid_rest, leads_to_value,
 }
@@ -223,7 +223,7 @@ pub fn replan(
 
   // Of all such orders, it costs the least, and wins any tie as it would in the two calls above.
   claim if succeeds {
-    is_best_rest(nodes, form, progress, skip_worthless, result.order)
+    beats_every_rest(nodes, form, progress, skip_worthless, result.order)
   }
 
   // The times count on from the given one, and only the nodes in the order have them.

@@ -229,15 +229,15 @@ pub spec fn is_valid_rest(
     and are_ready_in_turn(nodes, form, progress.done, order)
 }
 
-// It's valid, and it's no worse than any other order that is.
-pub spec fn is_best_rest(
+// It's no worse than any valid order of what's left.
+pub spec fn beats_every_rest(
   nodes: [Node],
   form: Form,
   progress: Progress,
   skip: Bool,
   order: [Int],
 ) -> Bool {
-  is_valid_rest(nodes, form, progress, skip, order) and every other: List<Int> {
+  every other: List<Int> {
     if is_valid_rest(nodes, form, progress, skip, other) {
       is_no_worse_from(progress.time, nodes, form, order, other)
     }

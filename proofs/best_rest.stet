@@ -6,7 +6,8 @@
 import ../plan { Form }
 import ../progress { Progress }
 import ../progress_rules {
-  is_best_rest, is_no_worse_from, is_prerequisite, is_valid_order, is_valid_rest, weighted_sum_from,
+  beats_every_rest, is_no_worse_from, is_prerequisite, is_valid_order, is_valid_rest,
+  weighted_sum_from,
 }
 import ../rules { has_each_once, is_in_range, total_weight, weighted_sum, wins_tie }
 import ../tree { Node }
@@ -22,6 +23,18 @@ pub spec fn is_best_order(nodes: [Node], form: Form, order: [Int]) -> Bool {
   is_valid_order(nodes, form, order) and every other: List<Int> {
     if is_valid_order(nodes, form, other) { is_no_worse_in(nodes, form, order, other) }
   }
+}
+
+// What `replan` claims of its order.
+pub spec fn is_best_rest(
+  nodes: [Node],
+  form: Form,
+  progress: Progress,
+  skip: Bool,
+  order: [Int],
+) -> Bool {
+  is_valid_rest(nodes, form, progress, skip, order)
+    and beats_every_rest(nodes, form, progress, skip, order)
 }
 
 spec fn is_no_worse_in(nodes: [Node], form: Form, a: [Int], b: [Int]) -> Bool {
