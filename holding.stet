@@ -1,9 +1,8 @@
 // Finds the nodes that can't be done while some are blocked.
 
+import ./marks
 import ./plan { Form }
 import ./progress_rules { are_the_held, is_held, is_valid_order }
-import ./proofs/ancestry
-import ./proofs/blocking { are_earliest_blockers, are_real_blockers, include_blocked, is_passed_on }
 import ./rules { is_in_range }
 import ./tree { Node }
 
@@ -17,7 +16,7 @@ pub fn find_held(nodes: [Node], form: Form, whole_order: [Int], blocked: [Int]) 
   proved require every node in blocked { 0 <= node < nodes.size }
   claim are_the_held(nodes, form, blocked, result)
 
-  var causes = earliest_blockers(nodes, form, whole_order, blocked)
+  var causes = marks.spread_to_waiters(nodes, form, whole_order, blocked)
   spec earliest = causes
   for at, node in blocked {
     invariant every other, cause in causes {
@@ -43,36 +42,4 @@ pub fn find_held(nodes: [Node], form: Form, whole_order: [Int], blocked: [Int]) 
   }
 
   held
-}
-
-// For each node, the earliest blocked one among itself and all that it waits for.
-pub fn earliest_blockers(nodes: [Node], form: Form, order: [Int], blocked: [Int]) -> List<Int?> {
-  proved require is_in_range(nodes), is_valid_order(nodes, form, order)
-  proved require every node in blocked { 0 <= node < nodes.size }
-  claim are_earliest_blockers(nodes, form, blocked, result)
-
-  var earliest = List<Int?>.filled(nodes.size, none)
-  for at, node in blocked {
-    invariant are_real_blockers(nodes, form, blocked, earliest)
-      and include_blocked(blocked[..at], earliest)
-
-    earliest[node] = node
-  }
-
-  // In a valid order, a node has heard from all of its prerequisites before it passes anything on.
-  for place, child in order {
-    invariant are_real_blockers(nodes, form, blocked, earliest)
-      and include_blocked(blocked, earliest)
-    invariant every seen in 0..place { is_passed_on(nodes, form, earliest, order[seen]) }
-
-    parent = nodes[child].parent else continue
-    (first, second) = form.in_turn(parent, child)
-    if earliest[first] is some(blocker) {
-      proof ancestry.waiting_is_passed_on(nodes, form, order, first, second, blocker)
-      earliest[second] = min(blocker, earliest[second] else blocker)
-    }
-  }
-
-  proof blocking.passing_on_finds_earliest(nodes, form, blocked, earliest)
-  earliest
 }

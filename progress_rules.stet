@@ -41,6 +41,21 @@ pub spec fn is_or_waits_for(nodes: [Node], form: Form, node: Int, other: Int) ->
   }
 }
 
+// Of the candidates that the node is or waits for, this one is the earliest in the list.
+pub spec fn is_earliest_awaited(
+  nodes: [Node],
+  form: Form,
+  candidates: [Int],
+  node: Int,
+  earliest: Int,
+) -> Bool {
+  candidates.has(earliest)
+    and is_or_waits_for(nodes, form, node, earliest)
+    and every other in candidates {
+      if is_or_waits_for(nodes, form, node, other) { earliest <= other }
+    }
+}
+
 pub spec fn is_held(nodes: [Node], form: Form, blocked: [Int], node: Int) -> Bool {
   any other in blocked { is_or_waits_for(nodes, form, node, other) }
 }
@@ -60,19 +75,7 @@ pub spec fn are_the_held(nodes: [Node], form: Form, blocked: [Int], held: [Held]
 
 pub spec fn has_true_cause(nodes: [Node], form: Form, blocked: [Int], held: Held) -> Bool {
   if blocked.has(held.node) { return held.cause == held.node }
-  is_earliest_blocker(nodes, form, blocked, held.node, held.cause)
-}
-
-pub spec fn is_earliest_blocker(
-  nodes: [Node],
-  form: Form,
-  blocked: [Int],
-  node: Int,
-  blocker: Int,
-) -> Bool {
-  blocked.has(blocker) and is_or_waits_for(nodes, form, node, blocker) and every other in blocked {
-    if is_or_waits_for(nodes, form, node, other) { blocker <= other }
-  }
+  is_earliest_awaited(nodes, form, blocked, held.node, held.cause)
 }
 
 // Each of the node's prerequisites is done, or is one of the earlier nodes.

@@ -2,6 +2,7 @@
 // weight, and nor has any node that waits for them.
 
 import ./holding { Held }
+import ./marks
 import ./plan { Form }
 import ./progress { Progress }
 import ./progress_rules {
@@ -34,9 +35,7 @@ pub fn split(
 
   // A held node counts too, since its prerequisites can be done while it waits.
   valuable = List.filled_by(nodes.size, node => Int(node)).filter(node => nodes[node].weight > 0)
-
-  // A node needs just the ones that it would hold up, if the work ran backward.
-  needed_by = holding.earliest_blockers(nodes, form.opposite(), whole_order.reversed(), valuable)
+  needed_by = marks.spread_to_prerequisites(nodes, form, whole_order, valuable)
   prove every node in open {
     (needed_by[node] is not none) == is_worth_doing(nodes, form, node)
   }
