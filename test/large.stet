@@ -27,25 +27,26 @@ fn node_at(shape: Shape, index: Int, edit rng: random.Rng) -> Node {
   Node { parent: if index == 0 { none } else { parent }, duration, weight }
 }
 
-// `direction` is 1 if parents come first, and -1 if children do.
-fn is_valid(nodes: [Node], plan: Plan, direction: Int) -> Bool {
+fn is_valid(nodes: [Node], plan: Plan, form: Form) -> Bool {
   places = Map.of(List.filled_by(plan.order.size, at => (plan.order[at], at)), pair => pair)
   plan.order.size == nodes.size and every index, node in nodes {
     places.has(index)
       and if node.parent is some(parent) {
-        (places[index] - places[parent]).sign() == direction
+        match form {
+          :parents_first => places[parent] < places[index]
+          :children_first => places[index] < places[parent]
+        }
       } else {
         true
       }
   }
 }
 
-fn plan_for(nodes: [Node], direction: Int) -> Plan {
-  if direction == 1 { horn.parents_first(nodes) } else { horn.children_first(nodes) }
-}
-
-fn form_for(direction: Int) -> Form {
-  if direction == 1 { :parents_first } else { :children_first }
+fn plan_for(nodes: [Node], form: Form) -> Plan {
+  match form {
+    :parents_first => horn.parents_first(nodes)
+    :children_first => horn.children_first(nodes)
+  }
 }
 
 fn report_time(title: Str, start: MonotonicTime) {
@@ -56,7 +57,7 @@ fn report_time(title: Str, start: MonotonicTime) {
 
 // A quarter of the plan is done, and the next is committed. Every other node of the last quarter is
 // blocked, so that in a chain each held node waits for many.
-fn plan_again(title: Str, nodes: [Node], plan: Plan, direction: Int) {
+fn plan_again(title: Str, nodes: [Node], plan: Plan, form: Form) {
   quarter = size / 4
   done = plan.order[..quarter].reversed()
   progress = Progress {
@@ -67,7 +68,7 @@ fn plan_again(title: Str, nodes: [Node], plan: Plan, direction: Int) {
   }
 
   start = Clock.monotonic()
-  again = horn.replan(nodes, form_for(direction), progress)
+  again = horn.replan(nodes, form, progress)
   report_time("{title}, again", start)
   if (done + again.order + again.held.map(held => held.node)).sorted() != plan.order.sorted() {
     panic("a node was lost or repeated")
@@ -80,7 +81,7 @@ fn plan_again(title: Str, nodes: [Node], plan: Plan, direction: Int) {
 
 // Only the middle third keeps its weight, so that in a chain each valuable node waits for many that
 // are worthless, and as many again are skipped.
-fn plan_with_skipping(title: Str, nodes: [Node], direction: Int) {
+fn plan_with_skipping(title: Str, nodes: [Node], form: Form) {
   sparse = List.filled_by(size, at => if at * 3 / size == 1 {
     nodes[at]
   } else {
@@ -88,7 +89,7 @@ fn plan_with_skipping(title: Str, nodes: [Node], direction: Int) {
   })
 
   start = Clock.monotonic()
-  plan = horn.replan(sparse, form_for(direction), skip_worthless: true)
+  plan = horn.replan(sparse, form, skip_worthless: true)
   report_time("{title}, skipping {plan.skipped.size}", start)
   if (plan.order + plan.skipped).sorted() != List.filled_by(size, node => Int(node)) {
     panic("a node was lost or repeated")
@@ -100,7 +101,7 @@ fn plan_with_skipping(title: Str, nodes: [Node], direction: Int) {
   // With all that's valuable blocked, whatever is left in the order is there for a held node.
   progress = Progress { blocked: plan.order.filter(node => sparse[node].weight > 0) }
   restart = Clock.monotonic()
-  stalled = horn.replan(sparse, form_for(direction), progress, skip_worthless: true)
+  stalled = horn.replan(sparse, form, progress, skip_worthless: true)
   report_time("{title}, keeping {stalled.order.size} for held nodes", restart)
   skipped = Set.of(plan.skipped)
   if stalled.skipped.any(node => not skipped.has(node)) { panic("blocking got a node skipped") }
@@ -110,22 +111,22 @@ fn main() {
   var rng = random.new(3)
   for shape in Shape.all {
     nodes = List.filled_by(size, index => node_at(shape, index, edit rng))
-    for direction in [1, -1] {
+    for form in Form.all {
       start = Clock.monotonic()
-      plan = plan_for(nodes, direction)
-      title = "{shape.name}, direction {direction}"
+      plan = plan_for(nodes, form)
+      title = "{shape.name}, {form.name}"
       report_time(title, start)
-      if not is_valid(nodes, plan, direction) { panic("the order isn't valid") }
-      plan_again(title, nodes, plan, direction)
-      plan_with_skipping(title, nodes, direction)
+      if not is_valid(nodes, plan, form) { panic("the order isn't valid") }
+      plan_again(title, nodes, plan, form)
+      plan_with_skipping(title, nodes, form)
     }
   }
 
   ring = List.filled_by(size, index => Node { parent: (index + 1) % size, duration: 1, weight: 1 })
-  for direction in [1, -1] {
+  for form in Form.all {
     start = Clock.monotonic()
-    _ = plan_for(ring, direction) catch :own_ancestor(_) {
-      report_time("ring, direction {direction}", start)
+    _ = plan_for(ring, form) catch :own_ancestor(_) {
+      report_time("ring, {form.name}", start)
       continue
     }
 

@@ -1,7 +1,7 @@
-import horn { Group, Merge, Node, Plan }
+import horn { Form, Group, Merge, Node, Plan }
 import random
 import ./forms { plan_for }
-import ./model { Form }
+import ./model
 
 const guarded: List<Node> = [
   Node { duration: 2, weight: 3 },

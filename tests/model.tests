@@ -1,9 +1,7 @@
 // The spec, written as plainly as possible, and trees to try it on. It calls none of the package.
 
-import horn { Node, Problem }
+import horn { Form, Node, Problem }
 import random
-
-pub type Form = parents_first | children_first
 
 pub fn finish_time(nodes: [Node], order: [Int], node: Int) -> Int {
   place = order.find(node) else panic("the node is in the order")

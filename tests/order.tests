@@ -1,7 +1,7 @@
-import horn { Node, Plan }
+import horn { Form, Node, Plan }
 import random
 import ./forms { plan_for }
-import ./model { Form }
+import ./model
 
 test "a dull parent comes early if it guards something valuable" {
   nodes = [

@@ -1,17 +1,17 @@
-import horn { Group, Node, Progress }
+import horn { Form, Group, Node, Progress }
 import random
-import ./forms { plan_for, replan_for }
-import ./model { Form }
+import ./forms { plan_for }
+import ./model
 import ./progress_model
 
 fn expect_what_a_search_finds(nodes: [Node], form: Form, progress: Progress, skip: Bool) {
   if progress_model.first_fault(nodes, form, progress, skip) is some(expected) {
-    expect replan_for(nodes, form, progress, skip) fails horn.ProgressProblem(problem)
+    expect horn.replan(nodes, form, progress, skip) fails horn.ProgressProblem(problem)
       and problem == expected
     return
   }
 
-  plan = replan_for(nodes, form, progress, skip)
+  plan = horn.replan(nodes, form, progress, skip)
   expect plan.held == progress_model.held(nodes, form, progress.blocked)
   expect plan.skipped == progress_model.skipped(nodes, form, progress, skip)
   expect (progress.done + plan.held.map(held => held.node) + plan.skipped + plan.order).sorted()
@@ -66,7 +66,7 @@ test "with no progress, the answer is the whole list's plan" {
   var rng = random.new(7)
   for size in 0..60 {
     nodes = model.random_forest(edit rng, size, 4)
-    (plan, again) = (plan_for(nodes, form), replan_for(nodes, form, Progress {}))
+    (plan, again) = (plan_for(nodes, form), horn.replan(nodes, form, Progress {}))
     expect again.order == plan.order and again.weighted_sum == plan.weighted_sum
     expect again.finish_times == plan.finish_times.map(time => some(time))
     expect again.groups == plan.groups and again.merges == plan.merges and again.held == []
@@ -87,7 +87,7 @@ test "the order, groups and merges are those of the others, planned alone" {
   for _ in 0..100 {
     nodes = model.random_forest(edit rng, 30, limit)
     progress = progress_model.random_progress(edit rng, nodes, form)
-    plan = replan_for(nodes, form, progress, skip)
+    plan = horn.replan(nodes, form, progress, skip)
     expect plan.held == progress_model.held(nodes, form, progress.blocked)
 
     (all, others) =
@@ -118,7 +118,7 @@ test "after any number of nodes are done on time, the rest keeps its order and i
   for _ in 0..60 {
     nodes = model.random_forest(edit rng, 20, limit)
     var progress = progress_model.random_progress(edit rng, nodes, form)
-    plan = replan_for(nodes, form, progress, skip)
+    plan = horn.replan(nodes, form, progress, skip)
     var times = copy plan.finish_times
     for place, node in plan.order {
       progress.time = times[node] else panic("each node in the order has a time")
@@ -126,7 +126,7 @@ test "after any number of nodes are done on time, the rest keeps its order and i
       progress.committed.retain(other => other != node)
       times[node] = none
 
-      again = replan_for(nodes, form, progress, skip)
+      again = horn.replan(nodes, form, progress, skip)
       expect again.order == plan.order[place + 1..]
       expect again.finish_times == times
         and again.held == plan.held
@@ -142,14 +142,14 @@ test "skipping loses nothing of value, and never makes the sum worse" {
   for _ in 0..100 {
     nodes = model.random_forest(edit rng, 30, limit)
     progress = progress_model.random_progress(edit rng, nodes, form)
-    full = replan_for(nodes, form, progress)
-    plan = replan_for(nodes, form, progress, skip: true)
+    full = horn.replan(nodes, form, progress)
+    plan = horn.replan(nodes, form, progress, skip_worthless: true)
     expect plan.skipped.all(node => nodes[node].weight == 0)
     expect (plan.order + plan.skipped).sorted() == full.order.sorted()
     expect plan.weighted_sum == full.weighted_sum
 
     // The order can really be carried out, since it's accepted as committed work.
-    expect replan_for(nodes, form, Progress { ..progress, committed: plan.order }) succeeds
+    expect horn.replan(nodes, form, Progress { ..progress, committed: plan.order }) succeeds
   }
 }
 
@@ -160,10 +160,10 @@ test "blocking a node takes nothing out of the order but what it holds" {
   for _ in 0..100 {
     nodes = model.random_forest(edit rng, 12, 2)
     progress = progress_model.random_progress(edit rng, nodes, form)
-    plan = replan_for(nodes, form, progress, skip: true)
+    plan = horn.replan(nodes, form, progress, skip_worthless: true)
     for late in plan.order[progress.committed.size..] + plan.skipped {
       blocked = progress.blocked + [late]
-      again = replan_for(nodes, form, Progress { ..progress, blocked }, skip: true)
+      again = horn.replan(nodes, form, Progress { ..progress, blocked }, skip_worthless: true)
       held = again.held.map(found => found.node)
       expect again.skipped == plan.skipped.filter(node => not held.has(node))
       expect again.order.sorted() == plan.order.filter(node => not held.has(node)).sorted()

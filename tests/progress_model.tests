@@ -1,9 +1,9 @@
 // The rules for planning again, written as plainly as possible, and progress to try them on. It
 // calls none of the package.
 
-import horn { Held, Node, Progress, ProgressProblem }
+import horn { Form, Held, Node, Progress, ProgressProblem }
 import random
-import ./model { Form, is_ready }
+import ./model { is_ready }
 
 pub fn all_nodes(nodes: [Node]) -> List<Int> { List.filled_by(nodes.size, node => Int(node)) }
 

@@ -1,6 +1,6 @@
-import horn { Node }
+import horn { Form, Node }
 import ./forms { plan_for }
-import ./model { Form }
+import ./model
 
 const most = Int.max_value()
 
