@@ -3,29 +3,30 @@
 import horn { Form, Node, Problem }
 import random
 
+pub fn all_nodes(nodes: [Node]) -> List<Int> { List.filled_by(nodes.size, node => Int(node)) }
+
 pub fn finish_time(nodes: [Node], order: [Int], node: Int) -> Int {
   place = order.find(node) else panic("the node is in the order")
   order[..place + 1].sum(done => nodes[done].duration)
 }
 
-pub fn weighted_sum(nodes: [Node], order: [Int]) -> i128 {
-  var sum = i128(0)
-  for index, node in nodes { sum += i128(node.weight) * finish_time(nodes, order, index) }
-  sum
+pub fn weighted_sum(nodes: [Node], order: [Int], time: Int = 0) -> i128 {
+  order.sum(node => i128(nodes[node].weight) * (time + finish_time(nodes, order, node)))
 }
 
-// Every valid order that begins with `start`.
-pub fn valid_orders(nodes: [Node], form: Form, start: [Int] = []) -> List<List<Int>> {
-  if start.size == nodes.size { return [copy start] }
+// Every valid order that begins with `start`, and goes on through the nodes that are left.
+pub fn valid_orders(
+  nodes: [Node],
+  form: Form,
+  left: [Int],
+  done: [Int] = [],
+  start: [Int] = [],
+) -> List<List<Int>> {
+  if left.is_empty() { return [copy start] }
 
-  var orders = List<List<Int>>()
-  for node in 0..nodes.size {
-    if not start.has(node) and is_ready(nodes, form, start, node) {
-      orders.append(valid_orders(nodes, form, start + [node]))
-    }
-  }
-
-  orders
+  left.filter(node => is_ready(nodes, form, done + start, node)).flat_map(node => {
+    valid_orders(nodes, form, left.filter(other => other != node), done, start + [node])
+  })
 }
 
 pub fn is_ready(nodes: [Node], form: Form, done: [Int], node: Int) -> Bool {

@@ -88,7 +88,7 @@ test "a number that's out of range is refused" {
 }
 
 fn expect_what_a_search_finds(nodes: [Node], form: Form) {
-  orders = model.valid_orders(nodes, form)
+  orders = model.valid_orders(nodes, form, model.all_nodes(nodes))
   plan = plan_for(nodes, form) catch problem {
     expect orders.is_empty()
     expect problem is :own_ancestor(node) and model.is_own_ancestor(nodes, node)

@@ -15,19 +15,17 @@ fn expect_what_a_search_finds(nodes: [Node], form: Form, progress: Progress, ski
   expect plan.held == progress_model.held(nodes, form, progress.blocked)
   expect plan.skipped == progress_model.skipped(nodes, form, progress, skip)
   expect (progress.done + plan.held.map(held => held.node) + plan.skipped + plan.order).sorted()
-    == progress_model.all_nodes(nodes)
+    == model.all_nodes(nodes)
   expect plan.finish_times == progress_model.finish_times(nodes, progress.time, plan.order)
-  expect plan.weighted_sum == progress_model.weighted_sum(nodes, progress.time, plan.order)
+  expect plan.weighted_sum == model.weighted_sum(nodes, plan.order, progress.time)
 
-  others = progress_model.others(nodes, form, progress, skip)
-  orders = progress_model.valid_orders(nodes, form, progress.done, progress.committed, others)
-  sums = orders.map(order => progress_model.weighted_sum(nodes, progress.time, order))
+  kept = progress_model.kept(nodes, form, progress, skip)
+  orders = model.valid_orders(nodes, form, kept, progress.done, progress.committed)
+  sums = orders.map(order => model.weighted_sum(nodes, order, progress.time))
   expect plan.weighted_sum == sums.min()
 
-  best = orders.filter(order => {
-    progress_model.weighted_sum(nodes, progress.time, order) == plan.weighted_sum
-  })
-
+  best =
+    orders.filter(order => model.weighted_sum(nodes, order, progress.time) == plan.weighted_sum)
   expect plan.order == model.winner_of_tie(nodes, best, form)
 }
 
@@ -79,7 +77,7 @@ fn spelled_out(group: Group, order: [Int], names: [Int]) -> (Int, List<Int>, Int
   (names[group.lead], members, group.duration, group.weight)
 }
 
-test "the order, groups and merges are those of the others, planned alone" {
+test "the order, groups and merges are those of the kept nodes, planned alone" {
   form = each(Form.all)
   limit = each(2, 4, 100)
   skip = each(false, true)
@@ -90,22 +88,20 @@ test "the order, groups and merges are those of the others, planned alone" {
     plan = horn.replan(nodes, form, progress, skip)
     expect plan.held == progress_model.held(nodes, form, progress.blocked)
 
-    (all, others) =
-      (progress_model.all_nodes(nodes), progress_model.others(nodes, form, progress, skip))
+    all = model.all_nodes(nodes)
+    kept = progress_model.kept(nodes, form, progress, skip)
     alone = plan_for(
-      others.map(node => {
-        Node { ..nodes[node], parent: others.find_where(other => other == nodes[node].parent) }
+      kept.map(node => {
+        Node { ..nodes[node], parent: kept.find_where(other => other == nodes[node].parent) }
       }),
       form,
     )
 
-    expect plan.order == progress.committed + alone.order.map(node => others[node])
+    expect plan.order == progress.committed + alone.order.map(node => kept[node])
     expect plan.groups.map(group => spelled_out(group, plan.order, all))
-      == alone.groups.map(group => spelled_out(group, alone.order, others))
+      == alone.groups.map(group => spelled_out(group, alone.order, kept))
     expect plan.merges.map(merge => (spelled_out(merge.group, plan.order, all), merge.into))
-      == alone.merges.map(
-        merge => (spelled_out(merge.group, alone.order, others), others[merge.into])
-      )
+      == alone.merges.map(merge => (spelled_out(merge.group, alone.order, kept), kept[merge.into]))
   }
 }
 

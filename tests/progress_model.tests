@@ -1,11 +1,9 @@
-// The rules for planning again, written as plainly as possible, and progress to try them on. It
-// calls none of the package.
+// What planning again adds to model.tests, written as plainly as possible, and progress to try it
+// on. It calls none of the package.
 
 import horn { Form, Held, Node, Progress, ProgressProblem }
 import random
-import ./model { is_ready }
-
-pub fn all_nodes(nodes: [Node]) -> List<Int> { List.filled_by(nodes.size, node => Int(node)) }
+import ./model { all_nodes, is_ready }
 
 fn waited_for(nodes: [Node], form: Form, node: Int) -> List<Int> {
   prerequisites = all_nodes(nodes).filter(other => {
@@ -46,7 +44,7 @@ pub fn skipped(nodes: [Node], form: Form, progress: Progress, skip: Bool) -> Lis
 }
 
 // The nodes that aren't done, committed, held or skipped.
-pub fn others(nodes: [Node], form: Form, progress: Progress, skip: Bool) -> List<Int> {
+pub fn kept(nodes: [Node], form: Form, progress: Progress, skip: Bool) -> List<Int> {
   dropped = skipped(nodes, form, progress, skip)
   open(nodes, form, progress).filter(node => not dropped.has(node))
 }
@@ -69,33 +67,14 @@ pub fn first_fault(nodes: [Node], form: Form, progress: Progress, skip: Bool) ->
     if not is_ready(nodes, form, earlier, node) { return :committed_too_soon(node) }
   }
 
-  left = progress.committed + others(nodes, form, progress, skip)
+  left = progress.committed + kept(nodes, form, progress, skip)
   end = progress.time + left.sum(node => i128(nodes[node].duration))
   if end > Int.max_value() { :finish_time_too_large } else { none }
-}
-
-// Every way to go on from `start` through the nodes that are left.
-pub fn valid_orders(
-  nodes: [Node],
-  form: Form,
-  done: [Int],
-  start: [Int],
-  left: [Int],
-) -> List<List<Int>> {
-  if left.is_empty() { return [copy start] }
-
-  left.filter(node => is_ready(nodes, form, done + start, node)).flat_map(node => {
-    valid_orders(nodes, form, done, start + [node], left.filter(other => other != node))
-  })
 }
 
 pub fn finish_times(nodes: [Node], time: Int, order: [Int]) -> List<Int?> {
   all_nodes(nodes)
     .map(node => order.find(node).map(_ => time + model.finish_time(nodes, order, node)))
-}
-
-pub fn weighted_sum(nodes: [Node], time: Int, order: [Int]) -> i128 {
-  order.sum(node => i128(nodes[node].weight) * (time + model.finish_time(nodes, order, node)))
 }
 
 // Progress that can really be made: the start of a random valid order, and some blocked nodes.
