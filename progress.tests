@@ -1,3 +1,5 @@
+// The check of a Progress by itself. Planning from one is tested in tests/.
+
 // Node 0 has the children 1 and 2, and 3 is a child of 2.
 const family: List<Node> = [
   Node { duration: 1, weight: 1 },

@@ -1,3 +1,5 @@
+// The groups and merges of a whole list's plan.
+
 import horn { Form, Group, Merge, Node, Plan }
 import random
 import ./forms { plan_for }

@@ -1,3 +1,5 @@
+// Lets one test try both of the calls that plan a whole list.
+
 import horn { Form, Node, Plan }
 
 pub fn plan_for(nodes: [Node], form: Form) -> Plan {

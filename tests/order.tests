@@ -1,3 +1,5 @@
+// The order, the times and the sum of a whole list's plan.
+
 import horn { Form, Node, Plan }
 import random
 import ./forms { plan_for }

@@ -1,3 +1,5 @@
+// Which fault a bad list is refused for.
+
 import horn { Form, Node }
 import ./forms { plan_for }
 import ./model

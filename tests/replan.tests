@@ -1,3 +1,5 @@
+// Worked examples of planning again, with skipping off.
+
 import horn { Form, Group, Held, Merge, Node, Progress, Replan }
 
 const most = Int.max_value()

@@ -1,8 +1,10 @@
+// Worked examples of planning again with skipping on.
+
 import horn { Form, Group, Held, Merge, Node, Progress, Replan }
 
 const most = Int.max_value()
 
-const scene: List<Node> = [
+const mostly_worthless: List<Node> = [
   Node { duration: 20, weight: 4 },
   Node { duration: 30, weight: 9 },
   Node { parent: 1, duration: 40, weight: 0 },
@@ -17,7 +19,7 @@ fn skip_in(nodes: [Node], progress: Progress = Progress {}) -> Replan {
 }
 
 test "skipped nodes have no place, no time and no group" {
-  expect horn.replan(scene, :parents_first, skip_worthless: true) == Replan {
+  expect horn.replan(mostly_worthless, :parents_first, skip_worthless: true) == Replan {
     order: [1, 0, 5],
     finish_times: [50, 30, none, none, none, 65, none],
     weighted_sum: 860,
@@ -34,25 +36,25 @@ test "skipped nodes have no place, no time and no group" {
 }
 
 test "skipping is off by default" {
-  plan = horn.replan(scene, :parents_first)
+  plan = horn.replan(mostly_worthless, :parents_first)
   expect plan.order == [6, 1, 0, 5, 2, 3, 4] and plan.finish_times[4] == 140
   expect plan.skipped == []
-  expect horn.replan(scene, :parents_first, skip_worthless: false) == plan
+  expect horn.replan(mostly_worthless, :parents_first, skip_worthless: false) == plan
 }
 
 test "a committed or done node isn't skipped" {
-  plan = skip_in(scene, Progress { time: 30, done: [1], committed: [2] })
+  plan = skip_in(mostly_worthless, Progress { time: 30, done: [1], committed: [2] })
   expect plan.order == [2, 0, 5] and plan.skipped == [3, 4, 6]
   expect plan.finish_times == [90, none, 70, none, none, 105, none]
   expect plan.weighted_sum == 990
 
-  later = skip_in(scene, Progress { time: 70, done: [2, 1] })
+  later = skip_in(mostly_worthless, Progress { time: 70, done: [2, 1] })
   expect later.order == [0, 5] and later.skipped == [3, 4, 6]
   expect later.finish_times == [90, none, none, none, none, 105, none]
 }
 
 test "a held node isn't skipped" {
-  plan = skip_in(scene, Progress { blocked: [3] })
+  plan = skip_in(mostly_worthless, Progress { blocked: [3] })
   expect plan.held == [Held { node: 3, cause: 3 }, Held { node: 4, cause: 3 }]
   expect plan.order == [1, 0, 5] and plan.skipped == [2, 6]
 }
@@ -70,29 +72,29 @@ test "a worthless assembly is skipped, and its parts are still made" {
 }
 
 test "there may be nothing left that's worth doing" {
-  expect skip_in(scene, Progress { time: 65, done: [1, 0, 5] })
+  expect skip_in(mostly_worthless, Progress { time: 65, done: [1, 0, 5] })
     is Replan { order: [], weighted_sum: 0, groups: [], merges: [], skipped: [2, 3, 4, 6], .. }
   expect skip_in([]) is Replan { order: [], skipped: [], .. }
 }
 
 test "a fault in a skipped node still counts" {
-  var nodes = copy scene
+  var nodes = copy mostly_worthless
   nodes[2].duration = -1
   expect skip_in(nodes) fails :negative_duration(2)
   nodes[2].duration = most
   expect skip_in(nodes) fails :total_duration_too_large
-  nodes[2] = Node { ..scene[2], parent: 2 }
+  nodes[2] = Node { ..mostly_worthless[2], parent: 2 }
   expect skip_in(nodes) fails :own_ancestor(2)
-  expect skip_in(scene, Progress { done: [4] }) fails :done_too_soon(4)
-  expect skip_in(scene, Progress { committed: [4] }) fails :committed_too_soon(4)
+  expect skip_in(mostly_worthless, Progress { done: [4] }) fails :done_too_soon(4)
+  expect skip_in(mostly_worthless, Progress { committed: [4] }) fails :committed_too_soon(4)
 }
 
 test "skipped nodes don't count toward the end of the clock" {
-  plan = skip_in(scene, Progress { time: most - 65 })
+  plan = skip_in(mostly_worthless, Progress { time: most - 65 })
   expect plan.order == [1, 0, 5] and plan.finish_times[5] == most
   expect plan.weighted_sum == 175244068700240739958
-  expect skip_in(scene, Progress { time: most - 64 }) fails :finish_time_too_large
-  expect horn.replan(scene, :parents_first, Progress {
+  expect skip_in(mostly_worthless, Progress { time: most - 64 }) fails :finish_time_too_large
+  expect horn.replan(mostly_worthless, :parents_first, Progress {
     time: most - 65,
   }) fails :finish_time_too_large
 }

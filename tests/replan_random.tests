@@ -1,25 +1,28 @@
+// Planning again on random forests and progress, with skipping on and off. Each answer is compared
+// with the models, or with another call's.
+
 import horn { Form, Group, Node, Progress }
 import random
 import ./forms { plan_for }
 import ./model
-import ./progress_model
+import ./replan_model
 
 fn expect_what_a_search_finds(nodes: [Node], form: Form, progress: Progress, skip: Bool) {
-  if progress_model.first_fault(nodes, form, progress, skip) is some(expected) {
+  if replan_model.first_fault(nodes, form, progress, skip) is some(expected) {
     expect horn.replan(nodes, form, progress, skip) fails horn.ProgressProblem(problem)
       and problem == expected
     return
   }
 
   plan = horn.replan(nodes, form, progress, skip)
-  expect plan.held == progress_model.held(nodes, form, progress.blocked)
-  expect plan.skipped == progress_model.skipped(nodes, form, progress, skip)
+  expect plan.held == replan_model.held(nodes, form, progress.blocked)
+  expect plan.skipped == replan_model.skipped(nodes, form, progress, skip)
   expect (progress.done + plan.held.map(held => held.node) + plan.skipped + plan.order).sorted()
     == model.all_nodes(nodes)
-  expect plan.finish_times == progress_model.finish_times(nodes, progress.time, plan.order)
+  expect plan.finish_times == replan_model.finish_times(nodes, progress.time, plan.order)
   expect plan.weighted_sum == model.weighted_sum(nodes, plan.order, progress.time)
 
-  kept = progress_model.kept(nodes, form, progress, skip)
+  kept = replan_model.kept(nodes, form, progress, skip)
   orders = model.valid_orders(nodes, form, kept, progress.done, progress.committed)
   sums = orders.map(order => model.weighted_sum(nodes, order, progress.time))
   expect plan.weighted_sum == sums.min()
@@ -36,7 +39,7 @@ test "random progress gets what a search of all orders finds" {
   var rng = random.new(5)
   for _ in 0..300 {
     nodes = model.random_forest(edit rng, 7, limit)
-    progress = progress_model.random_progress(edit rng, nodes, form)
+    progress = replan_model.random_progress(edit rng, nodes, form)
     expect_what_a_search_finds(nodes, form, progress, skip)
   }
 }
@@ -84,12 +87,12 @@ test "the order, groups and merges are those of the kept nodes, planned alone" {
   var rng = random.new(8)
   for _ in 0..100 {
     nodes = model.random_forest(edit rng, 30, limit)
-    progress = progress_model.random_progress(edit rng, nodes, form)
+    progress = replan_model.random_progress(edit rng, nodes, form)
     plan = horn.replan(nodes, form, progress, skip)
-    expect plan.held == progress_model.held(nodes, form, progress.blocked)
+    expect plan.held == replan_model.held(nodes, form, progress.blocked)
 
     all = model.all_nodes(nodes)
-    kept = progress_model.kept(nodes, form, progress, skip)
+    kept = replan_model.kept(nodes, form, progress, skip)
     alone = plan_for(
       kept.map(node => {
         Node { ..nodes[node], parent: kept.find_where(other => other == nodes[node].parent) }
@@ -113,7 +116,7 @@ test "after any number of nodes are done on time, the rest keeps its order and i
   var rng = random.new(9)
   for _ in 0..60 {
     nodes = model.random_forest(edit rng, 20, limit)
-    var progress = progress_model.random_progress(edit rng, nodes, form)
+    var progress = replan_model.random_progress(edit rng, nodes, form)
     plan = horn.replan(nodes, form, progress, skip)
     var times = copy plan.finish_times
     for place, node in plan.order {
@@ -137,7 +140,7 @@ test "skipping loses nothing of value, and never makes the sum worse" {
   var rng = random.new(10)
   for _ in 0..100 {
     nodes = model.random_forest(edit rng, 30, limit)
-    progress = progress_model.random_progress(edit rng, nodes, form)
+    progress = replan_model.random_progress(edit rng, nodes, form)
     full = horn.replan(nodes, form, progress)
     plan = horn.replan(nodes, form, progress, skip_worthless: true)
     expect plan.skipped.all(node => nodes[node].weight == 0)
@@ -155,7 +158,7 @@ test "blocking a node takes nothing out of the order but what it holds" {
   var rng = random.new(11)
   for _ in 0..100 {
     nodes = model.random_forest(edit rng, 12, 2)
-    progress = progress_model.random_progress(edit rng, nodes, form)
+    progress = replan_model.random_progress(edit rng, nodes, form)
     plan = horn.replan(nodes, form, progress, skip_worthless: true)
     for late in plan.order[progress.committed.size..] + plan.skipped {
       blocked = progress.blocked + [late]
