@@ -2,8 +2,8 @@
 
 import ./marks
 import ./plan { Form }
-import ./progress_rules { are_the_held, is_held, is_valid_order }
-import ./rules { is_in_range }
+import ./progress_rules { are_the_held, is_held }
+import ./rules { is_in_range, is_valid_order }
 import ./tree { Node }
 
 // The cause is the node itself if it's blocked. Otherwise it's the earliest in the list of the

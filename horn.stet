@@ -14,8 +14,7 @@ import ./plan
 import ./progress
 import ./progress_rules {
   are_the_held, are_the_skipped, as_plan, beats_every_rest, duration_left, has_true_times_from,
-  is_explained_after, is_forest, is_or_waits_for, is_possible, is_true_progress_problem,
-  is_valid_order, is_valid_rest, leads_to_value,
+  is_explained_after, is_possible, is_true_progress_problem, is_valid_rest, leads_to_value,
 }
 import ./proofs/ancestry
 import ./proofs/best_rest { is_best_order }
@@ -25,8 +24,8 @@ import ./proofs/restoring { is_explained }
 import ./proofs/stability
 import ./replanning
 import ./rules {
-  has_each_once, has_true_times, is_children_first, is_in_range, is_parents_first, is_true_problem,
-  keeps_good_list, weighted_sum, wins_tie,
+  has_each_once, has_true_times, is_children_first, is_forest, is_in_range, is_or_waits_for,
+  is_parents_first, is_true_problem, is_valid_order, keeps_good_list, weighted_sum, wins_tie,
 }
 import ./skipping
 import ./tree

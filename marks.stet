@@ -2,10 +2,9 @@
 // it started at, and a node that's reached by several keeps the earliest in the list.
 
 import ./plan { Form }
-import ./progress_rules { is_valid_order }
 import ./proofs/ancestry
 import ./proofs/spreading { are_earliest_marks, are_real_marks, include_marked, is_passed_on }
-import ./rules { is_in_range }
+import ./rules { is_in_range, is_valid_order }
 import ./tree { Node }
 
 // For each node, the earliest marked one among itself and all that it waits for. `whole_order` is

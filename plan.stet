@@ -7,9 +7,9 @@ import ./merging { Merged, Step }
 import ./proofs/bounds
 import ./proofs/cutting
 import ./proofs/history { steps_explain }
-import ./proofs/orders
+import ./proofs/orders { in_form }
 import ./proofs/ranking { ties_for }
-import ./proofs/reporting { are_groups_of, are_merges_of, in_form, is_solved_as }
+import ./proofs/reporting { are_groups_of, are_merges_of, is_solved_as }
 import ./proofs/steps { joinings, settlings }
 import ./rules { are_finish_times, has_each_once, has_true_times, is_in_range, total_duration }
 import ./tree { Node }

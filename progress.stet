@@ -2,10 +2,10 @@
 
 import ./plan { Form }
 import ./progress_rules {
-  are_distinct_nodes, are_ready_at_once, are_ready_in_turn, is_first_bad_name, is_possible,
-  is_prerequisite, is_ready, is_true_progress_problem,
+  are_ready_at_once, are_ready_in_turn, is_first_bad_name, is_possible, is_ready,
+  is_true_progress_problem,
 }
-import ./rules { is_in_range }
+import ./rules { are_distinct_nodes, is_in_range, is_prerequisite }
 import ./tree { Node }
 
 // Each node is known by its position in the whole list, and may be named at most once.

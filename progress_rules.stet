@@ -7,54 +7,10 @@ import ./plan { Form, Plan }
 import ./progress { Progress, ProgressProblem }
 import ./replanning { Replan }
 import ./rules {
-  descends_from, is_children_first, is_in_range, is_own_ancestor, is_parent, is_parents_first,
-  total_duration, weight_of, wins_tie,
+  are_distinct_nodes, is_earliest_awaited, is_or_waits_for, is_prerequisite, total_duration,
+  weight_of, wins_tie,
 }
 import ./tree { Node }
-
-// Nothing is wrong with the list itself.
-pub spec fn is_forest(nodes: [Node]) -> Bool {
-  is_in_range(nodes) and every node in 0..nodes.size { not is_own_ancestor(nodes, node) }
-}
-
-pub spec fn is_valid_order(nodes: [Node], form: Form, order: [Int]) -> Bool {
-  if form is :parents_first {
-    is_parents_first(nodes, order)
-  } else {
-    is_children_first(nodes, order)
-  }
-}
-
-pub spec fn is_prerequisite(nodes: [Node], form: Form, first: Int, second: Int) -> Bool {
-  if form is :parents_first {
-    is_parent(nodes, first, second)
-  } else {
-    is_parent(nodes, second, first)
-  }
-}
-
-pub spec fn is_or_waits_for(nodes: [Node], form: Form, node: Int, other: Int) -> Bool {
-  if form is :parents_first {
-    descends_from(nodes, node, other)
-  } else {
-    descends_from(nodes, other, node)
-  }
-}
-
-// Of the candidates that the node is or waits for, this one is the earliest in the list.
-pub spec fn is_earliest_awaited(
-  nodes: [Node],
-  form: Form,
-  candidates: [Int],
-  node: Int,
-  earliest: Int,
-) -> Bool {
-  candidates.has(earliest)
-    and is_or_waits_for(nodes, form, node, earliest)
-    and every other in candidates {
-      if is_or_waits_for(nodes, form, node, other) { earliest <= other }
-    }
-}
 
 pub spec fn is_held(nodes: [Node], form: Form, blocked: [Int], node: Int) -> Bool {
   any other in blocked { is_or_waits_for(nodes, form, node, other) }
@@ -91,11 +47,6 @@ pub spec fn are_ready_at_once(nodes: [Node], form: Form, done: [Int], run: [Int]
 
 pub spec fn are_ready_in_turn(nodes: [Node], form: Form, done: [Int], run: [Int]) -> Bool {
   every place, node in run { is_ready(nodes, form, done, run[..place], node) }
-}
-
-// Each number is a node's, and none is repeated.
-pub spec fn are_distinct_nodes(numbers: [Int], count: Int) -> Bool {
-  (every node in numbers { 0 <= node < count }) and numbers.all_distinct(node => node)
 }
 
 pub spec fn all_named(progress: Progress) -> [Int] {

@@ -7,13 +7,15 @@ import ./holding { Held }
 import ./plan { Form, Group, Merge, Plan }
 import ./progress { Progress, ProgressProblem }
 import ./progress_rules {
-  are_distinct_nodes, are_finish_times_from, as_plan, has_true_times_from, is_explained_after,
-  is_forest, weighted_sum_from,
+  are_finish_times_from, as_plan, has_true_times_from, is_explained_after, weighted_sum_from,
 }
 import ./proofs/bounds
-import ./proofs/cutting { are_rising_nodes, is_cut, renamed }
+import ./proofs/cutting { is_cut, renamed }
+import ./proofs/orders { are_rising_nodes }
 import ./proofs/restoring { is_explained }
-import ./rules { has_each_once, is_in_range, total_duration, total_weight }
+import ./rules {
+  are_distinct_nodes, has_each_once, is_forest, is_in_range, total_duration, total_weight,
+}
 import ./tree { Node }
 
 // Each node is known by its position in the whole list.

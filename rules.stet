@@ -13,6 +13,11 @@ pub spec fn is_in_range(nodes: [Node]) -> Bool {
     and nodes.sum(node => node.weight) < 1 << 63
 }
 
+// Nothing is wrong with the list itself.
+pub spec fn is_forest(nodes: [Node]) -> Bool {
+  is_in_range(nodes) and every node in 0..nodes.size { not is_own_ancestor(nodes, node) }
+}
+
 // The fault is real, and nothing that should be reported before it is wrong.
 pub spec fn is_true_problem(nodes: [Node], problem: Problem) -> Bool {
   match problem {
@@ -81,6 +86,11 @@ pub spec fn has_each_once(order: [Int], count: Int) -> Bool {
   is_permutation(order, range_list(0, count))
 }
 
+// Each number is a node's, and none is repeated.
+pub spec fn are_distinct_nodes(numbers: [Int], count: Int) -> Bool {
+  (every node in numbers { 0 <= node < count }) and numbers.all_distinct(node => node)
+}
+
 pub spec fn is_parent(nodes: [Node], parent: Int, child: Int) -> Bool {
   0 <= child < nodes.size and nodes[child].parent is some(named) and named == parent
 }
@@ -99,6 +109,45 @@ pub spec fn is_children_first(nodes: [Node], order: [Int]) -> Bool {
       if is_parent(nodes, parent, child) { i > j }
     }
   }
+}
+
+pub spec fn is_valid_order(nodes: [Node], form: Form, order: [Int]) -> Bool {
+  if form is :parents_first {
+    is_parents_first(nodes, order)
+  } else {
+    is_children_first(nodes, order)
+  }
+}
+
+pub spec fn is_prerequisite(nodes: [Node], form: Form, first: Int, second: Int) -> Bool {
+  if form is :parents_first {
+    is_parent(nodes, first, second)
+  } else {
+    is_parent(nodes, second, first)
+  }
+}
+
+pub spec fn is_or_waits_for(nodes: [Node], form: Form, node: Int, other: Int) -> Bool {
+  if form is :parents_first {
+    descends_from(nodes, node, other)
+  } else {
+    descends_from(nodes, other, node)
+  }
+}
+
+// Of the candidates that the node is or waits for, this one is the earliest in the list.
+pub spec fn is_earliest_awaited(
+  nodes: [Node],
+  form: Form,
+  candidates: [Int],
+  node: Int,
+  earliest: Int,
+) -> Bool {
+  candidates.has(earliest)
+    and is_or_waits_for(nodes, form, node, earliest)
+    and every other in candidates {
+      if is_or_waits_for(nodes, form, node, other) { earliest <= other }
+    }
 }
 
 // A number that isn't a node's takes no time, and has no weight.

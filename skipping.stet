@@ -5,12 +5,10 @@ import ./holding { Held }
 import ./marks
 import ./plan { Form }
 import ./progress { Progress }
-import ./progress_rules {
-  are_the_held, are_the_skipped, is_open, is_possible, is_valid_order, is_worth_doing,
-}
-import ./proofs/cutting { are_rising_nodes }
+import ./progress_rules { are_the_held, are_the_skipped, is_open, is_possible, is_worth_doing }
+import ./proofs/orders { are_rising_nodes }
 import ./proofs/resuming { are_the_kept }
-import ./rules { is_in_range }
+import ./rules { is_in_range, is_valid_order }
 import ./tree { Node }
 
 // Splits the nodes that aren't done, committed or held into the kept and the skipped. Without

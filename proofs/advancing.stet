@@ -6,15 +6,14 @@
 import ../plan { Form }
 import ../progress { Progress }
 import ../progress_rules {
-  are_distinct_nodes, are_finish_times_from, are_ready_at_once, has_done_on_time, is_left,
-  is_no_worse_from, is_or_waits_for, is_possible, is_valid_rest,
+  are_finish_times_from, are_ready_at_once, has_done_on_time, is_left, is_no_worse_from,
+  is_possible, is_valid_rest,
 }
-import ../rules { is_in_range, total_duration }
+import ../rules { are_distinct_nodes, is_in_range, is_or_waits_for, total_duration }
 import ../tree { Node }
 import ./best_rest { is_best_rest, same_start_keeps_verdict }
-import ./orders { same_nodes_are_a_permutation }
-import ./reporting { in_form }
-import ./resuming { distinct_runs_join, named_nodes_are_apart, ready_runs_join }
+import ./orders { distinct_runs_join, in_form, same_nodes_are_a_permutation }
+import ./resuming { named_nodes_are_apart, ready_runs_join }
 import ./stability { only_one_order_wins }
 
 pub proof fn rest_is_still_best(

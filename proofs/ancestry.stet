@@ -1,12 +1,12 @@
 // Lemmas about what waits for what, in a list that has a valid order.
 
 import ../plan { Form }
-import ../progress_rules { is_forest, is_or_waits_for, is_prerequisite, is_valid_order }
-import ../rules { climbs_to, is_in_range, is_own_ancestor, is_parent, is_parents_first }
+import ../rules {
+  climbs_to, is_forest, is_in_range, is_or_waits_for, is_own_ancestor, is_parent, is_parents_first,
+  is_prerequisite, is_valid_order,
+}
 import ../tree { Node }
-import ./optimality { place_of }
-import ./orders { each_once_is_an_arrangement }
-import ./reporting { in_form }
+import ./orders { each_once_is_an_arrangement, in_form, place_of }
 
 // If a rank never falls from a prerequisite to its node, it never falls along a chain of them.
 pub proof fn rank_follows_waiting(

@@ -5,17 +5,14 @@
 
 import ../plan { Form }
 import ../progress { Progress }
-import ../progress_rules {
-  beats_every_rest, is_no_worse_from, is_prerequisite, is_valid_order, is_valid_rest,
-  weighted_sum_from,
+import ../progress_rules { beats_every_rest, is_no_worse_from, is_valid_rest, weighted_sum_from }
+import ../rules {
+  has_each_once, is_in_range, is_prerequisite, is_valid_order, total_weight, weighted_sum, wins_tie,
 }
-import ../rules { has_each_once, is_in_range, total_weight, weighted_sum, wins_tie }
 import ../tree { Node }
 import ./cutting { is_cut, renamed }
 import ./exchange { weighted_sum_of_join }
-import ./optimality { place_of }
-import ./orders { distinct_nodes_are_each_once, each_once_is_an_arrangement }
-import ./reporting { in_form }
+import ./orders { distinct_nodes_are_each_once, each_once_is_an_arrangement, in_form, place_of }
 import ./resuming { are_the_kept }
 
 // What `parents_first` and `children_first` each claim of their order.

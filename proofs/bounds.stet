@@ -1,7 +1,8 @@
 // Why no finishing time or weighted sum overflows.
 
-import ../progress_rules { are_distinct_nodes }
-import ../rules { has_each_once, is_in_range, total_duration, total_weight, weighted_sum }
+import ../rules {
+  are_distinct_nodes, has_each_once, is_in_range, total_duration, total_weight, weighted_sum,
+}
 import ../tree { Node }
 import ./orders { same_nodes_are_a_permutation }
 

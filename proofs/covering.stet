@@ -6,8 +6,8 @@ import ../merging { Step }
 import ../plan { Form, Plan }
 import ../rules { has_each_once }
 import ../tree { Node }
-import ./orders { each_once_is_an_arrangement }
-import ./reporting { in_form, place_found, reports }
+import ./orders { each_once_is_an_arrangement, in_form }
+import ./reporting { place_found, reports }
 import ./steps { is_next_step, settlings }
 
 spec fn total_size(steps: [Step]) -> Int { steps.sum(step => step.size) }

@@ -2,19 +2,13 @@
 
 import ../explanation { gathered, has_true_groups, is_true_merge, merges_build_groups }
 import ../plan { Form, Merge, Plan }
-import ../progress_rules { is_forest }
 import ../rules {
-  climbs_to, has_each_once, is_in_range, is_own_ancestor, is_parent, total_duration, total_weight,
-  weighted_sum,
+  climbs_to, has_each_once, is_forest, is_in_range, is_own_ancestor, is_parent, total_duration,
+  total_weight, weighted_sum,
 }
 import ../tree { Node }
 import ./bounds { distinct_nodes_fit }
-
-pub spec fn are_rising_nodes(kept: [Int], count: Int) -> Bool {
-  (every node in kept { 0 <= node < count }) and every j, later in kept {
-    every i in 0..j { kept[i] < later }
-  }
-}
+import ./orders { are_rising_nodes }
 
 // `part` is the kept nodes, in the same order, with just the links between them.
 pub spec fn is_cut(nodes: [Node], kept: [Int], part: [Node]) -> Bool {

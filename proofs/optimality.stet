@@ -12,7 +12,7 @@ import ./exchange {
   is_no_worse, may_overtake, no_worse_than_itself, overtakes_both, overtaking_is_no_worse,
   weighted_sum_of_join, winning_is_transitive,
 }
-import ./orders { is_arrangement }
+import ./orders { is_arrangement, place_of }
 import ./validity { has_parents_first, is_all_settled, joins_parent, parent_or_front }
 
 spec fn rewritten(model: Grouping, order: [Int]) -> [Int] {
@@ -135,17 +135,6 @@ proof fn attaching_still_beats(
   most_urgent_overtakes(nodes, ties, model, lead, rival[i + 1..j])
   overtaking_is_no_worse(nodes, ties, start, run, model.members[lead], end)
   winning_is_transitive(nodes, ties, rewritten(after, rival), rewritten(model, rival), rival)
-}
-
-pub spec fn place_of(order: [Int], node: Int) -> Int {
-  require order.has(node)
-  claim 0 <= result < order.size and order[result] == node
-
-  if order[order.size - 1] == node {
-    order.size - 1
-  } else {
-    place_of(order[..order.size - 1], node)
-  }
 }
 
 proof fn attaching_moves_one_block(model: Grouping, rival: [Int], i: Int, j: Int) {

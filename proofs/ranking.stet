@@ -8,8 +8,9 @@ import ../merging { Step }
 import ../plan { Form, Plan }
 import ../tree { Node }
 import ../urgency { Candidate, Ties, is_more_urgent }
+import ./orders { in_form }
 import ./queueing { all_are_queued }
-import ./reporting { in_form, reports }
+import ./reporting { reports }
 import ./steps { is_next_step, joinings, settlings }
 
 // The order that the package's claims use, for two candidates. `steps_explain` needs this in place

@@ -5,9 +5,9 @@ import ../holding { Held }
 import ../plan { Form }
 import ../progress { Progress }
 import ../progress_rules {
-  are_the_held, are_the_skipped, duration_left, is_possible, is_valid_order, leads_to_value,
+  are_the_held, are_the_skipped, duration_left, is_possible, leads_to_value,
 }
-import ../rules { has_each_once, is_in_range, total_duration }
+import ../rules { has_each_once, is_in_range, is_valid_order, total_duration }
 import ../tree { Node }
 import ./best_rest { is_best_order, is_best_rest }
 import ./cutting { is_cut, renamed }

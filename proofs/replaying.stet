@@ -9,9 +9,10 @@ import ../rules { is_parent, total_duration, total_weight }
 import ../tree { Node }
 import ../urgency { Candidate, Ties, is_more_urgent }
 import ./mirroring { mirror_exchanges_totals }
+import ./orders { in_form }
 import ./queueing { all_are_queued }
 import ./ranking { is_due_before, ties_for }
-import ./reporting { are_merges_of, in_form, is_located, is_solved_as, place_found, reports }
+import ./reporting { are_merges_of, is_located, is_solved_as, place_found, reports }
 import ./steps { is_next_step, joinings, settlings }
 import ./validity { is_all_settled }
 

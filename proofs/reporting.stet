@@ -6,15 +6,12 @@ import ../plan { Form, Group, Merge, Plan }
 import ../rules { descends_from }
 import ../tree { Node }
 import ./mirroring { is_mirror }
+import ./orders { in_form }
 import ./steps { joinings, settlings, start_at_leads, starts_at }
 
 // `solved` is what the method has to be run on, for this form.
 pub spec fn is_solved_as(nodes: [Node], solved: [Node], form: Form) -> Bool {
   if form is :parents_first { solved == nodes } else { is_mirror(nodes, solved) }
-}
-
-pub spec fn in_form<T: Exact>(items: [T], form: Form) -> [T] {
-  if form is :parents_first { items } else { items.reversed() }
 }
 
 // The group has the step's lead, size and totals, and is placed by its lead.

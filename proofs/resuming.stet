@@ -5,14 +5,19 @@ import ../holding { Held }
 import ../plan { Form }
 import ../progress { Progress }
 import ../progress_rules {
-  all_named, are_distinct_nodes, are_ready_in_turn, are_the_held, are_the_skipped, duration_left,
-  is_held, is_left, is_or_waits_for, is_possible, is_prerequisite, is_valid_order, is_valid_rest,
+  all_named, are_ready_in_turn, are_the_held, are_the_skipped, duration_left, is_held, is_left,
+  is_possible, is_valid_rest,
 }
-import ../rules { has_each_once, is_in_range, total_duration }
+import ../rules {
+  are_distinct_nodes, has_each_once, is_in_range, is_or_waits_for, is_prerequisite, is_valid_order,
+  total_duration,
+}
 import ../tree { Node }
 import ./ancestry { rank_follows_waiting, waiting_is_passed_on }
-import ./cutting { are_rising_nodes, is_cut, renamed }
-import ./orders { distinct_nodes_are_each_once, same_nodes_are_a_permutation }
+import ./cutting { is_cut, renamed }
+import ./orders {
+  are_rising_nodes, distinct_nodes_are_each_once, distinct_runs_join, same_nodes_are_a_permutation,
+}
 import ./worth { prerequisite_is_worth_doing }
 
 // The kept nodes are those that aren't done, committed, held or skipped, in the list's order.
@@ -39,12 +44,6 @@ pub proof fn named_nodes_are_apart(progress: Progress, count: Int) {
   }
 
   claim every node in progress.committed { not progress.blocked.has(node) }
-}
-
-pub proof fn distinct_runs_join(a: [Int], b: [Int], count: Int) {
-  require are_distinct_nodes(a, count), are_distinct_nodes(b, count)
-  require every node in b { not a.has(node) }
-  claim are_distinct_nodes(a + b, count)
 }
 
 // A done or committed node waits only for others of those, and none of them is blocked.

@@ -1,8 +1,7 @@
 // Why passing marks along each link, once, leaves every node with the earliest that can reach it.
 
 import ../plan { Form }
-import ../progress_rules { is_earliest_awaited, is_or_waits_for }
-import ../rules { is_in_range }
+import ../rules { is_earliest_awaited, is_in_range, is_or_waits_for }
 import ../tree { Node }
 import ./ancestry { rank_follows_waiting }
 

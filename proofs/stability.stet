@@ -3,8 +3,7 @@
 import ../plan { Form }
 import ../rules { first_differ_at, has_each_once, keeps_good_list, wins_tie }
 import ../tree { Node }
-import ./orders { each_once_is_an_arrangement }
-import ./reporting { in_form }
+import ./orders { each_once_is_an_arrangement, in_form }
 
 pub proof fn only_one_order_wins(nodes: [Node], a: [Int], b: [Int], form: Form) {
   claim if a.size == b.size and wins_tie(nodes, a, b, form) and wins_tie(nodes, b, a, form) {

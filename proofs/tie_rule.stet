@@ -10,8 +10,7 @@ import ../rules {
 import ../tree { Node }
 import ../urgency { Ties }
 import ./exchange { is_no_worse, is_preferred, same_start_keeps_tie }
-import ./optimality { place_of }
-import ./orders { each_once_is_an_arrangement }
+import ./orders { each_once_is_an_arrangement, place_of }
 
 // `a` costs less than `b`, or costs as much and wins the first place where they differ.
 pub spec fn is_best_against(nodes: [Node], ties: Ties, a: [Int], b: [Int]) -> Bool {

@@ -4,10 +4,9 @@ import ../holding { Held }
 import ../plan { Form }
 import ../progress { Progress }
 import ../progress_rules {
-  are_the_held, are_the_skipped, is_or_waits_for, is_possible, is_prerequisite, is_valid_order,
-  is_valid_rest, is_worth_doing, leads_to_value,
+  are_the_held, are_the_skipped, is_possible, is_valid_rest, is_worth_doing, leads_to_value,
 }
-import ../rules { is_in_range }
+import ../rules { is_in_range, is_or_waits_for, is_prerequisite, is_valid_order }
 import ../tree { Node }
 import ./ancestry { rank_follows_waiting, waiting_is_passed_on }
 
