@@ -271,6 +271,7 @@ fn plan_in(nodes: [Node], form: Form) -> Plan fails Problem {
   claim if succeeds { is_valid_order(nodes, form, result.order) }
   claim if succeeds { is_best_order(nodes, form, result.order) }
   claim if succeeds { is_explained(nodes, form, result) }
+  claim if succeeds { names_only(result, node => 0 <= node < nodes.size) }
 
   found = match form {
     :parents_first => parents_first(nodes)

@@ -5,8 +5,8 @@ import ./explanation {
 }
 import ./merging { Merged, Step }
 import ./proofs/bounds
-import ./proofs/cutting
 import ./proofs/history { steps_explain }
+import ./proofs/naming
 import ./proofs/orders { in_form }
 import ./proofs/ranking { ties_for }
 import ./proofs/reporting { are_groups_of, are_merges_of, is_solved_as }
@@ -75,7 +75,7 @@ internal fn Plan.of(
   (groups, merges) = explain(order, steps, form)
   plan = Plan { order, finish_times, weighted_sum, groups, merges }
   proof history.plan_is_explained(nodes, solved, old merged.order, steps, plan, form)
-  proof cutting.true_plan_is_in_bounds(nodes, plan, form)
+  proof naming.true_plan_names_only_nodes(nodes, plan, form)
   plan
 }
 

@@ -77,8 +77,9 @@ internal fn Replan.of(
   spec resumed = progress.committed + renamed(kept, part_plan.order)
 
   proved require is_in_range(nodes), progress.time >= 0, are_distinct_nodes(resumed, nodes.size)
-  proved require is_in_range(part), is_cut(nodes, kept, part)
-  proved require has_each_once(part_plan.order, kept.size), is_explained(part, form, part_plan)
+  proved require is_cut(nodes, kept, part), has_each_once(part_plan.order, kept.size)
+  proved require is_explained(part, form, part_plan),
+    names_only(part_plan, node => 0 <= node < kept.size)
   claim succeeds == (progress.time + total_duration(nodes, resumed) < 1 << 63)
   claim if fails problem { problem is :finish_time_too_large }
   claim if succeeds {
@@ -97,7 +98,6 @@ internal fn Replan.of(
     )
   }
 
-  proof cutting.true_plan_is_in_bounds(part, part_plan, form)
   order = progress.committed + part_plan.order.map(number => kept[number])
   prove order == resumed
   (finish_times, weighted_sum) = time_from(progress.time, nodes, order)

@@ -1,10 +1,7 @@
 // What a list that's been cut out of a longer one has in common with it.
 
-import ../explanation { gathered, has_true_groups, is_true_merge, merges_build_groups }
-import ../plan { Form, Merge, Plan }
 import ../rules {
-  climbs_to, has_each_once, is_forest, is_in_range, is_own_ancestor, is_parent, total_duration,
-  total_weight, weighted_sum,
+  climbs_to, is_forest, is_own_ancestor, is_parent, total_duration, total_weight, weighted_sum,
 }
 import ../tree { Node }
 import ./bounds { distinct_nodes_fit }
@@ -80,45 +77,4 @@ pub proof fn cut_keeps_climb(
   if number != ancestor and part[number].parent is some(parent) {
     cut_keeps_climb(nodes, kept, part, parent, ancestor, limit - 1, longer - 1)
   }
-}
-
-// A plan mentions only its own nodes and places, so they can be looked up among the kept ones.
-pub spec fn is_in_bounds(plan: Plan, count: Int) -> Bool {
-  (every number in plan.order { 0 <= number < count })
-    and (every group in plan.groups {
-      0 <= group.lead < count and 0 <= group.start < group.end <= count
-    })
-    and every merge in plan.merges {
-      0 <= merge.group.lead < count
-        and 0 <= merge.group.start < merge.group.end <= count
-        and 0 <= merge.into < count
-    }
-}
-
-pub proof fn true_plan_is_in_bounds(part: [Node], plan: Plan, form: Form) {
-  require is_in_range(part), has_each_once(plan.order, part.size)
-  require has_true_groups(part, plan, form), merges_build_groups(part, plan, form)
-  claim is_in_bounds(plan, part.size)
-
-  merges_go_into_nodes(part, plan.merges, form, plan.merges.size)
-}
-
-// The first merge into a lead finds it alone, and so it's the parent.
-proof fn merges_go_into_nodes(part: [Node], merges: [Merge], form: Form, count: Int) {
-  require is_in_range(part), 0 <= count <= merges.size
-  require every at, merge in merges { is_true_merge(part, merges[..at], merge, form) }
-  claim every at in 0..count { 0 <= merges[at].into < part.size }
-
-  if count > 0 {
-    merges_go_into_nodes(part, merges, form, count - 1)
-    (earlier, into) = (merges[..count - 1], merges[count - 1].into)
-    if not (0 <= into < part.size) { lead_stays_alone(earlier, into, form) }
-  }
-}
-
-proof fn lead_stays_alone(merges: [Merge], lead: Int, form: Form) {
-  require every merge in merges { merge.into != lead }
-  claim gathered(merges, lead, form) == [lead]
-
-  if merges.size > 0 { lead_stays_alone(merges[..merges.size - 1], lead, form) }
 }
