@@ -25,7 +25,7 @@ pub spec fn groups_cover_order(plan: Plan) -> Bool {
     and end_of_first(plan.groups, plan.groups.size) == plan.order.size
 }
 
-pub spec fn end_of_first(groups: [Group], count: Int) -> Int {
+spec fn end_of_first(groups: [Group], count: Int) -> Int {
   require 0 <= count <= groups.size
 
   if count == 0 { 0 } else { groups[count - 1].end }

@@ -29,7 +29,7 @@ pub spec fn are_the_held(nodes: [Node], form: Form, blocked: [Int], held: [Held]
     }
 }
 
-pub spec fn has_true_cause(nodes: [Node], form: Form, blocked: [Int], held: Held) -> Bool {
+spec fn has_true_cause(nodes: [Node], form: Form, blocked: [Int], held: Held) -> Bool {
   if blocked.has(held.node) { return held.cause == held.node }
   is_earliest_awaited(nodes, form, blocked, held.node, held.cause)
 }
@@ -120,13 +120,7 @@ pub spec fn is_worth_doing(nodes: [Node], form: Form, node: Int) -> Bool {
   }
 }
 
-pub spec fn is_skipped(
-  nodes: [Node],
-  form: Form,
-  progress: Progress,
-  skip: Bool,
-  node: Int,
-) -> Bool {
+spec fn is_skipped(nodes: [Node], form: Form, progress: Progress, skip: Bool, node: Int) -> Bool {
   skip and is_open(nodes, form, progress, node) and not is_worth_doing(nodes, form, node)
 }
 
@@ -241,7 +235,7 @@ pub spec fn is_explained_after(start: Int, nodes: [Node], form: Form, plan: Repl
 }
 
 // The groups follow each other from there to the order's end, and none starts any sooner.
-pub spec fn groups_cover_rest(start: Int, plan: Replan) -> Bool {
+spec fn groups_cover_rest(start: Int, plan: Replan) -> Bool {
   (every at, group in plan.groups {
     group.start == if at == 0 { start } else { plan.groups[at - 1].end }
   })

@@ -1,4 +1,5 @@
-// The claims that compare two calls. Nothing here is compiled.
+// The claims that compare two calls, or the code with its rule. Each is a check in its own right,
+// so nothing calls it, and it's `pub` to show that. Nothing here is compiled.
 
 import ./horn
 import ./plan { Form, Plan }
@@ -8,8 +9,10 @@ import ./proofs/advancing
 import ./proofs/ancestry
 import ./proofs/best_rest
 import ./proofs/bounds
+import ./proofs/ranking { is_due_before }
 import ./proofs/resuming
 import ./tree { Node }
+import ./urgency { Candidate, Ties, is_more_urgent }
 
 // If I do the first nodes of a plan on time, mark them done and ask again with nothing else
 // changed, the rest keeps its order and its finishing times.
@@ -80,4 +83,9 @@ pub proof fn no_progress_gives_the_whole_plan(nodes: [Node], form: Form, whole: 
   if horn.replan(nodes, form, Progress {}) returns again {
     advancing.only_one_rest_is_best(nodes, form, Progress {}, false, again.order, whole.order)
   }
+}
+
+// The code that compares two groups agrees with the ranking that the claims use, for all numbers.
+pub proof fn urgency_is_rank(a: Candidate, b: Candidate, ties: Ties) {
+  claim is_more_urgent(a, b, ties) == is_due_before(a, b, ties)
 }

@@ -8,7 +8,7 @@ pub data Candidate { lead: Int, duration: Amount, weight: Amount }
 // Which node goes first when the ratios leave a choice.
 pub type Ties = lowest_first | highest_first
 
-pub fn Ties.prefers(self, a: Int, b: Int) -> Bool {
+fn Ties.prefers(self, a: Int, b: Int) -> Bool {
   match self {
     :lowest_first => a < b
     :highest_first => a > b

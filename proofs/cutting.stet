@@ -23,7 +23,7 @@ pub spec fn is_cut(nodes: [Node], kept: [Int], part: [Node]) -> Bool {
 // These nodes of the part, by their numbers in the whole list.
 pub spec fn renamed(kept: [Int], run: [Int]) -> [Int] { run.map(number => name_of(kept, number)) }
 
-pub spec fn name_of(kept: [Int], number: Int) -> Int {
+spec fn name_of(kept: [Int], number: Int) -> Int {
   if 0 <= number < kept.size { kept[number] } else { -1 }
 }
 

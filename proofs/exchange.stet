@@ -12,14 +12,14 @@ pub spec fn is_no_worse(nodes: [Node], ties: Ties, a: [Int], b: [Int]) -> Bool {
 }
 
 // Either the orders are the same, or `a` has the preferred node where they first differ.
-pub spec fn sorts_first(nodes: [Node], ties: Ties, a: [Int], b: [Int]) -> Bool {
+spec fn sorts_first(nodes: [Node], ties: Ties, a: [Int], b: [Int]) -> Bool {
   if a.size == 0 or b.size == 0 { return a.size == b.size }
   if a[0] == b[0] { return sorts_first(nodes, ties, a[1..], b[1..]) }
   is_preferred(nodes, ties, a[0], b[0])
 }
 
 // How much the weighted sum falls if the block moves ahead of the run.
-pub spec fn gain(nodes: [Node], block: [Int], run: [Int]) -> Int {
+spec fn gain(nodes: [Node], block: [Int], run: [Int]) -> Int {
   total_weight(nodes, block) * total_duration(nodes, run)
     - total_weight(nodes, run) * total_duration(nodes, block)
 }

@@ -30,7 +30,7 @@ pub proof fn mirror_reverses_every_order(nodes: [Node], mirror: [Node]) {
   }
 }
 
-pub proof fn mirror_reverses_order(nodes: [Node], mirror: [Node], order: [Int]) {
+proof fn mirror_reverses_order(nodes: [Node], mirror: [Node], order: [Int]) {
   require is_mirror(nodes, mirror)
   claim is_parents_first(mirror, order.reversed()) == is_children_first(nodes, order)
   claim weighted_sum(mirror, order.reversed()) == weighted_sum(nodes, order)

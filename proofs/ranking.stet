@@ -21,11 +21,6 @@ pub spec fn is_due_before(a: Candidate, b: Candidate, ties: Ties) -> Bool {
   is_taken_before(rank_in_form(a, form), rank_in_form(b, form), form)
 }
 
-// The code's comparison agrees with it.
-pub proof fn urgency_is_rank(a: Candidate, b: Candidate, ties: Ties) {
-  claim is_more_urgent(a, b, ties) == is_due_before(a, b, ties)
-}
-
 pub spec fn fall_in_urgency(ties: Ties, steps: [Step]) -> Bool {
   opaque
   every j, later in steps {

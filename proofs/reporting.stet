@@ -23,7 +23,7 @@ pub spec fn is_located(order: [Int], step: Step, group: Group, form: Form) -> Bo
     and order[place] == group.lead
 }
 
-pub spec fn has_totals_of(step: Step, group: Group, form: Form) -> Bool {
+spec fn has_totals_of(step: Step, group: Group, form: Form) -> Bool {
   group.lead == step.group.lead
     and if form is :parents_first {
       group.duration == step.group.duration and group.weight == step.group.weight

@@ -20,7 +20,7 @@ pub spec fn is_explained(nodes: [Node], form: Form, plan: Plan) -> Bool {
 }
 
 // `answer` is the part's plan, in the caller's numbers, and after the committed nodes.
-pub spec fn is_restored(committed: [Int], kept: [Int], part_plan: Plan, answer: Replan) -> Bool {
+spec fn is_restored(committed: [Int], kept: [Int], part_plan: Plan, answer: Replan) -> Bool {
   answer.order == committed + renamed(kept, part_plan.order)
     and answer.groups.size == part_plan.groups.size
     and (every at, group in part_plan.groups {

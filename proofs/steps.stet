@@ -19,7 +19,7 @@ pub spec fn starts_at(nodes: [Node], list: [Int], place: Int, step: Step) -> Boo
     and is_step_of(nodes, list[place..place + step.size], step)
 }
 
-pub spec fn is_step_of(nodes: [Node], run: [Int], step: Step) -> Bool {
+spec fn is_step_of(nodes: [Node], run: [Int], step: Step) -> Bool {
   opaque
   step.group.duration == total_duration(nodes, run)
     and step.group.weight == total_weight(nodes, run)
