@@ -4,7 +4,7 @@
 import ./plan { Form }
 import ./proofs/ancestry
 import ./proofs/spreading { are_earliest_marks, are_real_marks, include_marked, is_passed_on }
-import ./rules { is_in_range, is_valid_order }
+import ./rules { is_in_range, is_or_waits_for, is_valid_order }
 import ./tree { Node }
 
 // For each node, the earliest marked one among itself and all that it waits for. `whole_order` is
@@ -52,7 +52,9 @@ pub fn spread_to_prerequisites(
 ) -> List<Int?> {
   proved require is_in_range(nodes), is_valid_order(nodes, form, whole_order)
   proved require every node in marked { 0 <= node < nodes.size }
-  claim are_earliest_marks(nodes, form.opposite(), marked, result)
+  claim result.size == nodes.size and every node, mark in result {
+    (mark is not none) == any other in marked { is_or_waits_for(nodes, form, other, node) }
+  }
 
   // In the opposite form, each link points the other way.
   spread_to_waiters(nodes, form.opposite(), whole_order.reversed(), marked)
