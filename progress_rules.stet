@@ -8,7 +8,7 @@ import ./progress { Progress, ProgressProblem }
 import ./replanning { Replan }
 import ./rules {
   are_distinct_nodes, is_earliest_awaited, is_or_waits_for, is_prerequisite, total_duration,
-  weight_of, wins_tie,
+  weight_of, weighted_sum_from, wins_tie,
 }
 import ./tree { Node }
 
@@ -201,13 +201,6 @@ pub spec fn is_no_worse_from(time: Int, nodes: [Node], form: Form, a: [Int], b: 
   } else {
     wins_tie(nodes, a.reversed(), b.reversed(), form)
   }
-}
-
-// Each node's weight times its finishing time, if the order starts at this time.
-pub spec fn weighted_sum_from(time: Int, nodes: [Node], order: [Int]) -> Int {
-  last = order.last() else return 0
-  weighted_sum_from(time, nodes, order[..order.size - 1])
-    + weight_of(nodes, last) * (time + total_duration(nodes, order))
 }
 
 pub spec fn has_true_times_from(time: Int, nodes: [Node], plan: Replan) -> Bool {

@@ -6,15 +6,14 @@ import ./explanation { names_only }
 import ./holding { Held }
 import ./plan { Form, Group, Merge, Plan }
 import ./progress { Progress, ProgressProblem }
-import ./progress_rules {
-  are_finish_times_from, as_plan, has_true_times_from, is_explained_after, weighted_sum_from,
-}
+import ./progress_rules { are_finish_times_from, as_plan, has_true_times_from, is_explained_after }
 import ./proofs/bounds
 import ./proofs/cutting { is_cut, renamed }
 import ./proofs/orders { are_rising_nodes }
 import ./proofs/restoring { is_explained }
 import ./rules {
   are_distinct_nodes, has_each_once, is_forest, is_in_range, total_duration, total_weight,
+  weighted_sum_from,
 }
 import ./tree { Node }
 

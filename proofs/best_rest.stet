@@ -5,9 +5,10 @@
 
 import ../plan { Form }
 import ../progress { Progress }
-import ../progress_rules { beats_every_rest, is_no_worse_from, is_valid_rest, weighted_sum_from }
+import ../progress_rules { beats_every_rest, is_no_worse_from, is_valid_rest }
 import ../rules {
-  has_each_once, is_in_range, is_prerequisite, is_valid_order, total_weight, weighted_sum, wins_tie,
+  has_each_once, is_in_range, is_prerequisite, is_valid_order, total_weight, weighted_sum,
+  weighted_sum_from, wins_tie,
 }
 import ../tree { Node }
 import ./cutting { is_cut, renamed }
@@ -184,7 +185,7 @@ pub proof fn same_start_keeps_verdict(
   reversed_join(start, b)
 }
 
-pub proof fn late_start_delays_all(time: Int, nodes: [Node], order: [Int]) {
+proof fn late_start_delays_all(time: Int, nodes: [Node], order: [Int]) {
   claim weighted_sum_from(time, nodes, order)
     == weighted_sum(nodes, order) + time * total_weight(nodes, order)
 
