@@ -79,6 +79,7 @@ pub proof fn no_progress_gives_the_whole_plan(nodes: [Node], form: Form, whole: 
   best_rest.whole_order_is_best_rest(nodes, form, whole.order)
   resuming.rest_takes_the_time_left(nodes, form, Progress {}, false, whole.order)
   bounds.distinct_nodes_fit(nodes, whole.order)
+  best_rest.late_start_delays_all(0, nodes, whole.order)
   if horn.replan(nodes, form, Progress {}) returns again {
     advancing.only_one_rest_is_best(nodes, form, Progress {}, false, again.order, whole.order)
   }

@@ -167,16 +167,20 @@ pub spec fn total_weight(nodes: [Node], run: [Int]) -> Int {
   run.sum(node => weight_of(nodes, node))
 }
 
-// Each node's weight times its finishing time, if the order starts at this time.
+// Each node's weight times its finishing time, which is the duration of the order up to there.
+pub spec fn weighted_sum(nodes: [Node], order: [Int]) -> Int {
+  last = order.last() else return 0
+  weighted_sum(nodes, order[..order.size - 1])
+    + weight_of(nodes, last) * total_duration(nodes, order)
+}
+
+// The same, if the order starts at this time. Both stay, since with the one above defined by this,
+// a caller could no longer prove that a plan's sum isn't negative.
 pub spec fn weighted_sum_from(time: Int, nodes: [Node], order: [Int]) -> Int {
   last = order.last() else return 0
   weighted_sum_from(time, nodes, order[..order.size - 1])
     + weight_of(nodes, last) * (time + total_duration(nodes, order))
 }
-
-// This is only shorthand for a start at time 0, since a spec function's parameters have no
-// defaults.
-pub spec fn weighted_sum(nodes: [Node], order: [Int]) -> Int { weighted_sum_from(0, nodes, order) }
 
 // The plan's finishing times and their weighted sum are those of its order.
 pub spec fn has_true_times(nodes: [Node], plan: Plan) -> Bool {

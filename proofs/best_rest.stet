@@ -185,7 +185,7 @@ pub proof fn same_start_keeps_verdict(
   reversed_join(start, b)
 }
 
-proof fn late_start_delays_all(time: Int, nodes: [Node], order: [Int]) {
+pub proof fn late_start_delays_all(time: Int, nodes: [Node], order: [Int]) {
   claim weighted_sum_from(time, nodes, order)
     == weighted_sum(nodes, order) + time * total_weight(nodes, order)
 
