@@ -1,13 +1,27 @@
 // The terms for the claims that a plan's groups and merges explain its order. Like those in
 // rules.stet, they use none of the code that they judge, and nothing here is compiled.
 
-import ./plan { Form, Group, Merge, Plan }
+import ./plan { Form, Group, Merge }
 import ./rules { descends_from, is_parent, total_duration, total_weight }
 import ./tree { Node }
 
-pub spec fn has_true_groups(nodes: [Node], plan: Plan, form: Form) -> Bool {
-  (every group in plan.groups { is_true_group(nodes, plan.order, group, form) })
-    and every merge in plan.merges { is_true_group(nodes, plan.order, merge.group, form) }
+// What a Plan and a Replan have in common: an order, and the groups and merges that explain it.
+pub spec data Explanation { order: List<Int>, groups: List<Group>, merges: List<Merge> }
+
+// The groups and merges explain the order from this place on, and leave out the nodes before it.
+pub spec fn is_explained(nodes: [Node], form: Form, explanation: Explanation, start: Int) -> Bool {
+  has_true_groups(nodes, explanation, form)
+    and groups_cover(explanation.groups, start, explanation.order.size)
+    and (every merge in explanation.merges { merge.group.start >= start })
+    and is_ranked(explanation, form)
+    and merges_build_groups(nodes, explanation, form)
+}
+
+pub spec fn has_true_groups(nodes: [Node], explanation: Explanation, form: Form) -> Bool {
+  (every group in explanation.groups { is_true_group(nodes, explanation.order, group, form) })
+    and every merge in explanation.merges {
+      is_true_group(nodes, explanation.order, merge.group, form)
+    }
 }
 
 // It's a run of the order, with that run's totals, and the lead at one end is everyone's ancestor.
@@ -19,30 +33,34 @@ pub spec fn is_true_group(nodes: [Node], order: [Int], group: Group, form: Form)
     and every node in order[group.start..group.end] { descends_from(nodes, node, group.lead) }
 }
 
-// The groups follow each other with no gap or overlap, from the start of the order to its end.
-pub spec fn groups_cover_order(plan: Plan) -> Bool {
-  (every at, group in plan.groups { group.start == end_of_first(plan.groups, at) })
-    and end_of_first(plan.groups, plan.groups.size) == plan.order.size
+// The groups follow each other with no gap or overlap, from one place in the order to the other.
+pub spec fn groups_cover(groups: [Group], start: Int, end: Int) -> Bool {
+  (every at, group in groups { group.start == end_of_first(groups, at, start) })
+    and end_of_first(groups, groups.size, start) == end
 }
 
-spec fn end_of_first(groups: [Group], count: Int) -> Int {
+spec fn end_of_first(groups: [Group], count: Int, start: Int) -> Int {
   require 0 <= count <= groups.size
 
-  if count == 0 { 0 } else { groups[count - 1].end }
+  if count == 0 { start } else { groups[count - 1].end }
 }
 
 // Every node that the groups and merges name passes this test: each lead, and each merge's target.
-pub spec fn names_only(plan: Plan, is_allowed: fn(Int) -> Bool) -> Bool {
-  (every group in plan.groups { is_allowed(group.lead) })
-    and every merge in plan.merges { is_allowed(merge.group.lead) and is_allowed(merge.into) }
+pub spec fn names_only(explanation: Explanation, is_allowed: fn(Int) -> Bool) -> Bool {
+  (every group in explanation.groups { is_allowed(group.lead) })
+    and every merge in explanation.merges {
+      is_allowed(merge.group.lead) and is_allowed(merge.into)
+    }
 }
 
 // Starting from single nodes, each merge can be made in its turn, and together they build exactly
 // the groups that the plan mentions.
-pub spec fn merges_build_groups(nodes: [Node], plan: Plan, form: Form) -> Bool {
-  (every at, merge in plan.merges { is_true_merge(nodes, plan.merges[..at], merge, form) })
-    and (every merge in plan.merges { is_built(plan, merge.group, form) })
-    and every group in plan.groups { is_built(plan, group, form) }
+pub spec fn merges_build_groups(nodes: [Node], explanation: Explanation, form: Form) -> Bool {
+  (every at, merge in explanation.merges {
+    is_true_merge(nodes, explanation.merges[..at], merge, form)
+  })
+    and (every merge in explanation.merges { is_built(explanation, merge.group, form) })
+    and every group in explanation.groups { is_built(explanation, group, form) }
 }
 
 // After the earlier merges, `into` still leads another group, which holds the parent and whose own
@@ -57,9 +75,9 @@ pub spec fn is_true_merge(nodes: [Node], earlier: [Merge], merge: Merge, form: F
     and is_taken_before(rank_of(merge.group), rank, form)
 }
 
-pub spec fn is_built(plan: Plan, group: Group, form: Form) -> Bool {
-  0 <= group.start <= group.end <= plan.order.size
-    and plan.order[group.start..group.end] == gathered(plan.merges, group.lead, form)
+pub spec fn is_built(explanation: Explanation, group: Group, form: Form) -> Bool {
+  0 <= group.start <= group.end <= explanation.order.size
+    and explanation.order[group.start..group.end] == gathered(explanation.merges, group.lead, form)
 }
 
 // The lead, and all that these merges attach to it, in order.
@@ -74,13 +92,15 @@ pub spec fn gathered(merges: [Merge], lead: Int, form: Form) -> [Int] {
 }
 
 // The groups' ratios never rise, and the merges were made in the order of theirs.
-pub spec fn is_ranked(plan: Plan, form: Form) -> Bool {
-  (every j, later in plan.groups {
-    every i in 0..j { ranks_above(rank_of(plan.groups[i]), rank_of(later), form) }
+pub spec fn is_ranked(explanation: Explanation, form: Form) -> Bool {
+  (every j, later in explanation.groups {
+    every i in 0..j {
+      ranks_above(rank_of(explanation.groups[i]), rank_of(later), form)
+    }
   })
-    and every j, later in plan.merges {
+    and every j, later in explanation.merges {
       every i in 0..j {
-        is_taken_before(rank_of(plan.merges[i].group), rank_of(later.group), form)
+        is_taken_before(rank_of(explanation.merges[i].group), rank_of(later.group), form)
       }
     }
 }

@@ -6,21 +6,20 @@ pub module
 must not panic
 
 import ./explanation {
-  groups_cover_order, has_true_groups, is_ranked, merges_build_groups, names_only,
+  groups_cover, has_true_groups, is_explained, is_ranked, merges_build_groups, names_only,
 }
 import ./holding
 import ./merging
 import ./plan
 import ./progress
 import ./progress_rules {
-  are_the_held, are_the_skipped, as_plan, beats_every_rest, duration_left, has_true_times_from,
-  is_explained_after, is_possible, is_true_progress_problem, is_valid_rest, leads_to_value,
+  are_the_held, are_the_skipped, beats_every_rest, duration_left, has_true_times_from, is_possible,
+  is_true_progress_problem, is_valid_rest, leads_to_value,
 }
 import ./proofs/ancestry
 import ./proofs/best_rest { is_best_order }
 import ./proofs/mirroring
 import ./proofs/remaining
-import ./proofs/restoring { is_explained }
 import ./proofs/stability
 import ./replanning
 import ./rules {
@@ -51,19 +50,24 @@ pub fn parents_first(nodes: [Node]) -> Plan fails Problem {
 
   // The times, and each group's lead and totals, are right for that order.
   claim if succeeds {
-    has_true_times(nodes, result) and has_true_groups(nodes, result, :parents_first)
+    has_true_times(nodes, result) and has_true_groups(nodes, result.explanation(), :parents_first)
   }
 
   // The groups cut up the whole order, their ratios never rise, and each merge is made in its turn.
   claim if succeeds {
-    groups_cover_order(result) and is_ranked(result, :parents_first)
+    groups_cover(result.groups, 0, result.order.size)
+      and is_ranked(result.explanation(), :parents_first)
   }
 
   // Each merge joins a group to its parent's, and together they build exactly those groups.
-  claim if succeeds { merges_build_groups(nodes, result, :parents_first) }
+  claim if succeeds {
+    merges_build_groups(nodes, result.explanation(), :parents_first)
+  }
 
   // Each node that a group or a merge names can be looked up in the list.
-  claim if succeeds { names_only(result, node => 0 <= node < nodes.size) }
+  claim if succeeds {
+    names_only(result.explanation(), node => 0 <= node < nodes.size)
+  }
 
   // If any order is valid, there's an answer that costs no more, and wins a tie.
   claim every other: List<Int> {
@@ -103,19 +107,24 @@ pub fn children_first(nodes: [Node]) -> Plan fails Problem {
 
   // The times, and each group's lead and totals, are right for that order.
   claim if succeeds {
-    has_true_times(nodes, result) and has_true_groups(nodes, result, :children_first)
+    has_true_times(nodes, result) and has_true_groups(nodes, result.explanation(), :children_first)
   }
 
   // The groups cut up the whole order, their ratios never rise, and each merge is made in its turn.
   claim if succeeds {
-    groups_cover_order(result) and is_ranked(result, :children_first)
+    groups_cover(result.groups, 0, result.order.size)
+      and is_ranked(result.explanation(), :children_first)
   }
 
   // Each merge joins a group to its parent's, and together they build exactly those groups.
-  claim if succeeds { merges_build_groups(nodes, result, :children_first) }
+  claim if succeeds {
+    merges_build_groups(nodes, result.explanation(), :children_first)
+  }
 
   // Each node that a group or a merge names can be looked up in the list.
-  claim if succeeds { names_only(result, node => 0 <= node < nodes.size) }
+  claim if succeeds {
+    names_only(result.explanation(), node => 0 <= node < nodes.size)
+  }
 
   // If any order is valid, there's an answer that costs no more, and wins a tie from the end.
   claim every other: List<Int> {
@@ -230,13 +239,13 @@ pub fn replan(
 
   // The groups and merges explain the order after the committed nodes, as in the two calls above.
   claim if succeeds {
-    is_explained_after(progress.committed.size, nodes, form, result)
+    is_explained(nodes, form, result.explanation(), progress.committed.size)
   }
 
   // They name only nodes that are in the order and aren't committed, and so have a finishing time.
   claim if succeeds {
     names_only(
-      as_plan(result),
+      result.explanation(),
       node => result.order[progress.committed.size..].has(node)
         and not progress.committed.has(node),
     )
@@ -244,7 +253,7 @@ pub fn replan(
 
   claim if succeeds {
     names_only(
-      as_plan(result),
+      result.explanation(),
       node => 0 <= node < nodes.size and result.finish_times[node] is not none,
     )
   }
@@ -270,8 +279,10 @@ fn plan_in(nodes: [Node], form: Form) -> Plan fails Problem {
   claim if fails problem { is_true_problem(nodes, problem) }
   claim if succeeds { is_valid_order(nodes, form, result.order) }
   claim if succeeds { is_best_order(nodes, form, result.order) }
-  claim if succeeds { is_explained(nodes, form, result) }
-  claim if succeeds { names_only(result, node => 0 <= node < nodes.size) }
+  claim if succeeds { is_explained(nodes, form, result.explanation(), 0) }
+  claim if succeeds {
+    names_only(result.explanation(), node => 0 <= node < nodes.size)
+  }
 
   found = match form {
     :parents_first => parents_first(nodes)

@@ -1,7 +1,7 @@
 // The result: an order, what follows from it, and the groups that explain it.
 
 import ./explanation {
-  groups_cover_order, has_true_groups, is_ranked, merges_build_groups, names_only,
+  Explanation, groups_cover, has_true_groups, is_ranked, merges_build_groups, names_only,
 }
 import ./merging { Merged, Step }
 import ./proofs/bounds
@@ -26,6 +26,10 @@ pub data Plan {
   groups: List<Group>,
   // How those groups were built up from single nodes, from the first step to the last.
   merges: List<Merge>,
+}
+
+internal spec fn Plan.explanation(self) -> Explanation {
+  Explanation { order: @order, groups: @groups, merges: @merges }
 }
 
 // The nodes in `order[start..end]`, which are done together, and their totals. They all descend
@@ -64,10 +68,10 @@ internal fn Plan.of(
   proved require is_solved_as(nodes, solved, form)
   proved require steps_explain(solved, ties_for(form), merged.order, merged.steps)
   claim result.order == in_form(old merged.order, form)
-  claim has_true_times(nodes, result) and has_true_groups(nodes, result, form)
-  claim groups_cover_order(result) and is_ranked(result, form)
-  claim merges_build_groups(nodes, result, form)
-  claim names_only(result, node => 0 <= node < nodes.size)
+  claim has_true_times(nodes, result) and has_true_groups(nodes, result.explanation(), form)
+  claim groups_cover(result.groups, 0, result.order.size) and is_ranked(result.explanation(), form)
+  claim merges_build_groups(nodes, result.explanation(), form)
+  claim names_only(result.explanation(), node => 0 <= node < nodes.size)
 
   Merged { order: found, steps } = take merged
   order = if form is :parents_first { found } else { found.reversed() }

@@ -1,9 +1,8 @@
 // The terms for the claims about planning again. Like those in rules.stet, they use none of the
 // code that they judge, and nothing here is compiled.
 
-import ./explanation { has_true_groups, is_ranked, merges_build_groups }
 import ./holding { Held }
-import ./plan { Form, Plan }
+import ./plan { Form }
 import ./progress { Progress, ProgressProblem }
 import ./replanning { Replan }
 import ./rules {
@@ -217,34 +216,6 @@ pub spec fn are_finish_times_from(time: Int, nodes: [Node], order: [Int], times:
         and times[node] is some(finish)
         and finish == time + total_duration(nodes, order[..place + 1])
     }
-}
-
-// The groups and merges explain the order as a whole plan's do, but leave out its first nodes.
-pub spec fn is_explained_after(start: Int, nodes: [Node], form: Form, plan: Replan) -> Bool {
-  has_true_groups(nodes, as_plan(plan), form)
-    and groups_cover_rest(start, plan)
-    and is_ranked(as_plan(plan), form)
-    and merges_build_groups(nodes, as_plan(plan), form)
-}
-
-// The groups follow each other from there to the order's end, and none starts any sooner.
-spec fn groups_cover_rest(start: Int, plan: Replan) -> Bool {
-  (every at, group in plan.groups {
-    group.start == if at == 0 { start } else { plan.groups[at - 1].end }
-  })
-    and (plan.groups.last()?.end else start) == plan.order.size
-    and every merge in plan.merges { merge.group.start >= start }
-}
-
-// The terms in explanation.stet take a Plan, but don't look at its times.
-pub spec fn as_plan(plan: Replan) -> Plan {
-  Plan {
-    order: plan.order,
-    finish_times: [],
-    weighted_sum: 0,
-    groups: plan.groups,
-    merges: plan.merges,
-  }
 }
 
 // This many nodes of the order were done on time, and were marked done, in any order. Those that

@@ -2,15 +2,15 @@
 // They're cut out as a list of their own, the *part*, and its plan is put back in the caller's
 // numbers, after the committed nodes.
 
-import ./explanation { names_only }
+import ./explanation { Explanation, is_explained, names_only }
 import ./holding { Held }
 import ./plan { Form, Group, Merge, Plan }
 import ./progress { Progress, ProgressProblem }
-import ./progress_rules { are_finish_times_from, as_plan, has_true_times_from, is_explained_after }
+import ./progress_rules { are_finish_times_from, has_true_times_from }
 import ./proofs/bounds
 import ./proofs/cutting { is_cut, renamed }
 import ./proofs/orders { are_rising_nodes }
-import ./proofs/restoring { is_explained }
+import ./proofs/restoring
 import ./rules {
   are_distinct_nodes, has_each_once, is_forest, is_in_range, total_duration, total_weight,
   weighted_sum_from,
@@ -33,6 +33,10 @@ pub data Replan {
   held: List<Held>,
   // The nodes that aren't worth doing, in the list's order. It's empty unless skipping is on.
   skipped: List<Int> = [],
+}
+
+internal spec fn Replan.explanation(self) -> Explanation {
+  Explanation { order: @order, groups: @groups, merges: @merges }
 }
 
 // The kept nodes alone, numbered from 0. One whose parent is left out becomes a root.
@@ -77,8 +81,8 @@ internal fn Replan.of(
 
   proved require is_in_range(nodes), progress.time >= 0, are_distinct_nodes(resumed, nodes.size)
   proved require is_cut(nodes, kept, part), has_each_once(part_plan.order, kept.size)
-  proved require is_explained(part, form, part_plan),
-    names_only(part_plan, node => 0 <= node < kept.size)
+  proved require is_explained(part, form, part_plan.explanation(), 0),
+    names_only(part_plan.explanation(), node => 0 <= node < kept.size)
   claim succeeds == (progress.time + total_duration(nodes, resumed) < 1 << 63)
   claim if fails problem { problem is :finish_time_too_large }
   claim if succeeds {
@@ -87,12 +91,12 @@ internal fn Replan.of(
 
   claim if succeeds { has_true_times_from(progress.time, nodes, result) }
   claim if succeeds {
-    is_explained_after(progress.committed.size, nodes, form, result)
+    is_explained(nodes, form, result.explanation(), progress.committed.size)
   }
 
   claim if succeeds {
     names_only(
-      as_plan(result),
+      result.explanation(),
       node => kept.has(node) and result.order[progress.committed.size..].has(node),
     )
   }

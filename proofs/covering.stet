@@ -1,6 +1,6 @@
 // Why the final groups cover the order: the front only grows by a whole group, at its end.
 
-import ../explanation { groups_cover_order }
+import ../explanation { groups_cover }
 import ../grouping { Grouping }
 import ../merging { Step }
 import ../plan { Form, Plan }
@@ -44,10 +44,10 @@ proof fn one_more_fills(list: [Int], run: [Int], settled: [Step], step: Step) {
   claim fill(list + run, settled + [step])
 }
 
-pub proof fn groups_cover(found: [Int], steps: [Step], plan: Plan, form: Form) {
+pub proof fn groups_fill_order(found: [Int], steps: [Step], plan: Plan, form: Form) {
   require has_each_once(found, found.size), fill(found, settlings(steps))
   require reports(plan, found, steps, form)
-  claim groups_cover_order(plan)
+  claim groups_cover(plan.groups, 0, plan.order.size)
 
   (settled, groups) = (settlings(steps), in_form(plan.groups, form))
   prove every at, group in groups {

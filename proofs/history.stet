@@ -1,7 +1,7 @@
 // Gathers what steps.stet, covering.stet, ranking.stet and replaying.stet prove about the recorded
 // steps, so that the code needs one invariant and one lemma for all of it.
 
-import ../explanation { groups_cover_order, has_true_groups, is_ranked, merges_build_groups }
+import ../explanation { groups_cover, has_true_groups, is_ranked, merges_build_groups }
 import ../grouping { Grouping, singles }
 import ../groups { stands_for }
 import ../merging { Step }
@@ -114,11 +114,12 @@ pub proof fn plan_is_explained(
 ) {
   require is_solved_as(nodes, solved, form), has_each_once(found, found.size)
   require steps_explain(solved, ties_for(form), found, steps), reports(plan, found, steps, form)
-  claim has_true_groups(nodes, plan, form) and groups_cover_order(plan)
-  claim is_ranked(plan, form) and merges_build_groups(nodes, plan, form)
+  claim has_true_groups(nodes, plan.explanation(), form)
+    and groups_cover(plan.groups, 0, plan.order.size)
+  claim is_ranked(plan.explanation(), form) and merges_build_groups(nodes, plan.explanation(), form)
 
   reporting.groups_are_true(nodes, solved, found, steps, plan, form)
-  covering.groups_cover(found, steps, plan, form)
+  covering.groups_fill_order(found, steps, plan, form)
   ranking.plan_is_ranked(found, steps, plan, form)
   replaying.plan_is_built(nodes, solved, found, steps, plan, form)
 }

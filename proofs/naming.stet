@@ -7,8 +7,9 @@ import ../tree { Node }
 
 pub proof fn true_plan_names_only_nodes(nodes: [Node], plan: Plan, form: Form) {
   require is_in_range(nodes), has_each_once(plan.order, nodes.size)
-  require has_true_groups(nodes, plan, form), merges_build_groups(nodes, plan, form)
-  claim names_only(plan, node => 0 <= node < nodes.size)
+  require has_true_groups(nodes, plan.explanation(), form),
+    merges_build_groups(nodes, plan.explanation(), form)
+  claim names_only(plan.explanation(), node => 0 <= node < nodes.size)
 
   merges_go_into_nodes(nodes, plan.merges, form, plan.merges.size)
 }

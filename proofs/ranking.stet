@@ -120,7 +120,7 @@ proof fn both_kinds_fall(ties: Ties, steps: [Step]) {
 
 pub proof fn plan_is_ranked(found: [Int], steps: [Step], plan: Plan, form: Form) {
   require fall_in_urgency(ties_for(form), steps), reports(plan, found, steps, form)
-  claim is_ranked(plan, form)
+  claim is_ranked(plan.explanation(), form)
 
   both_kinds_fall(ties_for(form), steps)
   (settled, groups) = (settlings(steps), in_form(plan.groups, form))

@@ -191,14 +191,16 @@ pub proof fn plan_is_built(
   require is_solved_as(nodes, solved, form), reports(plan, found, steps, form)
   require order_matches_replay(found, steps),
     are_true_joinings(solved, ties_for(form), joinings(steps))
-  claim merges_build_groups(nodes, plan, form)
+  claim merges_build_groups(nodes, plan.explanation(), form)
 
   (settled, joined) = (settlings(steps), joinings(steps))
-  prove every at, group in in_form(plan.groups, form) { is_built(plan, group, form) } by {
+  prove every at, group in in_form(plan.groups, form) {
+    is_built(plan.explanation(), group, form)
+  } by {
     prove steps.has(settled[at])
   }
 
-  prove every at, merge in plan.merges { is_built(plan, merge.group, form) } by {
+  prove every at, merge in plan.merges { is_built(plan.explanation(), merge.group, form) } by {
     located_group_is_built(found, steps, plan, joined[at], merge.group, form)
   }
 
@@ -217,7 +219,7 @@ proof fn located_group_is_built(
 ) {
   require reports(plan, found, steps, form), order_matches_replay(found, steps)
   require steps.has(step), is_located(plan.order, step, group, form)
-  claim is_built(plan, group, form)
+  claim is_built(plan.explanation(), group, form)
 
   (start, run) = (place_found(found, group, form), replayed(joinings(steps), group.lead))
   prove found[start] == group.lead and run.size == step.size and has_run(found, start, run)

@@ -60,7 +60,7 @@ pub proof fn groups_are_true(
 ) {
   require is_solved_as(nodes, solved, form), reports(plan, found, steps, form)
   require start_at_leads(solved, found, steps)
-  claim has_true_groups(nodes, plan, form)
+  claim has_true_groups(nodes, plan.explanation(), form)
 
   prove every at, group in in_form(plan.groups, form) {
     is_true_group(nodes, plan.order, group, form)

@@ -1,23 +1,13 @@
 // Why the groups and merges that explain the part's order explain the rest of the work too.
 
 import ../explanation {
-  gathered, groups_cover_order, has_true_groups, is_built, is_ranked, is_true_group, is_true_merge,
-  merges_build_groups, names_only,
+  gathered, is_built, is_explained, is_ranked, is_true_group, is_true_merge, names_only,
 }
 import ../plan { Form, Group, Merge, Plan }
-import ../progress_rules { as_plan, is_explained_after }
 import ../replanning { Replan }
 import ../rules { descends_from, has_each_once }
 import ../tree { Node }
 import ./cutting { cut_keeps_climb, cut_keeps_totals, is_cut, renamed }
-
-// What `parents_first` and `children_first` each claim of their groups and merges.
-pub spec fn is_explained(nodes: [Node], form: Form, plan: Plan) -> Bool {
-  has_true_groups(nodes, plan, form)
-    and groups_cover_order(plan)
-    and is_ranked(plan, form)
-    and merges_build_groups(nodes, plan, form)
-}
 
 // `answer` is the part's plan, in the caller's numbers, and after the committed nodes.
 spec fn is_restored(committed: [Int], kept: [Int], part_plan: Plan, answer: Replan) -> Bool {
@@ -56,12 +46,12 @@ pub proof fn restored_plan_is_explained(
   answer: Replan,
 ) {
   require is_cut(nodes, kept, part),
-    is_explained(part, form, part_plan),
+    is_explained(part, form, part_plan.explanation(), 0),
     is_restored(committed, kept, part_plan, answer)
-  claim is_explained_after(committed.size, nodes, form, answer)
+  claim is_explained(nodes, form, answer.explanation(), committed.size)
 
   prove every at, group in answer.groups {
-    is_true_group(nodes, answer.order, group, form) and is_built(as_plan(answer), group, form)
+    is_true_group(nodes, answer.order, group, form) and is_built(answer.explanation(), group, form)
   } by {
     moved_group_is_true(
       nodes,
@@ -78,7 +68,7 @@ pub proof fn restored_plan_is_explained(
 
   prove every at, merge in answer.merges {
     is_true_group(nodes, answer.order, merge.group, form)
-      and is_built(as_plan(answer), merge.group, form)
+      and is_built(answer.explanation(), merge.group, form)
   } by {
     moved_group_is_true(
       nodes,
@@ -101,7 +91,7 @@ pub proof fn restored_plan_is_explained(
     )
   }
 
-  prove is_ranked(as_plan(answer), form)
+  prove is_ranked(answer.explanation(), form)
 }
 
 // The groups and merges name only kept nodes, which are all in the order after the committed ones.
@@ -113,7 +103,7 @@ pub proof fn restored_plan_names_the_rest(
 ) {
   require has_each_once(part_plan.order, kept.size), is_restored(committed, kept, part_plan, answer)
   claim names_only(
-    as_plan(answer),
+    answer.explanation(),
     node => kept.has(node) and answer.order[committed.size..].has(node),
   )
 
@@ -136,8 +126,10 @@ proof fn moved_group_is_true(
   require is_cut(nodes, kept, part),
     is_restored(committed, kept, part_plan, answer),
     is_moved(committed.size, kept, group, moved)
-  require is_true_group(part, part_plan.order, group, form), is_built(part_plan, group, form)
-  claim is_true_group(nodes, answer.order, moved, form) and is_built(as_plan(answer), moved, form)
+  require is_true_group(part, part_plan.order, group, form),
+    is_built(part_plan.explanation(), group, form)
+  claim is_true_group(nodes, answer.order, moved, form)
+    and is_built(answer.explanation(), moved, form)
 
   run = part_plan.order[group.start..group.end]
   prove answer.order[moved.start..moved.end] == renamed(kept, run)
