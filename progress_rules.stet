@@ -202,6 +202,7 @@ pub spec fn is_no_worse_from(time: Int, nodes: [Node], form: Form, a: [Int], b: 
   }
 }
 
+// This and the next are apart from their like in rules.stet because a Replan's times are optional.
 pub spec fn has_true_times_from(time: Int, nodes: [Node], plan: Replan) -> Bool {
   plan.weighted_sum == weighted_sum_from(time, nodes, plan.order)
     and are_finish_times_from(time, nodes, plan.order, plan.finish_times)

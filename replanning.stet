@@ -125,7 +125,8 @@ fn restore(group: Group, kept: [Int], shift: Size) -> Group {
   Group { ..group, lead: kept[group.lead], start: group.start + shift, end: group.end + shift }
 }
 
-// Does the nodes in this order one at a time, with no pauses.
+// Does the nodes in this order one at a time, with no pauses. It's apart from `time` in plan.stet
+// because a Plan's times aren't optional, so sharing would cost one of them a second list and pass.
 fn time_from(start: Int, nodes: [Node], order: [Int]) -> (List<Int?>, i128) fails ProgressProblem {
   proved require is_in_range(nodes), start >= 0, are_distinct_nodes(order, nodes.size)
   claim succeeds == (start + total_duration(nodes, order) < 1 << 63)
