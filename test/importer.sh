@@ -1,36 +1,16 @@
 #!/bin/sh
-# Adds the package to a new project, as README.md says to, and releases a small program that must
-# not panic. An importer proves the package again in its own way, so it can fail where this project
-# passes. This has to take under a minute, so anything more belongs in slow/importer.sh.
-set -eu
+# Releases a small program that must not panic, and that looks up each merge's target. This has to
+# take under a minute, so anything more belongs in slow/importer.sh.
+. test/importer_setup.sh
 
-package=$PWD
-scratch=$(mktemp -d)
-trap 'rm -rf "$scratch"' EXIT
-cd "$scratch"
-stet new user tool empty > /dev/null
-cd user
-stet add "$package" local/horn
-
-# The list comes from the arguments, so the proofs can rely on nothing but the package's claims.
 cat > src/main.stet <<'END'
 must not panic
 
-import local/horn { Node, Progress }
-
-data BadNode {}
-
-fn parse(text: Str) -> Node {
-  [parent, duration, weight] = text.split(',').list() else fail BadNode {}
-  Node {
-    parent: parent.to_int(),
-    duration: duration.to_int() else fail BadNode {},
-    weight: weight.to_int() else fail BadNode {},
-  }
-}
+import local/horn { Progress }
+import ./input { parse_node }
 
 fn main() {
-  nodes = Env.args().map(arg => parse(arg))
+  nodes = Env.args().map(arg => parse_node(arg))
   for merge in horn.parents_first(nodes).merges {
     Console.print("parents first, into {merge.into}, which takes {nodes[merge.into].duration}")
   }
@@ -49,8 +29,8 @@ fn main() {
 END
 
 stet release
-out/main none,5,2 0,3,0 1,1,20 > printed
-diff - printed <<'END'
+
+expect_output none,5,2 0,3,0 1,1,20 <<'END'
 parents first, into 1, which takes 3
 parents first, into 0, which takes 5
 children first, into 0, which takes 5
