@@ -197,7 +197,8 @@ pub proof fn plan_is_built(
   prove every at, group in in_form(plan.groups, form) {
     is_built(plan.explanation(), group, form)
   } by {
-    prove steps.has(settled[at])
+    // Citing the lemma spares the prover a long search, which each importer would repeat.
+    located_group_is_built(found, steps, plan, settled[at], group, form)
   }
 
   prove every at, merge in plan.merges { is_built(plan.explanation(), merge.group, form) } by {
